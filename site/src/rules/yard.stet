@@ -1,0 +1,147 @@
+// All that the yard manager enters: his piles, bays, setups, orders and working week.
+import json { Json }
+import ./stone { Day, Grade, Product, Quality, Tons, Weight }
+import ./yields { Yield }
+
+// What the crusher is fed. Coarse stone comes from a bay, and the others from a pile of rubble.
+pub table Feed | label: Str {
+  concrete     | "Concrete"
+  brick        | "Brick"
+  coarse       | "Coarse again"
+}
+
+pub table Rubble | label: Str | feed: Feed | quality: Quality {
+  concrete       | "Concrete" | :concrete  | :clean
+  brick          | "Brick"    | :brick     | :mixed
+}
+
+// A pile can be crushed from the morning of the day that it arrives.
+pub data Pile { key id: Int, name: Text, rubble: Rubble, tons: Weight, arrives: Day = :monday }
+
+// What's in a bay. At zero tons the bay is empty, and its product means nothing.
+pub data Stock { product: Product, tons: Tons }
+
+pub const no_stock = Stock { product: Product { grade: :fines, quality: :clean }, tons: 0 }
+
+pub fn Stock.tons_of(self, product: Product) -> Tons {
+  if @product == product { @tons } else { 0 }
+}
+
+pub fn Stock.can_take(self, product: Product) -> Bool { @tons == 0 or @product == product }
+
+pub data Bay { key id: Int, name: Text, capacity: Weight, opening: Stock = no_stock }
+  where 0 <= opening.tons <= capacity, "That's more than the bay holds."
+
+// The sets of screens that the yard owns. Swapping one for another is the slow part of a change.
+pub table Screens | label: Str {
+  a               | "A"
+  b               | "B"
+  c               | "C"
+  d               | "D"
+  e               | "E"
+  f               | "F"
+}
+
+pub type Gap = Int where 1 <= it <= 500, "Enter from 1 to 500 mm."
+pub type Rate = Int where 1 <= it <= 2000, "Enter from 1 to 2,000 tons an hour."
+
+// One way to set the machine up. It's never given a feed whose yield hasn't been measured.
+pub data Setup {
+  key id: Int,
+  name: Text,
+  screens: Screens,
+  gap: Gap,
+  tons_an_hour: Rate,
+  concrete: Yield? = none,
+  brick: Yield? = none,
+  coarse: Yield? = none,
+}
+
+pub fn Setup.yield_of(self, feed: Feed) -> Yield? {
+  match feed {
+    :concrete => @concrete
+    :brick => @brick
+    :coarse => @coarse
+  }
+}
+
+// An order can be collected on any of its days, and in several loads.
+pub data Order {
+  key id: Int,
+  customer: Text,
+  grade: Grade,
+  needs_clean: Bool,
+  tons: Weight,
+  first_day: Day,
+  last_day: Day,
+  is_rush: Bool = false,
+} where Int(first_day) <= Int(last_day), "The last day is before the first."
+
+pub fn Order.accepts(self, product: Product) -> Bool {
+  product.grade == @grade and (product.quality == :clean or not @needs_clean)
+}
+
+pub fn Order.is_open(self, day: Day) -> Bool { Int(@first_day) <= Int(day) <= Int(@last_day) }
+
+// What the manager has fixed for a day. A setup is named by its id.
+pub type Pin = free | idle | setup(Int)
+
+pub type Hours = Int where 0 <= it <= 16, "Enter from 0 to 16 hours."
+pub type Minutes = Int where 0 <= it <= 960, "Enter from 0 to 960 minutes."
+
+pub data Shift { hours: Hours = 8, pin: Pin = :free }
+
+pub data Yard {
+  piles: List<Pile> = [],
+  bays: List<Bay> = [],
+  setups: List<Setup> = [],
+  orders: List<Order> = [],
+  shifts: [Shift; 6] = [Shift {}; 6],
+  // The id of the setup that's on the machine when the week starts.
+  fitted: Int? = none,
+  screen_change_minutes: Minutes = 120,
+  gap_change_minutes: Minutes = 20,
+}
+
+pub Feed is Json
+pub Rubble is Json
+pub Pile is Json
+pub Stock is Json
+pub Bay is Json
+pub Screens is Json
+pub Setup is Json
+pub Order is Json
+pub Pin is Json
+pub Shift is Json
+pub Yard is Json
+
+pub fn Yard.shift(self, day: Day) -> Shift { @shifts[Int(day)] }
+
+pub fn Yard.setup_position(self, id: Int) -> Size? { @setups.find_where(setup => setup.id == id) }
+
+// Whether the day's pin lets the machine use this setup.
+pub fn Yard.allows(self, day: Day, setup: Setup) -> Bool {
+  match @shift(day).pin {
+    :free => true
+    :idle => false
+    :setup(id) => id == setup.id
+  }
+}
+
+test "a clean order takes only clean stone of its size, and any other takes either quality" {
+  clean = Order {
+    id: 1,
+    customer: "Ash",
+    grade: :small,
+    needs_clean: true,
+    tons: 10,
+    first_day: :tuesday,
+    last_day: :wednesday,
+  }
+
+  expect clean.accepts(Product { grade: :small, quality: :clean })
+  expect not clean.accepts(Product { grade: :small, quality: :mixed })
+  expect not clean.accepts(Product { grade: :medium, quality: :clean })
+  expect Order { ..clean, needs_clean: false }.accepts(Product { grade: :small, quality: :mixed })
+  expect Day.all.filter(day => clean.is_open(day)) == [:tuesday, :wednesday]
+}
