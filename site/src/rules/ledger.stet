@@ -1,0 +1,233 @@
+// The yard at one moment of the week. Every plan is played through a Ledger, a step at a time, and
+// a step that would break a rule is refused. So the planner can be as clever as it likes, and needs
+// no proof of its own.
+import ./bays
+import ./steps { Load, Refusal, Run, Source, Step }
+import ./stone { Day, Grade, Product, Quality, Tons }
+import ./yard { Bay, Feed, Pile, Setup, Stock, Yard }
+import ./yields { Lots, Yield, tons_in }
+
+// What has been driven away for one order.
+pub data Delivery { clean: Tons = 0, mixed: Tons = 0 }
+
+pub fn Delivery.tons(self) -> Tons { @clean + @mixed }
+
+pub type Ledger {
+  pub readonly yard: Frozen<Yard>,
+  pub readonly day: Day = :monday,
+  // How long the machine has been busy today.
+  pub readonly minutes: Int = 0,
+  pub readonly setup: Size?,
+  // Brick lingers in the machine until it's swept out at night.
+  pub readonly has_brick_inside: Bool = false,
+  pub readonly piles: List<Pile>,
+  pub readonly stocks: List<Stock>,
+  pub readonly deliveries: List<Delivery>,
+  pub readonly rejects: Tons = 0,
+  pub readonly screen_changes: Int = 0,
+}
+  claim @piles.size == @yard.piles.size and @deliveries.size == @yard.orders.size
+  claim if @setup is some(at) { at < @yard.setups.size }
+  // No bay overflows, or gives more than it has.
+  claim bays.all_fit(@stocks, @yard.bays)
+  // The machine never works past the end of its shift.
+  claim 0 <= @minutes <= @yard.shift(@day).hours * 60
+  // A pile is untouched until the day that it arrives.
+  claim every i in 0..@piles.size {
+    @piles[i].arrives == @yard.piles[i].arrives
+      and @piles[i].rubble == @yard.piles[i].rubble
+      and (Int(@day) >= Int(@piles[i].arrives) or @piles[i].tons == @yard.piles[i].tons)
+  }
+  // No order gets more than it asked for, and an order for clean concrete gets nothing mixed.
+  claim every i in 0..@deliveries.size {
+    @deliveries[i].clean >= 0
+      and @deliveries[i].mixed >= 0
+      and @deliveries[i].clean + @deliveries[i].mixed <= @yard.orders[i].tons
+      and (@deliveries[i].mixed == 0 or not @yard.orders[i].needs_clean)
+  }
+  // Every ton that the week began with is in a pile, in a bay, delivered or rejected.
+  claim rubble_in(@piles)
+      + bays.total_in(@stocks)
+      + @deliveries.sum(it => it.clean.units + it.mixed.units)
+      + @rejects.units
+    == rubble_in(@yard.piles) + bays.total_in(@yard.bays.map(bay => bay.opening))
+  // Brick never turns into clean stone: there's never more that's clean than the week began with.
+  claim concrete_in(@piles) + bays.clean_in(@stocks) + @deliveries.sum(it => it.clean.units)
+    <= concrete_in(@yard.piles) + bays.clean_in(@yard.bays.map(bay => bay.opening))
+
+spec fn rubble_in(piles: [Pile]) -> Int { piles.sum(pile => pile.tons.units) }
+
+spec fn concrete_in(piles: [Pile]) -> Int {
+  piles.sum(pile => if pile.rubble == :concrete { pile.tons.units } else { 0 })
+}
+
+// Returns the yard as it stands on Monday morning.
+pub fn Ledger.new(yard: Frozen<Yard>) -> Ledger {
+  Ledger {
+    yard,
+    setup: if yard.fitted is some(id) { yard.setup_position(id) } else { none },
+    piles: yard.piles,
+    stocks: yard.bays.map(bay => bay.opening),
+    deliveries: List.filled(yard.orders.size, Delivery {}),
+  }
+}
+
+pub fn Ledger.apply(edit self, step: Step) {
+  claim if fails { identical(self, old self) }
+
+  // A bay has to be emptied before it holds another product.
+  claim every i in 0..@stocks.size {
+    (old @stocks)[i].tons == 0 or @stocks[i].product == (old @stocks)[i].product
+  }
+
+  match step {
+    :fit(setup) => @fit(setup)
+    :crush(run) => @crush(run)
+    :load(load) => @load(load)
+    :next_day => @next_day()
+  }
+}
+
+pub fn Ledger.minutes_left(self) -> Int { @yard.shift(@day).hours * 60 - @minutes }
+
+pub fn Ledger.owed(self, order: Size) -> Tons {
+  @yard.orders[order].tons - @deliveries[order].tons()
+}
+
+fn Ledger.next_day(edit self) {
+  @day = @day.next() else fail Refusal.week_is_over
+  @minutes = 0
+  @has_brick_inside = false
+}
+
+// An empty machine has no screens, so its first setup counts as a change.
+pub fn Ledger.needs_other_screens(self, setup: Setup) -> Bool {
+  fitted = @setup else return true
+  @yard.setups[fitted].screens != setup.screens
+}
+
+pub fn Ledger.minutes_to_fit(self, position: Size) -> Int {
+  setup = @yard.setups[position]
+  if @needs_other_screens(setup) { return @yard.screen_change_minutes }
+  if @setup is some(fitted) and @yard.setups[fitted].gap == setup.gap { return 0 }
+  @yard.gap_change_minutes
+}
+
+// The machine is set up first thing in the morning, or not at all.
+fn Ledger.fit(edit self, position: Size) {
+  setup = @yard.setups.get(position) else fail Refusal.no_such_thing
+  if @minutes > 0 { fail Refusal.day_has_begun }
+  if not @yard.allows(@day, setup) { fail Refusal.against_pin }
+  minutes = @minutes_to_fit(position)
+  if minutes > @minutes_left() { fail Refusal.out_of_time }
+
+  if @needs_other_screens(setup) { @screen_changes += 1 }
+  @minutes += minutes
+  @setup = position
+}
+
+// What a source has to offer right now.
+pub data Supply { feed: Feed, quality: Quality, tons: Tons }
+
+// Returns none for a pile that hasn't arrived, or a bay that doesn't hold coarse stone.
+pub fn Ledger.supply(self, source: Source) -> Supply? {
+  match source {
+    :pile(at) => {
+      pile = try @piles.get(at)
+      if @day.is_before(pile.arrives) { return none }
+      Supply { feed: pile.rubble.feed, quality: pile.rubble.quality, tons: pile.tons }
+    }
+    :bay(at) => {
+      stock = try @stocks.get(at)
+      if stock.product.grade != :coarse { return none }
+      Supply { feed: :coarse, quality: stock.product.quality, tons: stock.tons }
+    }
+  }
+}
+
+pub fn Ledger.quality_made_from(self, supply: Supply) -> Quality {
+  if @has_brick_inside { :mixed } else { supply.quality }
+}
+
+pub fn minutes_to_crush(setup: Setup, lots: Lots) -> Int {
+  (lots * 600).ceil_div(setup.tons_an_hour)
+}
+
+spec fn Ledger.is_brick_in(self, source: Source) -> Bool {
+  match source {
+    :pile(at) => at < @piles.size and @piles[at].rubble == :brick
+    :bay(at) => at < @stocks.size and @stocks[at].product.quality == :mixed
+  }
+}
+
+fn Ledger.crush(edit self, run: Run) {
+  claim if fails { identical(self, old self) }
+
+  // No run uses material before it exists.
+  claim if succeeds {
+    match run.source {
+      :pile(at) => Int(@day) >= Int(@piles[at].arrives)
+        and @piles[at].tons.units == (old @piles)[at].tons.units - run.lots * 100
+      :bay(at) => (old @stocks)[at].product.grade == :coarse
+        and (old @stocks)[at].tons.units >= run.lots * 100
+    }
+  }
+
+  // If a run includes brick, or follows one that did on the same day, every bay that it adds to
+  // holds mixed stone, and the machine has brick in it afterward.
+  spec includes_brick = old @has_brick_inside or old @is_brick_in(run.source)
+  claim if succeeds { @has_brick_inside == includes_brick }
+  claim if succeeds and includes_brick {
+    every i in 0..@stocks.size {
+      @stocks[i].tons <= (old @stocks)[i].tons or @stocks[i].product.quality == :mixed
+    }
+  }
+
+  // A run keeps to the day's pin.
+  claim if succeeds { @setup is some(at) and @yard.allows(@day, @yard.setups[at]) }
+
+  setup = @yard.setups[@setup else fail Refusal.no_setup]
+  if not @yard.allows(@day, setup) { fail Refusal.against_pin }
+  supply = @supply(run.source) else fail Refusal.not_there
+  fed = tons_in(run.lots)
+  if fed > supply.tons { fail Refusal.not_there }
+  measured = setup.yield_of(supply.feed) else fail Refusal.not_measured
+  minutes = minutes_to_crush(setup, run.lots)
+  if minutes > @minutes_left() { fail Refusal.out_of_time }
+
+  quality = @quality_made_from(supply)
+  stocks = bays.after_run(@stocks, @yard.bays, run, measured, quality)
+  if run.source is :pile(at) { @piles[at].tons -= fed }
+  @stocks = stocks
+  @rejects += measured.rejected(run.lots)
+  @minutes += minutes
+  @has_brick_inside = quality == :mixed
+}
+
+fn Ledger.load(edit self, load: Load) {
+  claim if fails { identical(self, old self) }
+
+  // A load is of the size that was ordered, and on one of the order's days. For an order of clean
+  // concrete, it comes from a bay of clean stone.
+  claim if succeeds {
+    order = @yard.orders[load.order]
+    product = (old @stocks)[load.bay].product
+    product.grade == order.grade
+      and (product.quality == :clean or not order.needs_clean)
+      and Int(order.first_day) <= Int(@day) <= Int(order.last_day)
+  }
+
+  order = @yard.orders.get(load.order) else fail Refusal.no_such_thing
+  stock = @stocks.get(load.bay) else fail Refusal.no_such_thing
+  if not order.is_open(@day) { fail Refusal.order_not_open }
+  if load.tons <= 0 or load.tons > stock.tons { fail Refusal.not_there }
+  if not order.accepts(stock.product) { fail Refusal.wrong_product }
+  if load.tons > @owed(load.order) { fail Refusal.more_than_ordered }
+
+  match stock.product.quality {
+    :clean => @deliveries[load.order].clean += load.tons
+    :mixed => @deliveries[load.order].mixed += load.tons
+  }
+
+  @stocks[load.bay].tons -= load.tons
+}

@@ -1,0 +1,108 @@
+import ./samples { crush, load, order, small_yard, stock }
+import ./yard { Order, Pin }
+
+fn after(yard: Yard, steps: [Step]) -> Ledger {
+  var ledger = Ledger(Frozen.of(yard))
+  for step in steps { ledger.apply(step) }
+  ledger
+}
+
+test "a run turns rubble into products and rejects, and takes time" {
+  ledger = after(small_yard(), [crush(:pile(0), 10, 0, 1)])
+  expect ledger.piles[0].tons == 900
+  expect ledger.stocks[..2] == [stock(40, :clean, :medium), stock(50, :clean, :coarse)]
+  expect ledger.rejects == 10 and ledger.minutes == 100
+}
+
+test "a bay can be filled to the brim, and no further" {
+  expect after(small_yard(), [crush(:pile(0), 20, 0, 1)]).stocks[1].tons == 100
+  expect after(small_yard(), [crush(:pile(0), 21, 0, 1)]) fails Refusal.overflow
+}
+
+test "two sizes can't share a bay, and nor can two qualities" {
+  expect after(small_yard(), [crush(:pile(0), 1, 0, 0)]) fails Refusal.other_product
+  steps = [crush(:pile(0), 1, 0, 1), crush(:pile(1), 1, 0, 2)]
+  expect after(small_yard(), steps) fails Refusal.other_product
+}
+
+test "a bay that has been emptied takes another product" {
+  yard = Yard { ..small_yard(), orders: [order(1, 4, :clean, :medium)] }
+  ledger = after(yard, [crush(:pile(0), 1, 0, 1), load(0, 0, 4), crush(:pile(1), 1, 2, 0)])
+  expect ledger.stocks[0] == stock(3, :mixed, :coarse)
+}
+
+test "a pile can't be crushed before it arrives, or beyond what it has" {
+  expect after(small_yard(), [:next_day, crush(:pile(2), 1, 0, 1)]) fails Refusal.not_there
+  expect after(small_yard(), [:next_day, :next_day, crush(:pile(2), 20, 0, 1)]).piles[2].tons == 0
+  expect after(small_yard(), [
+    :next_day, :next_day, crush(:pile(2), 21, 0, 1),
+  ]) fails Refusal.not_there
+}
+
+test "coarse stone is crushed again only once it's been made" {
+  made = [crush(:pile(0), 10, 0, 1), :next_day, :fit(1)]
+  ledger = after(small_yard(), made + [crush(:bay(1), 5, 0, 1)])
+  expect ledger.stocks[..2] == [stock(80, :clean, :medium), stock(10, :clean, :coarse)]
+  expect after(small_yard(), made + [crush(:bay(1), 6, 0, 1)]) fails Refusal.not_there
+  expect after(small_yard(), made + [crush(:bay(0), 1, 2, 3)]) fails Refusal.not_there
+}
+
+test "a bay isn't given another product by the run that empties it" {
+  steps = [crush(:pile(0), 10, 0, 1), :next_day, :fit(1), crush(:bay(1), 5, 1, 2)]
+  expect after(small_yard(), steps) fails Refusal.other_product
+}
+
+test "stone with brick in it stays mixed when it's crushed again" {
+  ledger =
+    after(small_yard(), [crush(:pile(1), 10, 0, 1), :next_day, :fit(1), crush(:bay(1), 3, 2, 3)])
+  expect ledger.stocks[2] == stock(24, :mixed, :medium)
+}
+
+test "concrete comes out mixed after brick, until the next day" {
+  brick = crush(:pile(1), 1, 0, 1)
+  concrete = crush(:pile(0), 1, 2, 3)
+  expect after(small_yard(), [brick, concrete]).stocks[2] == stock(4, :mixed, :medium)
+  expect after(small_yard(), [brick, :next_day, concrete]).stocks[2] == stock(4, :clean, :medium)
+}
+
+test "an order gets only its own product, on its own days, up to what it asked for" {
+  yard = Yard {
+    ..small_yard(),
+    orders: [
+      order(1, 30, :clean, :medium),
+      Order { ..order(2, 30, :mixed, :medium), first_day: :tuesday },
+    ],
+  }
+
+  made = [crush(:pile(0), 10, 0, 1), crush(:pile(1), 4, 2, 3)]
+  expect after(yard, made + [load(0, 2, 5)]) fails Refusal.wrong_product
+  expect after(yard, made + [load(0, 1, 5)]) fails Refusal.wrong_product
+  expect after(yard, made + [load(0, 0, 30.1)]) fails Refusal.more_than_ordered
+  expect after(yard, made + [load(1, 2, 5)]) fails Refusal.order_not_open
+  expect after(yard, made + [:next_day, load(1, 2, 20.1)]) fails Refusal.not_there
+  ledger = after(yard, made + [load(0, 0, 30), :next_day, load(1, 2, 20), load(1, 0, 10)])
+  expect ledger.deliveries == [Delivery { clean: 30 }, Delivery { clean: 10, mixed: 20 }]
+}
+
+test "other screens take two hours and are counted, and another gap takes 20 minutes" {
+  changed = after(small_yard(), [:fit(2)])
+  expect changed.minutes == 120 and changed.screen_changes == 1
+  adjusted = after(small_yard(), [:fit(1)])
+  expect adjusted.minutes == 20 and adjusted.screen_changes == 0
+  expect after(Yard { ..small_yard(), fitted: none }, [:fit(0)]).screen_changes == 1
+  expect after(small_yard(), [crush(:pile(0), 1, 0, 1), :fit(1)]) fails Refusal.day_has_begun
+}
+
+test "the machine keeps to the day's hours and its pin, and to feeds that were measured" {
+  var yard = small_yard()
+  yard.shifts[0].hours = 1
+  expect after(yard, [crush(:pile(0), 6, 0, 1)]).minutes_left() == 0
+  expect after(yard, [crush(:pile(0), 7, 0, 1)]) fails Refusal.out_of_time
+  expect after(yard, [:fit(2)]) fails Refusal.out_of_time
+  expect after(yard, [:fit(1), crush(:pile(0), 1, 0, 1)]) fails Refusal.not_measured
+  for pin in [Pin.idle, :setup(22)] {
+    yard.shifts[0].pin = pin
+    expect after(yard, [crush(:pile(0), 1, 0, 1)]) fails Refusal.against_pin
+    expect after(yard, [:fit(0)]) fails Refusal.against_pin
+  }
+}

@@ -1,0 +1,49 @@
+// A plan is a list of steps, in the order that they happen. A step names a pile, a bay, a setup or
+// an order by its position in the yard.
+import json { Json }
+import ./stone { Grade, Tons }
+import ./yields { Lots }
+
+// A bay is a source when its coarse stone is crushed again.
+pub type Source = pile(Size) | bay(Size)
+
+// The bay that each size's conveyor points at. A size that the run doesn't make needs none.
+pub data Conveyors { fines: Size?, small: Size?, medium: Size?, coarse: Size? }
+
+pub fn Conveyors.bay_for(self, grade: Grade) -> Size? {
+  match grade {
+    :fines => @fines
+    :small => @small
+    :medium => @medium
+    :coarse => @coarse
+  }
+}
+
+pub data Run { source: Source, lots: Lots, conveyors: Conveyors }
+
+// Stone that's taken from a bay and driven away for an order.
+pub data Load { order: Size, bay: Size, tons: Tons }
+
+pub type Step = fit(Size) | crush(Run) | load(Load) | next_day
+
+pub Source is Json
+pub Conveyors is Json
+pub Run is Json
+pub Load is Json
+pub Step is Json
+
+// Why a step can't be taken.
+pub type Refusal =
+  | no_such_thing
+  | week_is_over
+  | day_has_begun
+  | against_pin
+  | no_setup
+  | not_measured
+  | out_of_time
+  | not_there
+  | other_product
+  | overflow
+  | order_not_open
+  | wrong_product
+  | more_than_ordered
