@@ -1,0 +1,94 @@
+// Follows a recipe through the week, and writes down the steps that it takes.
+import ../rules/ledger { Delivery }
+import ../rules/plan { Plan }
+import ../rules/steps { Load, Step }
+import ../rules/stone { Day, Product, Quality, Tons }
+import ../rules/yard { Yard }
+import ./recipe { Batch, DayRecipe, Recipe }
+import ./runs
+
+// A plan, and its recipe with each batch cut down to what was really crushed.
+pub data Outcome { plan: Plan, recipe: Recipe }
+
+// A yard, with what's worth working out once for the thousands of recipes that are tried on it.
+pub type Site { pub readonly yard: Frozen<Yard>, queue: List<Size> }
+
+// Trucks are loaded for rush orders first, then for those due soonest, and then for the fussiest.
+pub fn Site.new(yard: Frozen<Yard>) -> Site {
+  var queue = List.filled_by(yard.orders.size, at => Size(at))
+  queue.sort_by(at => {
+    order = yard.orders[at]
+    (not order.is_rush, Int(order.last_day), not order.needs_clean)
+  })
+
+  Site { yard, queue }
+}
+
+pub fn Site.follow(self, take recipe: Recipe) -> Outcome {
+  var plan = Plan(@yard)
+  for day in Day.all {
+    if day != :monday { take_step(edit plan, :next_day) }
+    @load_trucks(edit plan, recipe.allowances)
+    edit today = recipe.days[Int(day)]
+    set_up(edit plan, today.setup)
+    today.setup = plan.ledger.setup
+    for edit batch in today.batches { batch.lots = @crush(edit plan, batch, recipe.allowances) }
+    today.batches.retain(batch => batch.lots > 0)
+  }
+
+  Outcome { plan, recipe }
+}
+
+fn take_step(edit plan: Plan, step: Step) {
+  plan.add(step) catch _ { panic("the planner only takes steps that fit") }
+}
+
+// The day's pin overrides the recipe. A change that there's no time for is left out.
+fn set_up(edit plan: Plan, wished: Size?) {
+  ledger = plan.ledger
+  chosen = match ledger.yard.shift(ledger.day).pin {
+    :free => wished
+    :idle => none
+    :setup(id) => ledger.yard.setup_position(id)
+  }
+
+  setup = chosen else return
+  if ledger.setup == setup or ledger.minutes_to_fit(setup) > ledger.minutes_left() { return }
+  take_step(edit plan, :fit(setup))
+}
+
+// Trucks are loaded after each run, which may make room for another. Returns the lots crushed.
+fn Site.crush(self, edit plan: Plan, batch: Batch, allowances: [Delivery]) -> Int {
+  var done = 0
+  while runs.longest_run(plan.ledger, batch.material, batch.lots - done) is some(run) {
+    take_step(edit plan, :crush(run))
+    @load_trucks(edit plan, allowances)
+    done += run.lots
+  }
+
+  done
+}
+
+fn Site.load_trucks(self, edit plan: Plan, allowances: [Delivery]) {
+  for at in @queue {
+    order = @yard.orders[at]
+    if not order.is_open(plan.ledger.day) or plan.ledger.owed(at) == 0 { continue }
+
+    // An order that can take mixed stone does, so that the clean is saved.
+    if not order.needs_clean {
+      load(edit plan, at, :mixed, allowances[at].mixed - plan.ledger.deliveries[at].mixed)
+    }
+
+    load(edit plan, at, :clean, allowances[at].clean - plan.ledger.deliveries[at].clean)
+  }
+}
+
+fn load(edit plan: Plan, order: Size, quality: Quality, allowed: Tons) {
+  product = Product { grade: plan.ledger.yard.orders[order].grade, quality }
+  var wanted = min(allowed, plan.ledger.owed(order))
+  while wanted > 0 and runs.emptiest_bay(plan.ledger, product, 0.1) is some(bay) {
+    tons = min(wanted, plan.ledger.stocks[bay].tons)
+    take_step(edit plan, :load(Load { order, bay, tons }))
+    wanted -= tons
+  }
+}

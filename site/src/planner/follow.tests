@@ -1,0 +1,57 @@
+import ../rules/samples { order, small_yard, stock }
+import ../rules/yard { Order }
+
+fn on_monday(yard: Yard, batches: List<Batch>) -> Outcome {
+  var recipe = Recipe.idle(yard)
+  recipe.days[0].batches = batches
+  Site(Frozen.of(yard)).follow(recipe)
+}
+
+test "a batch moves on to another bay, and stops when there's none" {
+  outcome = on_monday(small_yard(), [Batch { material: :concrete, lots: 100 }])
+  expect outcome.recipe.days[0].batches == [Batch { material: :concrete, lots: 40 }]
+  expect outcome.plan.ledger.stocks.map(it => it.tons) == [100, 100, 100, 60]
+}
+
+test "trucks make room, so that an order can be larger than any bay" {
+  yard = Yard {
+    ..small_yard(),
+    orders: [order(1, 240, :clean, :coarse), order(2, 150, :clean, :medium)],
+  }
+
+  outcome = on_monday(yard, [Batch { material: :concrete, lots: 100 }])
+  expect outcome.recipe.days[0].batches[0].lots == 48  // That's eight hours' work.
+  expect outcome.plan.tons_short() == 0
+}
+
+test "a rush order is loaded first, and mixed stone goes before clean" {
+  var yard = small_yard()
+  yard.bays[0].opening = stock(30, :clean, :small)
+  yard.bays[1].opening = stock(30, :mixed, :small)
+  yard.orders = [
+    order(1, 40, :clean, :small),
+    Order { ..order(2, 40, :mixed, :small), is_rush: true },
+  ]
+  expect on_monday(yard, []).plan.ledger.deliveries
+    == [Delivery { clean: 20 }, Delivery { clean: 10, mixed: 30 }]
+}
+
+test "an allowance keeps stone back for a later order" {
+  var yard = small_yard()
+  yard.bays[0].opening = stock(50, :clean, :small)
+  yard.orders = [
+    order(1, 40, :clean, :small),
+    Order { ..order(2, 40, :clean, :small), first_day: :friday },
+  ]
+  var recipe = Recipe.idle(yard)
+  recipe.allowances[0].clean = 10
+  expect Site(Frozen.of(yard)).follow(recipe).plan.ledger.deliveries.map(it => it.clean) == [10, 40]
+}
+
+test "a pin overrides the recipe" {
+  var yard = small_yard()
+  yard.shifts[0].pin = :setup(23)
+  outcome = on_monday(yard, [Batch { material: :concrete, lots: 10 }])
+  expect outcome.plan.steps[0] == :fit(2)
+  expect outcome.plan.ledger.stocks.has(stock(70, :clean, :small))
+}

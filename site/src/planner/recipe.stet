@@ -1,0 +1,31 @@
+// A recipe is a rough wish for the week, such as "200 tons of concrete on Monday". Any recipe can
+// be followed, since what doesn't fit is left out. So the search can change one freely.
+import ../rules/ledger { Delivery }
+import ../rules/stone { Quality }
+import ../rules/yard { Feed, Yard }
+
+// What a batch is made from, whichever pile or bay that's in.
+pub table Material | feed: Feed | quality: Quality {
+  concrete         | :concrete  | :clean
+  clean_coarse     | :coarse    | :clean
+  brick            | :brick     | :mixed
+  mixed_coarse     | :coarse    | :mixed
+}
+
+// A batch may take several runs, as when a bay fills up partway through.
+pub data Batch { material: Material, lots: Int }
+
+// With no setup, the machine is left as it was the day before.
+pub data DayRecipe { setup: Size? = none, batches: List<Batch> = [] }
+
+// An order's allowance is the most that it may take of each quality. That's how stone is kept back
+// for a later order that needs it more.
+pub data Recipe { days: List<DayRecipe>, allowances: List<Delivery> }
+
+// Crushes nothing, and fills what orders it can from stock.
+pub fn Recipe.idle(yard: Yard) -> Recipe {
+  Recipe {
+    days: List.filled(yard.shifts.size, DayRecipe {}),
+    allowances: yard.orders.map(order => Delivery { clean: order.tons, mixed: order.tons }),
+  }
+}

@@ -1,0 +1,36 @@
+// A week's steps, with the yard that they leave behind.
+import ./ledger { Ledger }
+import ./steps { Step }
+import ./stone { Day, Tons }
+import ./yard { Yard }
+
+// The only way to add a step is to get it past the ledger, so any Plan keeps the rules.
+pub type Plan { pub readonly steps: List<Step> = [], pub readonly ledger: Ledger }
+
+pub fn Plan.new(yard: Frozen<Yard>) -> Plan { Plan { ledger: Ledger(yard) } }
+
+pub fn Plan.add(edit self, step: Step) {
+  claim if succeeds { @steps == old @steps + [step] } else { identical(self, old self) }
+
+  @ledger.apply(step)
+  @steps.push(step)
+}
+
+// Returns none if any of the steps breaks a rule, as saved ones might.
+pub fn Plan.replay(yard: Frozen<Yard>, steps: [Step]) -> Plan? {
+  var plan = Plan(yard)
+  for step in steps {
+    plan.add(step) catch _ { return none }
+  }
+
+  plan
+}
+
+pub fn Plan.yard(self) -> read Yard { @ledger.yard.value }
+
+// Returns the orders that aren't filled, by their positions.
+pub fn Plan.short_orders(self) -> List<Size> {
+  List.filled_by(@yard().orders.size, at => Size(at)).filter(at => @ledger.owed(at) > 0)
+}
+
+pub fn Plan.tons_short(self) -> Tons { @short_orders().sum(at => @ledger.owed(at)) }
