@@ -60,7 +60,7 @@ fn set_up(edit plan: Plan, wished: Size?) {
 // Trucks are loaded after each run, which may make room for another. Returns the lots crushed.
 fn Site.crush(self, edit plan: Plan, batch: Batch, allowances: [Delivery]) -> Int {
   var done = 0
-  while runs.longest_run(plan.ledger, batch.material, batch.lots - done) is some(run) {
+  while runs.longest_run(plan.ledger, batch, batch.lots - done) is some(run) {
     take_step(edit plan, :crush(run))
     @load_trucks(edit plan, allowances)
     done += run.lots

@@ -13,7 +13,8 @@ pub table Material | feed: Feed | quality: Quality {
 }
 
 // A batch may take several runs, as when a bay fills up partway through.
-pub data Batch { material: Material, lots: Int }
+// It may name a favorite bay for each size, to use if that's empty and the size needs a new one.
+pub data Batch { material: Material, lots: Int, favorites: [Size?; 4] = [none; 4] }
 
 // With no setup, the machine is left as it was the day before.
 pub data DayRecipe { setup: Size? = none, batches: List<Batch> = [] }

@@ -3,10 +3,11 @@ import ../rules/ledger { Ledger }
 import ../rules/steps { Conveyors, Run, Source }
 import ../rules/stone { Grade, Product, Tons }
 import ../rules/yields { Lots, Yield, lots_in }
-import ./recipe { Material }
+import ./recipe { Batch, Material }
 
 // Returns the longest run of up to `wanted` lots that can start now, if there's one.
-pub fn longest_run(ledger: Ledger, material: Material, wanted: Int) -> Run? {
+pub fn longest_run(ledger: Ledger, batch: Batch, wanted: Int) -> Run? {
+  material = batch.material
   setup = ledger.yard.setups[try ledger.setup]
   if not ledger.yard.allows(ledger.day, setup) { return none }
   measured = try setup.yield_of(material.feed)
@@ -19,7 +20,15 @@ pub fn longest_run(ledger: Ledger, material: Material, wanted: Int) -> Run? {
   for grade in largest_first(measured) {
     percent = measured.percent(grade)
     if percent == 0 or lots <= 0 { break }
-    bay = try find_bay(ledger, Product { grade, quality }, percent, lots, source, chosen)
+    bay = try find_bay(
+      ledger,
+      Product { grade, quality },
+      percent,
+      lots,
+      source,
+      chosen,
+      batch.favorites[Int(grade)],
+    )
     chosen[Int(grade)] = bay
 
     // Coarse stone that goes back to its own bay is never more than was taken out.
@@ -76,6 +85,7 @@ fn find_bay(
   lots: Int,
   source: Source,
   taken: [Size?],
+  favorite: Size?,
 ) -> Size? {
   needed = Tons.units(percent * lots)
   var best: Size? = none
@@ -84,6 +94,8 @@ fn find_bay(
     if stock.tons > 0 {
       if stock.product == product and (room.units >= percent or source == :bay(at)) { return at }
     } else if room.units >= percent and not taken.has(some(at)) {
+      if favorite == at { best = at }
+      if best is not none and best == favorite { continue }
       if best is some(other) and not is_better_fit(room, room_in(ledger, other), needed) {
         continue
       }

@@ -89,6 +89,8 @@ pub type Pin = free | idle | setup(Int)
 pub type Hours = Int where 0 <= it <= 16, "Enter from 0 to 16 hours."
 pub type Minutes = Int where 0 <= it <= 960, "Enter from 0 to 960 minutes."
 
+pub type ChangeLimit = Int where 0 <= it <= 6
+
 pub data Shift { hours: Hours = 8, pin: Pin = :free }
 
 pub data Yard {
@@ -101,6 +103,8 @@ pub data Yard {
   fitted: Int? = none,
   screen_change_minutes: Minutes = 120,
   gap_change_minutes: Minutes = 20,
+  // With no limit, the screens are changed as often as the orders need.
+  max_screen_changes: ChangeLimit? = none,
 }
 
 pub Feed is Json

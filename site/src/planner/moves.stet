@@ -1,0 +1,165 @@
+// The small changes that the search makes to a recipe.
+import random { Rng }
+import ../rules/ledger { Delivery }
+import ../rules/yard { Order, Setup, Yard }
+import ./follow { Outcome }
+import ./recipe { Batch, DayRecipe, Material, Recipe }
+
+// Returns the outcome's recipe with one thing changed.
+pub fn vary(outcome: Outcome, edit rng: Rng) -> Recipe {
+  var recipe = outcome.recipe
+  yard = outcome.plan.yard()
+  match rng.below(100) {
+    0..=24 => cover_shortfall(edit recipe, outcome, edit rng)
+    25..=31 => change_favorite(edit recipe, yard, edit rng)
+    32..=46 => resize_batch(edit recipe, edit rng)
+    47..=52 => add_batch(edit recipe, yard, edit rng)
+    53..=67 => move_lots(edit recipe, edit rng)
+    68..=72 => reorder_batches(edit recipe, edit rng)
+    73..=84 => change_setups(edit recipe, yard, edit rng)
+    85..=92 => move_day(edit recipe, edit rng)
+    else => change_allowance(edit recipe, outcome, edit rng)
+  }
+
+  recipe
+}
+
+// Adds enough of something to make what one order lacks, on a day before it's due.
+fn cover_shortfall(edit recipe: Recipe, outcome: Outcome, edit rng: Rng) {
+  yard = outcome.plan.yard()
+  short = rng.choice(outcome.plan.short_orders()) else return resize_batch(edit recipe, edit rng)
+  order = yard.orders[short]
+  edit day = recipe.days[rng.below(Int(order.last_day) + 1)]
+  if day.setup is none or rng.chance(0.2) { day.setup = any_position(yard.setups.size, edit rng) }
+  setup = yard.setups[day.setup else return]
+  material = rng.choice(Material.all.filter(it => percent_for(order, setup, it) > 0)) else return
+  lots = outcome.plan.ledger.owed(short).units.ceil_div(percent_for(order, setup, material))
+  add_lots(edit day, Batch { material, lots })
+}
+
+// Returns how much of a material a setup turns into stone that the order takes.
+fn percent_for(order: Order, setup: Setup, material: Material) -> Int {
+  if order.needs_clean and material.quality != :clean { return 0 }
+  measured = setup.yield_of(material.feed) else return 0
+  measured.percent(order.grade)
+}
+
+// A new batch of clean material goes ahead of the day's brick.
+fn add_lots(edit day: DayRecipe, batch: Batch) {
+  if edit day.batches.first_where(it => it.material == batch.material) is some(same) {
+    same.lots += batch.lots
+    return
+  }
+
+  first_mixed = day.batches.find_where(it => it.material.quality == :mixed) else day.batches.size
+  day.batches.insert(
+    if batch.material.quality == :clean { first_mixed } else { day.batches.size },
+    batch,
+  )
+}
+
+fn any_position(count: Size, edit rng: Rng) -> Size? {
+  if count == 0 { none } else { Size(rng.below(count)) }
+}
+
+// Returns a day that has a batch, and the position of one of its batches.
+fn any_batch(recipe: Recipe, edit rng: Rng) -> (Int, Int)? {
+  count = recipe.days.sum(day => day.batches.size)
+  if count == 0 { return none }
+  var at = rng.below(count)
+  for index, day in recipe.days {
+    if at < day.batches.size { return (index, at) }
+    at -= day.batches.size
+  }
+
+  none
+}
+
+// Small steps are the likeliest, since they're what tunes a plan that's nearly right.
+fn part_of(lots: Int, edit rng: Rng) -> Int {
+  match rng.below(4) {
+    0 => 1
+    1 => lots
+    2 => 1 + rng.below(lots.ceil_div(4))
+    else => 1 + rng.below(lots)
+  }
+}
+
+fn resize_batch(edit recipe: Recipe, edit rng: Rng) {
+  (day, at) = any_batch(recipe, edit rng) else return
+  edit batch = recipe.days[day].batches[at]
+  step = part_of(batch.lots, edit rng)
+  batch.lots += if rng.chance(0.35) { step } else { -step }
+}
+
+// A batch that fills no order may still help, by making coarse stone or by clearing it from a bay.
+fn add_batch(edit recipe: Recipe, yard: Yard, edit rng: Rng) {
+  index = rng.below(recipe.days.size)
+  edit day = recipe.days[index]
+  setup = yard.setups[day.setup else return]
+  material = rng.choice(Material.all.filter(it => setup.yield_of(it.feed) is not none)) else return
+  lots = part_of(1 + yard.shifts[index].hours * setup.tons_an_hour / 10, edit rng)
+  day.batches.insert(rng.below(day.batches.size + 1), Batch { material, lots })
+}
+
+// Moves part of a batch to another day, or makes it from another material.
+fn move_lots(edit recipe: Recipe, edit rng: Rng) {
+  (day, at) = any_batch(recipe, edit rng) else return
+  var moved = copy recipe.days[day].batches[at]
+  moved.lots = part_of(moved.lots, edit rng)
+  recipe.days[day].batches[at].lots -= moved.lots
+  if rng.chance(0.3) { moved.material = Material.all[rng.below(Material.all.size)] }
+  add_lots(edit recipe.days[if rng.chance(0.2) { day } else { rng.below(recipe.days.size) }], moved)
+}
+
+fn change_favorite(edit recipe: Recipe, yard: Yard, edit rng: Rng) {
+  (day, at) = any_batch(recipe, edit rng) else return
+  recipe.days[day].batches[at].favorites[rng.below(4)] = any_position(yard.bays.size, edit rng)
+}
+
+fn reorder_batches(edit recipe: Recipe, edit rng: Rng) {
+  (day, at) = any_batch(recipe, edit rng) else return
+  edit batches = recipe.days[day].batches
+  batch = batches.remove(at)
+  batches.insert(rng.below(batches.size + 1), batch)
+}
+
+// Gives a stretch of days one setup. That's often a neighbor's, which may save a change.
+fn change_setups(edit recipe: Recipe, yard: Yard, edit rng: Rng) {
+  first = rng.below(recipe.days.size)
+  last = if rng.chance(0.5) { first } else { rng.between(first, recipe.days.size - 1) }
+  setup = match rng.below(3) {
+    0 => none
+    1 if last + 1 < recipe.days.size => recipe.days[last + 1].setup
+    else => any_position(yard.setups.size, edit rng)
+  }
+
+  for day in first..=last { recipe.days[day].setup = setup }
+}
+
+fn move_day(edit recipe: Recipe, edit rng: Rng) {
+  (from, to) = (rng.below(recipe.days.size), rng.below(recipe.days.size))
+  if rng.chance(0.5) { return recipe.days.swap(from, to) }
+  day = recipe.days.remove(from)
+  recipe.days.insert(to, day)
+}
+
+// Lifts an order's allowance, or lowers it to leave stone for an order that's short.
+fn change_allowance(edit recipe: Recipe, outcome: Outcome, edit rng: Rng) {
+  ledger = outcome.plan.ledger
+  at = rng.below(recipe.allowances.size)
+  order = ledger.yard.orders[at]
+  rivals = outcome.plan.short_orders()
+    .filter(it => it != at and ledger.yard.orders[it].grade == order.grade)
+  edit allowance = recipe.allowances[at]
+  if rng.chance(0.7) and rng.choice(rivals) is some(rival) {
+    (delivered, needed) = (ledger.deliveries[at], ledger.owed(rival))
+    if delivered.mixed > 0 and not ledger.yard.orders[rival].needs_clean and rng.chance(0.5) {
+      allowance.mixed = max(0, delivered.mixed - needed)
+    } else {
+      allowance.clean = max(0, delivered.clean - needed)
+    }
+  } else {
+    allowance = Delivery { clean: order.tons, mixed: order.tons }
+  }
+}

@@ -1,0 +1,52 @@
+// What makes one plan better than another.
+import ../rules/plan { Plan }
+import ../rules/stone { Tons }
+import ./follow { Outcome }
+
+// Lower is better, and each field counts only when those above it are equal.
+pub data Score {
+  changes_over_limit: Int,
+  rush_short: Tons,
+  short: Tons,
+  screen_changes: Int,
+  effort: Int,
+}
+
+pub Score is Ordered
+
+pub fn Score.of(outcome: Outcome) -> Score {
+  ledger = outcome.plan.ledger
+  var rush_short: Tons = 0, short: Tons = 0
+  for at, order in ledger.yard.orders {
+    short += ledger.owed(at)
+    if order.is_rush { rush_short += ledger.owed(at) }
+  }
+
+  limit = ledger.yard.max_screen_changes else ledger.screen_changes
+  Score {
+    changes_over_limit: max(0, ledger.screen_changes - limit),
+    rush_short,
+    short,
+    screen_changes: ledger.screen_changes,
+    effort: effort(outcome.plan),
+  }
+}
+
+// Effort is counted in tons of rubble, since any that's crushed and not ordered piles up.
+fn effort(plan: Plan) -> Int {
+  plan.steps.sum(step => match step {
+    :crush(run) => 10 + run.lots * (if run.source is :pile(_) { 10 } else { 4 })
+    :fit(_) => 40
+    :load(_) => 1
+    :next_day => 0
+  })
+}
+
+// The score as one number, in tons short. The search is steered by this, since it has to be able to
+// give up a few tons for a while in order to save a change of screens.
+pub fn Score.cost(self) -> F64 {
+  shortfall = F64(@short.units + 10 * @rush_short.units) / 10.0
+  any_short = if @short > 0 { 15.0 } else { 0.0 }
+  changes = F64(25 * @screen_changes + 100_000 * @changes_over_limit)
+  shortfall + any_short + changes + F64(@effort) / 100.0
+}

@@ -1,0 +1,97 @@
+import ../example { example_yard }
+import ../rules/samples { order, small_yard, stock }
+import ../rules/yard { Order }
+
+const quick = Effort { rounds: 4, tries: 1000 }
+
+fn lots_from_piles(plan: Plan) -> Int {
+  plan.steps.sum(step => if step is :crush(run) and run.source is :pile(_) { run.lots } else { 0 })
+}
+
+test "it crushes no more than the orders need" {
+  plan = find_plan(Yard { ..small_yard(), orders: [order(1, 80, :clean, :coarse)] }, quick)
+  expect plan.tons_short() == 0 and lots_from_piles(plan) == 16
+}
+
+test "it uses stock before it crushes anything" {
+  var yard = Yard { ..small_yard(), orders: [order(1, 80, :mixed, :coarse)] }
+  yard.bays[2].opening = stock(90, :clean, :coarse)
+  plan = find_plan(yard, quick)
+  expect plan.tons_short() == 0 and not plan.steps.any(step => step is :crush(_) | :fit(_))
+}
+
+test "it crushes surplus coarse stone again when the bays would otherwise fill" {
+  // Rough alone would make 500 tons of coarse on the way, and the bays hold 400 in all.
+  plan = find_plan(Yard { ..small_yard(), orders: [order(1, 400, :clean, :medium)] }, quick)
+  expect plan.tons_short() == 0 and plan.ledger.screen_changes == 0
+  expect plan.steps.any(step => step is :crush(run) and run.source is :bay(_))
+}
+
+// Small stone needs screens B and the others need A, so making each order on its own day would take
+// three changes.
+fn alternating_yard() -> Yard {
+  Yard {
+    ..small_yard(),
+    orders: [
+      Order { ..order(1, 40, :clean, :medium), first_day: :monday, last_day: :monday },
+      Order { ..order(2, 35, :clean, :small), first_day: :tuesday, last_day: :tuesday },
+      Order { ..order(3, 50, :clean, :coarse), first_day: :thursday, last_day: :thursday },
+      Order { ..order(4, 35, :clean, :small), first_day: :friday, last_day: :friday },
+    ],
+  }
+}
+
+test "it makes stone ahead of time to save changing the screens" {
+  plan = find_plan(alternating_yard(), quick)
+  expect plan.tons_short() == 0 and plan.ledger.screen_changes == 1
+}
+
+test "it keeps to a limit on screen changes, though orders go short" {
+  plan = find_plan(Yard { ..alternating_yard(), max_screen_changes: 0 }, quick)
+  expect plan.tons_short() == 70 and plan.ledger.screen_changes == 0
+}
+
+test "a pin counts for more than the limit" {
+  var yard = Yard { ..alternating_yard(), max_screen_changes: 0 }
+  yard.shifts[1].pin = :setup(23)
+  plan = find_plan(yard, quick)
+  expect plan.tons_short() == 0 and plan.ledger.screen_changes == 1
+}
+
+test "a rush order is filled even if an earlier one has to go short" {
+  var yard = Yard { ..small_yard(), piles: [] }
+  yard.bays[0].opening = stock(100, :clean, :small)
+  yard.orders = [
+    Order { ..order(1, 80, :clean, :small), last_day: :monday },
+    Order { ..order(2, 70, :clean, :small), first_day: :friday, is_rush: true },
+  ]
+  expect find_plan(yard, quick).ledger.deliveries.map(it => it.clean) == [30, 70]
+}
+
+test "with only brick to crush, an order for clean concrete gets nothing" {
+  var yard = Yard {
+    ..small_yard(),
+    orders: [order(1, 50, :clean, :medium), order(2, 50, :mixed, :medium)],
+  }
+
+  yard.piles.retain(pile => pile.rubble == :brick)
+  expect find_plan(yard, quick).ledger.deliveries.map(it => it.tons()) == [0, 50]
+}
+
+test "the example's orders are all filled, with one change of screens" {
+  for seed in 0..5 {
+    plan = find_plan(example_yard(), Effort { rounds: 4, tries: 2000, seed })
+    expect plan.tons_short() == 0 and plan.ledger.screen_changes == 1
+  }
+}
+
+test "a yard that lacks piles, bays or setups still gets a plan" {
+  yard = Yard { ..small_yard(), orders: [order(1, 50, :clean, :medium)] }
+  for lacking in [
+    Yard { ..yard, piles: [] },
+    Yard { ..yard, bays: [] },
+    Yard { ..yard, setups: [] },
+  ] {
+    expect find_plan(lacking, quick).tons_short() == 50
+  }
+}
