@@ -1,4 +1,6 @@
 import ../example { example_yard }
+import ./audit
+import ./random_yards { random_yard }
 import ../rules/samples { order, small_yard, stock }
 import ../rules/yard { Order }
 
@@ -94,4 +96,14 @@ test "a yard that lacks piles, bays or setups still gets a plan" {
   ] {
     expect find_plan(lacking, quick).tons_short() == 50
   }
+}
+
+test "a plan for any yard passes a separate audit, which agrees with its figures" (seed: u32) {
+  yard = random_yard(seed)
+  plan = find_plan(yard, Effort { rounds: 1, tries: 150 })
+  model = audit.audit(yard, plan.steps)
+  expect model.delivered == plan.ledger.deliveries.map(delivery => delivery.tons().units)
+  expect model.rejects == plan.ledger.rejects.units
+  expect model.screen_changes == plan.ledger.screen_changes
+  expect model.day == 5
 }

@@ -1,0 +1,79 @@
+// Yards of all sorts, with odd weights, short days and pins.
+import random { Rng }
+import ../rules/stone { Day, Grade, Product, Quality, Weight }
+import ../rules/yard { Bay, Order, Pile, Rubble, Screens, Setup, Shift, Stock, Yard }
+import ../rules/yields { Yield }
+
+pub fn random_yard(seed: Int) -> Yard {
+  var rng = random.new(seed)
+  var yard = Yard { fitted: if rng.chance(0.8) { 0 } else { none } }
+  for id in 0..rng.between(1, 4) {
+    yard.piles.push(Pile {
+      id,
+      name: "Pile",
+      rubble: Rubble.all[rng.below(2)],
+      tons: any_weight(edit rng, 900),
+      arrives: Day.all[rng.below(3)],
+    })
+  }
+
+  for id in 0..rng.between(1, 8) { yard.bays.push(random_bay(id, edit rng)) }
+  for id in 0..rng.between(1, 4) { yard.setups.push(random_setup(id, edit rng)) }
+  for id in 0..rng.between(1, 8) { yard.orders.push(random_order(id, edit rng)) }
+  for edit shift in yard.shifts {
+    shift = Shift { hours: rng.between(0, 10) }
+    if rng.chance(0.2) { shift.pin = :setup(rng.below(yard.setups.size)) }
+    if rng.chance(0.1) { shift.pin = :idle }
+  }
+
+  yard
+}
+
+fn any_weight(edit rng: Rng, most: Int) -> Weight { Weight.units(rng.between(0, most * 10)) }
+
+fn random_bay(id: Int, edit rng: Rng) -> Bay {
+  capacity = any_weight(edit rng, 400)
+  product = Product { grade: Grade.all[rng.below(4)], quality: Quality.all[rng.below(2)] }
+  tons = if rng.chance(0.3) { min(capacity, any_weight(edit rng, 200)) } else { 0 }
+  Bay { id, name: "Bay", capacity, opening: Stock { product, tons } }
+}
+
+fn random_setup(id: Int, edit rng: Rng) -> Setup {
+  Setup {
+    id,
+    name: "Setup",
+    screens: Screens.all[rng.below(3)],
+    gap: rng.between(1, 3) * 20,
+    tons_an_hour: rng.between(20, 120),
+    concrete: random_yield(edit rng),
+    brick: random_yield(edit rng),
+    coarse: random_yield(edit rng),
+  }
+}
+
+fn random_yield(edit rng: Rng) -> Yield? {
+  if rng.chance(0.2) { return none }
+  var left = 100
+  var shares = List.filled_by(4, _ => {
+    share = if rng.chance(0.3) { 0 } else { rng.between(0, left) }
+    left -= share
+    share
+  })
+
+  rng.shuffle(edit shares)
+  Yield { fines: shares[0], small: shares[1], medium: shares[2], coarse: shares[3] }
+}
+
+fn random_order(id: Int, edit rng: Rng) -> Order {
+  first = rng.below(6)
+  Order {
+    id,
+    customer: "Customer",
+    grade: Grade.all[rng.below(4)],
+    needs_clean: rng.chance(0.5),
+    tons: any_weight(edit rng, 300),
+    first_day: Day.all[first],
+    last_day: Day.all[rng.between(first, 5)],
+    is_rush: rng.chance(0.2),
+  }
+}
