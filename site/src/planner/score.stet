@@ -14,12 +14,19 @@ pub data Score {
 
 pub Score is Ordered
 
-pub fn Score.of(outcome: Outcome) -> Score {
+// `usual` has each day's setup in the plan that's being replaced, and is empty if there was none.
+// The crew has seen that plan, so a day isn't moved for the sake of a few tons of rubble.
+pub fn Score.of(outcome: Outcome, usual: [Size?]) -> Score {
   ledger = outcome.plan.ledger
   var rush_short: Tons = 0, short: Tons = 0
   for at, order in ledger.yard.orders {
     short += ledger.owed(at)
     if order.is_rush { rush_short += ledger.owed(at) }
+  }
+
+  var days_moved = 0
+  for day, setup in usual {
+    if outcome.recipe.days[day].setup != setup { days_moved += 1 }
   }
 
   limit = ledger.yard.max_screen_changes else ledger.screen_changes
@@ -28,7 +35,7 @@ pub fn Score.of(outcome: Outcome) -> Score {
     rush_short,
     short,
     screen_changes: ledger.screen_changes,
-    effort: effort(outcome.plan),
+    effort: effort(outcome.plan) + 60 * days_moved,
   }
 }
 
@@ -43,10 +50,10 @@ fn effort(plan: Plan) -> Int {
 }
 
 // The score as one number, in tons short. The search is steered by this, since it has to be able to
-// give up a few tons for a while in order to save a change of screens.
-pub fn Score.cost(self) -> F64 {
+// give up a few tons for a while on its way to saving a change of screens.
+pub fn Score.cost(self, tons_a_change: Int) -> F64 {
   shortfall = F64(@short.units + 10 * @rush_short.units) / 10.0
   any_short = if @short > 0 { 15.0 } else { 0.0 }
-  changes = F64(25 * @screen_changes + 100_000 * @changes_over_limit)
+  changes = F64(tons_a_change * @screen_changes + 100_000 * @changes_over_limit)
   shortfall + any_short + changes + F64(@effort) / 100.0
 }

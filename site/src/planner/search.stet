@@ -6,53 +6,69 @@ import ../rules/yard { Yard }
 import ./follow { Outcome, Site }
 import ./moves
 import ./recipe { Recipe }
+import ./resume
 import ./score { Score }
 
 // How hard to look. The same yard, effort and seed always give the same plan.
 pub data Effort { rounds: Int, tries: Int, seed: Int = 0 }
 
+// A temperature is about how many tons a change to the recipe may lose and still be kept.
+data Round { hottest: F64, coldest: F64, tons_a_change: Int }
+
 data Candidate { outcome: Outcome, score: Score }
 
-type Search { site: Site, best: Candidate, rng: Rng }
+type Search { site: Site, usual: List<Size?>, best: Candidate, rng: Rng }
 
-pub fn find_plan(yard: Yard, effort: Effort) -> Plan {
+// The search starts from the `previous` plan, which may have been for a slightly different yard.
+pub fn find_plan(yard: Yard, effort: Effort, previous: Plan? = none) -> Plan {
   site = Site(Frozen.of(yard))
+  starts = if previous is some(plan) { resume.recipes(plan, yard) } else { [] }
+  usual = if starts.first() is some(start) { start.days.map(day => day.setup) } else { [] }
   outcome = site.follow(Recipe.idle(yard))
-  idle = Candidate { score: Score.of(outcome), outcome }
+  idle = Candidate { score: Score.of(outcome, usual), outcome }
   if yard.orders.is_empty() { return idle.outcome.plan }
 
-  var search = Search { site, best: idle, rng: random.new(effort.seed) }
+  var search = Search { site, usual, best: idle, rng: random.new(effort.seed) }
+  for start in starts { _ = search.try_recipe(start) }
   average_order = F64(yard.orders.sum(order => order.tons.units)) / 10.0 / F64(yard.orders.size)
+  hottest = max(average_order / 4.0, 10.0)
   for round in 0..effort.rounds {
     // Every other round starts afresh, in case the best so far is in a rut.
     start = if round % 2 == 0 { copy search.best } else { copy idle }
-    search.anneal(start, effort.tries, max(average_order / 4.0, 10.0), 1.0)
+
+    // Half the rounds hardly mind a change of screens, or they'd never make one for a small order.
+    tons_a_change = if round % 4 < 2 { 3 } else { 30 }
+    search.anneal(start, effort.tries, Round { hottest, coldest: 1.0, tons_a_change })
   }
 
   // A last, cold round trims what isn't needed.
-  search.anneal(copy search.best, effort.tries, 0.5, 0.02)
+  search.anneal(copy search.best, effort.tries, Round {
+    hottest: 0.5,
+    coldest: 0.02,
+    tons_a_change: 10,
+  })
+
   search.best.outcome.plan
 }
 
 fn Search.try_recipe(edit self, take recipe: Recipe) -> Candidate {
   outcome = @site.follow(recipe)
-  candidate = Candidate { score: Score.of(outcome), outcome }
+  candidate = Candidate { score: Score.of(outcome, @usual), outcome }
   if candidate.score < @best.score { @best = candidate }
   candidate
 }
 
-// The temperature is about how many tons a change may lose and still be kept.
-fn Search.anneal(edit self, take start: Candidate, tries: Int, hottest: F64, coldest: F64) {
+fn Search.anneal(edit self, take start: Candidate, tries: Int, round: Round) {
   var current = start, spent = 0
   while spent < tries {
-    temperature = hottest * (coldest / hottest).pow(F64(spent) / F64(tries))
+    temperature = round.hottest * (round.coldest / round.hottest).pow(F64(spent) / F64(tries))
 
     // A very long plan counts as several tries, so that an odd yard can't take minutes.
     spent += 1 + current.outcome.plan.steps.size / 100
     recipe = moves.vary(current.outcome, edit @rng)
     if recipe == current.outcome.recipe { continue }
     next = @try_recipe(recipe)
-    loss = next.score.cost() - current.score.cost()
+    loss = next.score.cost(round.tons_a_change) - current.score.cost(round.tons_a_change)
     if @rng.float() < (-loss / temperature).exp() { current = next }
   }
 }

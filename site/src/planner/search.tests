@@ -1,5 +1,6 @@
 import ../example { example_yard }
 import ./audit
+import ./recipe { Batch, Material }
 import ./random_yards { random_yard }
 import ../rules/samples { order, small_yard, stock }
 import ../rules/yard { Order }
@@ -106,4 +107,49 @@ test "a plan for any yard passes a separate audit, which agrees with its figures
   expect model.rejects == plan.ledger.rejects.units
   expect model.screen_changes == plan.ledger.screen_changes
   expect model.day == 5
+}
+
+fn standing(plan: Plan) -> (Int, Int, Int) {
+  rush = plan.short_orders().filter(at => plan.yard().orders[at].is_rush)
+  (rush.sum(at => plan.ledger.owed(at).units), plan.tons_short().units, plan.ledger.screen_changes)
+}
+
+test "replanning the same yard never gives a worse plan" (seed: u32) {
+  yard = random_yard(seed)
+  first = find_plan(yard, Effort { rounds: 1, tries: 150 })
+  again = find_plan(yard, Effort { rounds: 0, tries: 1, seed: 1 }, previous: first)
+  expect standing(again) <= standing(first)
+}
+
+test "a plan for one yard is a safe start for any other" (seed: u32, other: u32) {
+  first = find_plan(random_yard(seed), Effort { rounds: 1, tries: 60 })
+  yard = random_yard(other)
+  _ = audit.audit(yard, find_plan(yard, Effort { rounds: 1, tries: 60 }, previous: first).steps)
+}
+
+fn daily_setups(plan: Plan) -> List<Size?> {
+  resume.recipes(plan, plan.yard())[0].days.map(day => day.setup)
+}
+
+test "a small change to an order leaves the setups where they were" {
+  first = find_plan(example_yard(), quick)
+  var yard = example_yard()
+  yard.orders[0].tons -= 20
+  again = find_plan(yard, Effort { ..quick, seed: 1 }, previous: first)
+  expect daily_setups(again) == daily_setups(first)
+}
+
+test "it fills orders that are exactly what some random recipe delivers" {
+  seed = each(0..40)
+  var yard = random_yard(seed), rng = random.new(seed)
+  var recipe = Recipe.idle(yard)
+  for edit day in recipe.days {
+    day.setup = Size(rng.below(yard.setups.size))
+    day.batches = Material.all.map(material => Batch { material, lots: rng.below(20) })
+  }
+
+  known = Site(Frozen.of(yard)).follow(recipe).plan.ledger
+  for at, delivery in known.deliveries { yard.orders[at].tons = delivery.tons() }
+  plan = find_plan(yard, Effort { rounds: 8, tries: 2000 })
+  expect plan.tons_short() == 0 and plan.ledger.screen_changes <= known.screen_changes
 }

@@ -1,0 +1,51 @@
+// Turns the last plan back into a recipe, so that a replan starts from it.
+import ../rules/ledger { Delivery, Ledger }
+import ../rules/plan { Plan }
+import ../rules/steps { Run }
+import ../rules/yard { Yard }
+import ./recipe { Batch, Material, Recipe }
+
+// Returns the plan's recipe as it was, and the same with no stone kept back. `yard` may have
+// changed since the plan was made, so its bays, setups and orders are matched by id.
+pub fn recipes(previous: Plan, yard: Yard) -> List<Recipe> {
+  recipe = recipe_from(previous, yard)
+  [Recipe { ..recipe, allowances: allowances_from(previous, yard) }, recipe]
+}
+
+fn recipe_from(previous: Plan, yard: Yard) -> Recipe {
+  var recipe = Recipe.idle(yard), ledger = Ledger(previous.ledger.yard)
+  for step in previous.steps {
+    if step is :crush(run) {
+      recipe.days[Int(ledger.day)].batches.push(batch_for(run, ledger, yard))
+    }
+
+    ledger.apply(step) catch _ { panic("a plan's steps have all passed the ledger") }
+    if ledger.setup is some(at) {
+      recipe.days[Int(ledger.day)].setup = yard.setup_position(ledger.yard.setups[at].id)
+    }
+  }
+
+  recipe
+}
+
+fn batch_for(run: Run, before: Ledger, yard: Yard) -> Batch {
+  supply = before.supply(run.source) else panic("a plan's runs all have a supply")
+  material = Material.all.first_where(it => it.feed == supply.feed and it.quality == supply.quality)
+    else panic("every supply is a material")
+  conveyors = [run.conveyors.fines, run.conveyors.small, run.conveyors.medium, run.conveyors.coarse]
+  var batch = Batch { material, lots: run.lots }
+  for grade, bay in conveyors {
+    id = before.yard.bays[bay else continue].id
+    batch.favorites[grade] = yard.bays.find_where(it => it.id == id)
+  }
+
+  batch
+}
+
+// Allows each order just what it got before, which repeats any keeping back that the plan did.
+fn allowances_from(previous: Plan, yard: Yard) -> List<Delivery> {
+  yard.orders.map(order => match previous.yard().orders.find_where(it => it.id == order.id) {
+    some(at) => previous.ledger.deliveries[at]
+    none => Delivery { clean: order.tons, mixed: order.tons }
+  })
+}
