@@ -1,0 +1,27 @@
+// A short plan whose figures are easy to work out by hand.
+import ../rules/plan { Plan }
+import ../rules/samples { crush, load, order, small_yard }
+import ../rules/yard { Yard }
+
+// Monday:    100 t of concrete makes 40 t of medium in bay 1 and 50 t of coarse in bay 2, and 30 t
+//            of the medium is collected.
+// Tuesday:   after a change of gap, the coarse is crushed again into 40 t of medium and 10 t of
+//            coarse, and 50 t of medium is collected, which empties bay 1.
+// Wednesday: after a change of gap, 60 t of brick makes 30 t of medium in bay 1 and 18 t of coarse
+//            in bay 3.
+// Friday:    the screens are changed, and 10 t of the mixed coarse is collected.
+pub fn worked_plan() -> Plan {
+  yard = Yard {
+    ..small_yard(),
+    orders: [order(31, 80, :clean, :medium), order(32, 25, :mixed, :coarse)],
+  }
+
+  steps = [
+    crush(:pile(0), 10, 0, 1), load(0, 0, 30), :next_day,
+    :fit(1), crush(:bay(1), 5, 0, 1), load(0, 0, 50), :next_day,
+    :fit(0), crush(:pile(1), 6, 0, 2), :next_day,
+    :next_day,
+    :fit(2), load(1, 2, 10), :next_day,
+  ]
+  Plan.replay(Frozen.of(yard), steps) else panic("the worked plan keeps the rules")
+}
