@@ -89,6 +89,10 @@ pub data Level { tick: Int, tons: Tons }
 // A time during which a bay holds one product. Its level runs straight from each point to the next.
 pub data Spell { product: Product, levels: List<Level> }
 
+pub fn Spell.start(self) -> Int { @levels[0].tick }
+
+pub fn Spell.end(self) -> Int { @levels[@levels.size - 1].tick }
+
 pub fn Spell.peak(self) -> Tons { @levels.map(level => level.tons).max() else 0 }
 
 pub fn Timeline.spells(self, bay: Size) -> List<Spell> {

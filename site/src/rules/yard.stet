@@ -81,6 +81,9 @@ pub fn Order.accepts(self, product: Product) -> Bool {
   product.grade == @grade and (product.quality == :clean or not @needs_clean)
 }
 
+// Says what's wanted, as in "Clean small" or "Any small".
+pub fn Order.wanted(self) -> Text { "{if @needs_clean { "Clean" } else { "Any" }} {@grade.name}" }
+
 pub fn Order.is_open(self, day: Day) -> Bool { Int(@first_day) <= Int(day) <= Int(@last_day) }
 
 // What the manager has fixed for a day. A setup is named by its id.

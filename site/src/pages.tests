@@ -1,0 +1,23 @@
+// Opens the page with something already saved.
+import json
+import test_tabs { BrowserTab, becomes_true, css, open_blank_tab }
+import ./document { Document, Week }
+import ./report/worked_week { worked_plan }
+
+pub fn open_with(document: Document) -> BrowserTab {
+  tab = open_blank_tab()
+  tab.store(:local, "crusher", json.encode(document))
+  tab.visit("/")
+  wait_for_plan(tab)
+  tab
+}
+
+// The page then shows the plan that's described in report/worked_week.tests.
+pub fn open_worked_week() -> BrowserTab {
+  plan = worked_plan()
+  open_with(Document { yard: plan.yard(), planned: Week { yard: plan.yard(), steps: plan.steps } })
+}
+
+pub fn wait_for_plan(tab: BrowserTab) {
+  expect becomes_true(5s, () => tab.count(css("main[aria-busy=true]")) == 0)
+}

@@ -1,0 +1,12 @@
+// What the page asks of the planner. This module runs as Wasm, in a worker.
+import ../document { Week }
+import ../rules/yard { Yard }
+import ./search { Effort }
+
+// Takes about half a second.
+pub const usual_effort = Effort { rounds: 8, tries: 4000 }
+
+export fn plan_week(yard: Yard, previous: Week?, effort: Effort) -> Week {
+  start = if previous is some(week) { week.replay() } else { none }
+  Week { yard, steps: search.find_plan(yard, effort, previous: start).steps }
+}

@@ -1,0 +1,45 @@
+// Puts a plan's work into sentences.
+import ../rules/steps { Source }
+import ../rules/stone { weight }
+import ../rules/yard { Yard }
+import ./events { Work }
+
+pub fn describe(work: Work, yard: Yard) -> Text {
+  match work {
+    :change(change) => {
+      setup = yard.setups[change.setup]
+      screens = if change.changes_screens {
+        "Fit screens {setup.screens.label} and set"
+      } else {
+        "Set"
+      }
+
+      "{screens} the gap to {setup.gap} mm, for {setup.name}"
+    }
+    :crushing(run) if run.feed == :coarse =>
+      "Crush {weight(run.tons)} of coarse again, from {source_name(run.source, yard)}"
+    :crushing(run) =>
+      "Crush {weight(run.tons)} of {run.feed.name} from {source_name(run.source, yard)}"
+    :loading(load) => {
+      stone = "{weight(load.stock.tons)} of {load.stock.product.label().lower_ascii()}"
+      "Load {stone} from {yard.bays[load.bay].name} for {yard.orders[load.order].customer}"
+    }
+  }
+}
+
+fn source_name(source: Source, yard: Yard) -> Text {
+  match source {
+    :pile(at) => yard.piles[at].name
+    :bay(at) => yard.bays[at].name
+  }
+}
+
+pub fn duration(minutes: Int) -> Text {
+  match (minutes / 60, minutes % 60) {
+    (0, _) => "{minutes} min"
+    (hours, 0) => "{hours} h"
+    (hours, rest) => "{hours} h {rest} min"
+  }
+}
+
+expect [0, 59, 60, 135].map(duration) == ["0 min", "59 min", "1 h", "2 h 15 min"]

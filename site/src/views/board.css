@@ -1,0 +1,113 @@
+/* Every line has a label, a track that spans the week, and how the week ends. */
+.board {
+  --label-width: 14.5rem;
+  --outcome-width: 8.5rem;
+
+  overflow-x: auto;
+  border: 1px solid var(--border);
+  border-radius: var(--radius);
+  background: var(--card);
+}
+
+.rows { position: relative; min-width: 68rem }
+
+.line {
+  display: grid;
+  grid-template-columns: var(--label-width) 1fr var(--outcome-width);
+  min-height: 2.75rem;
+  border-top: 1px solid var(--border);
+}
+
+.line:first-child { border-top: 0 }
+
+h2 {
+  margin: 0;
+  padding: 0.3rem 1rem;
+  border-top: 1px solid var(--border);
+  background: var(--secondary);
+  color: var(--muted-foreground);
+  font-size: 0.72rem;
+  letter-spacing: 0.08em;
+  text-transform: uppercase;
+}
+
+.label, .outcome {
+  display: grid;
+  align-content: center;
+  min-width: 0;
+  padding: 0.15rem 1rem;
+  font-size: 0.88rem;
+  line-height: 1.3;
+}
+
+.label > * { overflow: hidden; text-overflow: ellipsis; white-space: nowrap }
+.outcome { justify-items: end; padding-inline: 0 1rem; text-align: end }
+strong { font-weight: 600 }
+small { color: var(--muted-foreground); font-size: 0.78rem }
+
+/* The lines between the days are the track's background. */
+.track {
+  position: relative;
+  min-width: 0;
+  border-inline-end: 1px solid var(--border);
+  background: linear-gradient(90deg, var(--border) 1px, transparent 1px) 0 0 / calc(100% / 6) 100%;
+}
+
+.by-day { display: grid; grid-template-columns: repeat(6, minmax(0, 1fr)) }
+.day { display: grid; gap: 0.25rem; padding: 0.5rem }
+
+.shift, .block { position: absolute; inset-block: 0.45rem; border-radius: 3px }
+.shift { background: var(--secondary) }
+
+.block {
+  display: grid;
+  place-content: center;
+  container-type: inline-size;
+  outline: 1px solid var(--card);
+  color: white;
+  font-size: 0.75rem;
+  font-weight: 600;
+}
+
+.block[data-kind="concrete"] { background: var(--concrete) }
+.block[data-kind="brick"] { background: var(--brick) }
+.block[data-kind="coarse"] { background: var(--again) }
+.block[data-kind="screens"] { background: var(--hazard) }
+.block[data-kind="gap"] { background: var(--machine) }
+
+.bay svg { position: absolute; inset: 2px 0 0; width: 100%; height: calc(100% - 2px) }
+polygon { fill: var(--stone) }
+
+.spell { position: absolute; inset-block: 0; container-type: inline-size }
+
+.spell span {
+  position: absolute;
+  top: 0.2rem;
+  left: 0.25rem;
+  padding: 0 0.3rem;
+  border-radius: 3px;
+  background: color-mix(in srgb, var(--card) 82%, transparent);
+  font-size: 0.7rem;
+  white-space: nowrap;
+}
+
+/* A label that doesn't fit is left to the tooltip. */
+@container (width < 1rem) { .block span { display: none } }
+@container (width < 1.7rem) { .block span { font-size: 0.62rem } }
+@container (width < 5.2rem) { .spell span { display: none } }
+
+.slot {
+  display: flex;
+  align-items: center;
+  justify-content: center;
+  gap: 0.35rem;
+  margin-block: 0.55rem;
+  font-size: 0.82rem;
+  font-weight: 600;
+}
+
+.slot.open { background: var(--success-soft); color: var(--success) }
+.short .slot.open { background: var(--destructive-soft); color: var(--destructive) }
+.slot.first { margin-left: 0.4rem; border-radius: 1rem 0 0 1rem }
+.slot.last { margin-right: 0.4rem; border-radius: 0 1rem 1rem 0 }
+.slot.first.last { border-radius: 1rem }
