@@ -6,26 +6,26 @@ import ./rules/yields { Percent, Yield }
 pub fn example_yard() -> Yard {
   Yard {
     piles: [
-      Pile { id: 1, name: "Car park slab", rubble: :concrete, tons: 1400 },
+      Pile { id: 1, name: "Car park slab", rubble: :concrete, tons: 1100 },
       Pile { id: 2, name: "Mill walls", rubble: :brick, tons: 1100 },
-      Pile { id: 3, name: "Bridge deck", rubble: :concrete, tons: 900, arrives: :wednesday },
+      Pile { id: 3, name: "Bridge deck", rubble: :concrete, tons: 800, arrives: :wednesday },
     ],
     bays: [
-      Bay { id: 11, name: "Bay 1", capacity: 400, opening: stock(160, :clean, :coarse) },
-      Bay { id: 12, name: "Bay 2", capacity: 400 },
-      Bay { id: 13, name: "Bay 3", capacity: 300, opening: stock(90, :mixed, :medium) },
-      Bay { id: 14, name: "Bay 4", capacity: 300 },
-      Bay { id: 15, name: "Bay 5", capacity: 250 },
-      Bay { id: 16, name: "Bay 6", capacity: 250, opening: stock(40, :clean, :fines) },
-      Bay { id: 17, name: "Bay 7", capacity: 200 },
+      Bay { id: 11, name: "Bay 1", capacity: 300, opening: stock(160, :clean, :coarse) },
+      Bay { id: 12, name: "Bay 2", capacity: 300 },
+      Bay { id: 13, name: "Bay 3", capacity: 250, opening: stock(90, :mixed, :medium) },
+      Bay { id: 14, name: "Bay 4", capacity: 250 },
+      Bay { id: 15, name: "Bay 5", capacity: 200 },
+      Bay { id: 16, name: "Bay 6", capacity: 200, opening: stock(40, :clean, :fines) },
+      Bay { id: 17, name: "Bay 7", capacity: 150 },
     ],
     setups: example_setups(),
     orders: [
-      order(31, "Harbor Roads", 320, :mixed, :coarse, :monday, :tuesday),
-      order(32, "Okafor Paving", 260, :mixed, :medium, :monday, :wednesday),
-      order(33, "Northside Drainage", 380, :clean, :medium, :tuesday, :thursday),
+      order(31, "Harbor Roads", 300, :mixed, :coarse, :tuesday, :tuesday),
+      order(32, "Okafor Paving", 280, :mixed, :medium, :tuesday, :wednesday),
+      order(33, "Northside Drainage", 320, :clean, :medium, :wednesday, :thursday),
       order(34, "Fenwick Landscapes", 120, :mixed, :fines, :wednesday, :thursday),
-      order(35, "Castle Ready-Mix", 520, :clean, :small, :thursday, :friday),
+      order(35, "Castle Ready-Mix", 440, :clean, :small, :thursday, :friday),
       order(36, "Lindqvist Blocks", 240, :clean, :fines, :friday, :saturday),
       order(37, "Moor Farm", 150, :mixed, :small, :saturday, :saturday),
     ],

@@ -1,6 +1,8 @@
 // What makes one plan better than another.
 import ../rules/plan { Plan }
+import ../rules/steps { Source }
 import ../rules/stone { Tons }
+import ../rules/yard { Yard }
 import ./follow { Outcome }
 
 // Lower is better, and each field counts only when those above it are equal.
@@ -42,11 +44,17 @@ pub fn Score.of(outcome: Outcome, usual: [Size?]) -> Score {
 // Effort is counted in tons of rubble, since any that's crushed and not ordered piles up.
 fn effort(plan: Plan) -> Int {
   plan.steps.sum(step => match step {
-    :crush(run) => 10 + run.lots * (if run.source is :pile(_) { 10 } else { 4 })
+    :crush(run) => 20 + run.lots * effort_of_lot(run.source, plan.yard())
     :fit(_) => 40
     :load(_) => 1
     :next_day => 0
   })
+}
+
+// Concrete is the only source of clean stone, so brick is used first wherever it will do.
+fn effort_of_lot(source: Source, yard: Yard) -> Int {
+  :pile(at) = source else return 4
+  if yard.piles[at].rubble == :concrete { 10 } else { 6 }
 }
 
 // The score as one number, in tons short. The search is steered by this, since it has to be able to

@@ -16,6 +16,11 @@ test "it crushes no more than the orders need" {
   expect plan.tons_short() == 0 and lots_from_piles(plan) == 16
 }
 
+test "it saves the concrete when brick will do" {
+  plan = find_plan(Yard { ..small_yard(), orders: [order(1, 50, :mixed, :medium)] }, quick)
+  expect plan.tons_short() == 0 and plan.ledger.piles.map(pile => pile.tons) == [1000, 400, 200]
+}
+
 test "it uses stock before it crushes anything" {
   var yard = Yard { ..small_yard(), orders: [order(1, 80, :mixed, :coarse)] }
   yard.bays[2].opening = stock(90, :clean, :coarse)
