@@ -45,6 +45,13 @@ main {
   padding: 0.75rem 1.25rem 3rem;
 }
 
+.tools { display: flex; margin-inline-start: auto }
+.overview { display: grid; grid-template-columns: minmax(0, 1fr) auto; gap: 0.75rem }
+
+@media (width < 64rem) {
+  .overview { grid-template-columns: minmax(0, 1fr) }
+}
+
 /* Stone. Whatever names a product gets its color as --stone. */
 
 [data-grade="fines"] { --clean: #b4cfe3; --mixed: #f2c9a8 }

@@ -1,15 +1,31 @@
 // The yard and its plan, which are saved in the browser. The plan follows every change by itself.
 import storage
 import worker
-import ./document { Document }
+import extra/undo
+import widgets/toasts
+import ./document { Document, Week }
 import ./example { example_yard }
 import ./planner/planner
+import ./planner/search { Effort }
+import ./report/standing { Standing }
 import ./report/timeline { Timeline }
 import ./rules/plan { Plan }
+import ./rules/yard { Yard }
 
-live store = storage.slot("crusher", Document { yard: example_yard() })
+live store =
+  storage.slot("crusher", Document { yard: example_yard() }, on.outside_change: hear_other_tab())
+
+var history = undo.History<Document>.new(100)
+
+// The yard as this tab last left it.
+var own_yard: Yard? = none
+
+// How the plan stood before the latest change, to show what that change has cost.
+pub var before: Standing? = none
 
 pub live yard = @store.value.yard
+pub live can_undo = @history.can_undo()
+pub live can_redo = @history.can_redo()
 
 live planned = @store.value.planned
 live replayed = if @planned is some(week) { week.replay() } else { none }
@@ -24,8 +40,60 @@ task keep_planned {
   run while @is_out_of_date
   restart on @yard
 
-  (current, previous) = (@yard, @planned)
-  week = await worker.run(() => planner.plan_week(current, previous, planner.usual_effort))
-    else panic("the planner couldn't be loaded")
+  week = await plan_in_worker(planner.usual_effort)
   @store.change(document => if document.yard == week.yard { document.planned = copy week })
+}
+
+fn plan_in_worker(effort: Effort) -> Week {
+  (current, previous) = (@yard, @planned)
+  await worker.run(() => planner.plan_week(current, previous, effort))
+    else panic("the planner couldn't be loaded")
+}
+
+// Searches for longer than usual, and along other paths.
+pub action replan() {
+  skip if running
+
+  week = await plan_in_worker(Effort { ..planner.long_effort, seed: Random.below(1_000_000) })
+  if week.yard != @yard { return }
+  was = Standing.of(@plan)
+  if week == @planned { return toasts.show("No better plan turned up.") }
+  change_document(document => document.planned = copy week)
+  toasts.show(Standing.of(@plan).news_since(was), kind: :success)
+}
+
+pub fn change(make_change: pure fn(edit Yard)) {
+  change_document(document => make_change(edit document.yard))
+}
+
+// Makes a change as one step that can be undone.
+fn change_document(make_change: pure fn(edit Document)) {
+  previous = copy @store.value
+  standing = if @is_out_of_date { @before } else { Standing.of(@plan) }
+  @store.change(document => make_change(edit document))
+  if @store.value == previous { return }
+  @history.record(previous)
+  (@before, @own_yard) = (standing, @yard)
+}
+
+pub fn undo_change() {
+  var document = copy @store.value
+  if @history.undo(edit document) { go_back_to(document) }
+}
+
+pub fn redo_change() {
+  var document = copy @store.value
+  if @history.redo(edit document) { go_back_to(document) }
+}
+
+fn go_back_to(document: Document) {
+  @store.set(document)
+  (@before, @own_yard) = (none, document.yard)
+}
+
+// Undo mustn't erase another tab's work. But that tab may only have finished planning first.
+fn hear_other_tab() {
+  if @own_yard == @yard { return }
+  @history.clear()
+  @before = none
 }

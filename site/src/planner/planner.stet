@@ -6,6 +6,8 @@ import ./search { Effort }
 // Takes about half a second.
 pub const usual_effort = Effort { rounds: 8, tries: 4000 }
 
+pub const long_effort = Effort { rounds: 24, tries: 6000 }
+
 export fn plan_week(yard: Yard, previous: Week?, effort: Effort) -> Week {
   start = if previous is some(week) { week.replay() } else { none }
   Week { yard, steps: search.find_plan(yard, effort, previous: start).steps }

@@ -41,6 +41,7 @@ h2 {
 }
 
 .label > * { overflow: hidden; text-overflow: ellipsis; white-space: nowrap }
+.order .label { grid-template-columns: auto minmax(0, 1fr); column-gap: 0.4rem; padding-inline: 0.5rem }
 .outcome { justify-items: end; padding-inline: 0 1rem; text-align: end }
 strong { font-weight: 600 }
 small { color: var(--muted-foreground); font-size: 0.78rem }
@@ -54,7 +55,7 @@ small { color: var(--muted-foreground); font-size: 0.78rem }
 }
 
 .by-day { display: grid; grid-template-columns: repeat(6, minmax(0, 1fr)) }
-.day { display: grid; gap: 0.25rem; padding: 0.5rem }
+.day { display: grid; align-content: start; gap: 0.25rem; padding: 0.5rem; font-size: 0.88rem }
 
 .shift, .block { position: absolute; inset-block: 0.45rem; border-radius: 3px }
 .shift { background: var(--secondary) }

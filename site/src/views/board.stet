@@ -6,7 +6,8 @@ import ../report/words
 import ../rules/stone { Day, Tons, figure, weight }
 import ../rules/yard { Bay, Order }
 import ../state
-import ./parts { ProductTag, ScreensBadge, WantedTag }
+import ./parts { ProductTag, WantedTag }
+import ./pins { DayPin, RushPin }
 
 pub view Board() {
   live yard = state.plan.yard()
@@ -27,21 +28,11 @@ view DaysRow() {
   <div class="line days">
     <div class="label"></div>
     <div class="track by-day">
-      for day in Day.all { <DayHeading day={day}/> }
+      for day in Day.all {
+        <div class="day"><strong>{day.label}</strong><DayPin day={day}/></div>
+      }
     </div>
     <div class="outcome"></div>
-  </div>
-}
-
-view DayHeading(day: Day) {
-  live setup = events.setup_on(state.plan, state.timeline.events, day)
-
-  <div class="day">
-    <strong>{day.label}</strong>
-    if @setup is some(at) {
-      fitted = state.plan.yard().setups[at]
-      <span><ScreensBadge screens={fitted.screens}/>{fitted.name}</span>
-    }
   </div>
 }
 
@@ -149,6 +140,7 @@ view OrderRow(at: Size, order: Order) {
 
   <div class="line order" class.short={@owed > 0}>
     <div class="label">
+      <RushPin id={order.id} customer={order.customer}/>
       <strong>{order.customer}</strong>
       <small>"{weight(order.tons)} " <WantedTag order={order}/></small>
     </div>
