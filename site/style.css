@@ -81,14 +81,15 @@ main {
   width: 1.3rem;
   height: 1.3rem;
   border-radius: 4px;
+  background: var(--screens);
   color: #2b2722;
   font-size: 0.75rem;
   font-weight: 700;
 }
 
-[data-screens="a"] { background: #f7cf6b }
-[data-screens="b"] { background: #8fd6bd }
-[data-screens="c"] { background: #e9b3dc }
-[data-screens="d"] { background: #c3dd85 }
-[data-screens="e"] { background: #bdb8f2 }
-[data-screens="f"] { background: #d6d0c7 }
+[data-screens="a"] { --screens: #f7cf6b }
+[data-screens="b"] { --screens: #8fd6bd }
+[data-screens="c"] { --screens: #e9b3dc }
+[data-screens="d"] { --screens: #c3dd85 }
+[data-screens="e"] { --screens: #bdb8f2 }
+[data-screens="f"] { --screens: #d6d0c7 }

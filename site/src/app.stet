@@ -7,6 +7,7 @@ import widgets/tooltips
 import ./state
 import ./views/board { Board }
 import ./views/pins { ReplanControls }
+import ./views/scene { Scene }
 import ./views/summary { Summary }
 
 const config = site.Config { base: "./", wasm: ["site/src/planner/planner"] }
@@ -37,6 +38,7 @@ view Page() {
     <main aria-busy={state.is_out_of_date}>
       if state.has_plan {
         <div class="overview"><Summary/><ReplanControls/></div>
+        <Scene/>
         <Board/>
       } else {
         <p class="empty" role="status"><span class="spinner"></span>"Planning the week…"</p>

@@ -112,3 +112,14 @@ polygon { fill: var(--stone) }
 .slot.first { margin-left: 0.4rem; border-radius: 1rem 0 0 1rem }
 .slot.last { margin-right: 0.4rem; border-radius: 0 1rem 1rem 0 }
 .slot.first.last { border-radius: 1rem }
+
+/* The slider overhangs the tracks by half its thumb, so that the thumb sits on the playhead. */
+.play input { align-self: center; width: calc(100% + 1rem); margin-inline: -0.5rem; accent-color: var(--machine) }
+
+.over-tracks {
+  position: absolute;
+  inset: 7.4rem var(--outcome-width) 0 var(--label-width);
+  pointer-events: none;
+}
+
+.playhead { position: absolute; inset-block: 0; width: 2px; margin-left: -1px; background: var(--machine) }

@@ -1,5 +1,6 @@
 // The week as a chart, with a row for the crusher, each bay and each order.
 import icons { Icon }
+import ../playback
 import ../report/events { Event }
 import ../report/timeline { Spell, Timeline, clock }
 import ../report/words
@@ -14,14 +15,41 @@ pub view Board() {
 
   <section class="board" aria-label="The week">
     <div class="rows">
+      <PlayRow/>
       <DaysRow/>
       <CrusherRow/>
       <h2>"Bays"</h2>
       for at, bay in @yard.bays { <BayRow at={at} bay={bay}/> }
       <h2>"Orders"</h2>
       for at, order in @yard.orders { <OrderRow at={at} order={order}/> }
+      <div class="over-tracks">
+        <div class="playhead" style.left="{state.timeline.percent(playback.tick)}%"></div>
+      </div>
     </div>
   </section>
+}
+
+view PlayRow() {
+  <div class="line play">
+    <div class="label">
+      <button
+        class="small"
+        on.click={if playback.is_playing { playback.pause() } else { playback.play() }}
+      >
+        <Icon name={if playback.is_playing { icons.pause } else { icons.play }}/>
+        if playback.is_playing { "Pause" } else { "Play the week" }
+      </button>
+    </div>
+    <input
+      type="range"
+      aria-label="Time in the week"
+      aria-valuetext="{playback.snapshot.day.label} {clock(playback.snapshot.minute)}"
+      min="0"
+      max={state.timeline.last_tick()}
+      value={playback.tick}
+      on.input={playback.go_to(value)}
+    />
+  </div>
 }
 
 view DaysRow() {
@@ -85,7 +113,7 @@ view Block(happening: Event) {
 
 view BayRow(at: Size, bay: Bay) {
   live spells = state.timeline.spells(at)
-  live closing = state.plan.ledger.stocks.get(at) else bay.opening
+  live closing = state.plan.ledger.stocks[at]
 
   <div class="line bay">
     <div class="label">
