@@ -36,7 +36,7 @@ body { background: var(--sidebar); font-variant-numeric: tabular-nums }
   color: #2b2722;
 }
 
-main {
+.tab-panel {
   display: grid;
   grid-template-columns: minmax(0, 1fr);
   gap: 0.75rem;
@@ -51,6 +51,27 @@ main {
 @media (width < 64rem) {
   .overview { grid-template-columns: minmax(0, 1fr) }
 }
+
+/* Lists and their forms */
+
+.panel {
+  display: grid;
+  grid-template-columns: minmax(0, 1fr);
+  align-content: start;
+  gap: 0.9rem;
+  padding: 1.1rem 1.25rem 1.25rem;
+  border: 1px solid var(--border);
+  border-radius: var(--radius);
+  background: var(--card);
+}
+
+.panel > header { display: flex; flex-wrap: wrap; align-items: start; justify-content: space-between; gap: 0.5rem 1rem }
+.panel hgroup { flex: 1 1 14rem }
+.panel h2 { margin: 0; font-size: 1.1rem }
+.panel hgroup p { margin: 0.15rem 0 0; color: var(--muted-foreground); font-size: 0.88rem }
+
+.row-buttons { display: flex; justify-content: end }
+.pair { display: grid; grid-template-columns: repeat(2, minmax(0, 1fr)); align-items: start; gap: 1rem }
 
 /* Stone. Whatever names a product gets its color as --stone. */
 

@@ -2,13 +2,13 @@
 import icons { Icon }
 import site
 import widgets/shortcuts
+import widgets/tabs
 import widgets/toasts
 import widgets/tooltips
+import ./navigation { Tab }
 import ./state
-import ./views/board { Board }
-import ./views/pins { ReplanControls }
-import ./views/scene { Scene }
-import ./views/summary { Summary }
+import ./views/orders { Orders }
+import ./views/plan_tab { PlanTab }
 
 const config = site.Config { base: "./", wasm: ["site/src/planner/planner"] }
 
@@ -33,16 +33,24 @@ view Page() {
   <div class="app" on.keydown={press(event)}>
     <header class="top-bar">
       <h1><Icon name={icons.mountain}/>"Rubble Crusher Run Plan"</h1>
+      <tabs.Tabs
+        id="tabs"
+        aria-label="Parts of the page"
+        items={Tab.all}
+        selected={navigation.current}
+        on.select={navigation.open(value)}
+      >
+        view label(tab) { {tab.label} }
+      </tabs.Tabs>
       <UndoButtons/>
     </header>
     <main aria-busy={state.is_out_of_date}>
-      if state.has_plan {
-        <div class="overview"><Summary/><ReplanControls/></div>
-        <Scene/>
-        <Board/>
-      } else {
-        <p class="empty" role="status"><span class="spinner"></span>"Planning the week…"</p>
-      }
+      <tabs.Panel id="tabs" class="tab-panel">
+        match navigation.current {
+          :plan => <PlanTab/>
+          :orders => <Orders/>
+        }
+      </tabs.Panel>
     </main>
     <tooltips.Tooltips/>
     <toasts.ToastList/>

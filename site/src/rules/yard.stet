@@ -1,7 +1,10 @@
 // All that the yard manager enters: his piles, bays, setups, orders and working week.
+import fields { Fields }
 import json { Json }
 import ./stone { Day, Grade, Product, Quality, Tons, Weight }
 import ./yields { Yield }
+
+pub type Name = Text where not it.is_blank(), "Enter a name."
 
 // What the crusher is fed. Coarse stone comes from a bay, and the others from a pile of rubble.
 pub table Feed | label: Str {
@@ -16,7 +19,7 @@ pub table Rubble | label: Str | feed: Feed | quality: Quality {
 }
 
 // A pile can be crushed from the morning of the day that it arrives.
-pub data Pile { key id: Int, name: Text, rubble: Rubble, tons: Weight, arrives: Day = :monday }
+pub data Pile { key id: Int, name: Name, rubble: Rubble, tons: Weight, arrives: Day = :monday }
 
 // What's in a bay. At zero tons the bay is empty, and its product means nothing.
 pub data Stock { product: Product, tons: Tons }
@@ -29,7 +32,7 @@ pub fn Stock.tons_of(self, product: Product) -> Tons {
 
 pub fn Stock.can_take(self, product: Product) -> Bool { @tons == 0 or @product == product }
 
-pub data Bay { key id: Int, name: Text, capacity: Weight, opening: Stock = no_stock }
+pub data Bay { key id: Int, name: Name, capacity: Weight, opening: Stock = no_stock }
   where 0 <= opening.tons <= capacity, "That's more than the bay holds."
 
 // The sets of screens that the yard owns. Swapping one for another is the slow part of a change.
@@ -48,7 +51,7 @@ pub type Rate = Int where 1 <= it <= 2000, "Enter from 1 to 2,000 tons an hour."
 // One way to set the machine up. It's never given a feed whose yield hasn't been measured.
 pub data Setup {
   key id: Int,
-  name: Text,
+  name: Name,
   screens: Screens,
   gap: Gap,
   tons_an_hour: Rate,
@@ -68,7 +71,7 @@ pub fn Setup.yield_of(self, feed: Feed) -> Yield? {
 // An order can be collected on any of its days, and in several loads.
 pub data Order {
   key id: Int,
-  customer: Text,
+  customer: Name,
   grade: Grade,
   needs_clean: Bool,
   tons: Weight,
@@ -83,6 +86,10 @@ pub fn Order.accepts(self, product: Product) -> Bool {
 
 // Says what's wanted, as in "Clean small" or "Any small".
 pub fn Order.wanted(self) -> Text { "{if @needs_clean { "Clean" } else { "Any" }} {@grade.name}" }
+
+pub fn Order.days(self) -> Text {
+  if @first_day == @last_day { @first_day.label } else { "{@first_day.short} to {@last_day.short}" }
+}
 
 pub fn Order.is_open(self, day: Day) -> Bool { Int(@first_day) <= Int(day) <= Int(@last_day) }
 
@@ -121,6 +128,8 @@ pub Order is Json
 pub Pin is Json
 pub Shift is Json
 pub Yard is Json
+
+pub Order is Fields
 
 pub fn Yard.shift(self, day: Day) -> Shift { @shifts[Int(day)] }
 

@@ -7,7 +7,7 @@ import ../report/words
 import ../rules/stone { Day, Tons, figure, weight }
 import ../rules/yard { Bay, Order }
 import ../state
-import ./parts { ProductTag, WantedTag }
+import ./parts { FillBadge, ProductTag, WantedTag }
 import ./pins { DayPin, RushPin }
 
 pub view Board() {
@@ -189,11 +189,7 @@ view OrderRow(at: Size, order: Order) {
       }
     </div>
     <div class="outcome">
-      if @owed > 0 {
-        <span class="badge danger">"{weight(@owed)} short"</span>
-      } else {
-        <span class="badge success">"Filled"</span>
-      }
+      <FillBadge owed={@owed}/>
     </div>
   </div>
 }

@@ -1,5 +1,5 @@
 // Small pieces that several screens share.
-import ../rules/stone { Product }
+import ../rules/stone { Product, Tons, weight }
 import ../rules/yard { Order, Screens }
 
 // Clean stone is blue and mixed stone is brick red. The coarser it is, the darker.
@@ -28,4 +28,12 @@ pub view ScreensBadge(screens: Screens) {
   <span class="screens" data-screens={screens} data-tip="Screens {screens.label}">
     {screens.label}
   </span>
+}
+
+pub view FillBadge(owed: Tons) {
+  if owed > 0 {
+    <span class="badge danger">"{weight(owed)} short"</span>
+  } else {
+    <span class="badge success">"Filled"</span>
+  }
 }

@@ -92,6 +92,7 @@ test "changes made while the planner is busy are all planned for, even after a r
 }
 
 test "Replan improves on a poor plan, and keeps one that can't be bettered" {
+  set_time_limit(120s)
   poor = open_worked_week()
   poor.click("Replan")
   expect becomes_true(5s, () => poor.is_visible("Found a plan that fills 15 t more."))

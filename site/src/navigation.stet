@@ -1,0 +1,9 @@
+// Which of the page's tabs is open.
+pub table Tab | label: Str {
+  plan        | "Plan"
+  orders      | "Orders"
+}
+
+pub var current = Tab.plan
+
+pub fn open(tab: Tab) { @current = tab }

@@ -1,0 +1,19 @@
+// Adding, changing and removing the things in a yard.
+import ./yard { Order, Yard }
+
+// The id that a form gives to something that isn't in the yard yet.
+pub const new_id = 0
+
+fn unused_id(ids: [Int]) -> Int {
+  claim result > new_id and not ids.has(result)
+
+  max(ids.max() else new_id, new_id) + 1
+}
+
+// Each `put` replaces the item that has the same id, or else adds it with an id of its own.
+pub fn put_order(edit yard: Yard, order: Order) {
+  match yard.orders.find_where(it => it.id == order.id) {
+    some(at) => yard.orders[at] = order
+    none => yard.orders.push(Order { ..order, id: unused_id(yard.orders.map(it => it.id)) })
+  }
+}
