@@ -70,6 +70,7 @@ body { background: var(--sidebar); font-variant-numeric: tabular-nums }
 .panel h2 { margin: 0; font-size: 1.1rem }
 .panel hgroup p { margin: 0.15rem 0 0; color: var(--muted-foreground); font-size: 0.88rem }
 
+.side-by-side { display: grid; grid-template-columns: repeat(auto-fit, minmax(min(36rem, 100%), 1fr)); align-items: start; gap: 0.75rem }
 .row-buttons { display: flex; justify-content: end }
 .pair { display: grid; grid-template-columns: repeat(2, minmax(0, 1fr)); align-items: start; gap: 1rem }
 
@@ -81,6 +82,10 @@ body { background: var(--sidebar); font-variant-numeric: tabular-nums }
 [data-grade="coarse"] { --clean: #3f6490; --mixed: #a84c2d }
 [data-quality="clean"] { --stone: var(--clean) }
 [data-quality="mixed"] { --stone: var(--mixed) }
+
+[data-feed="concrete"] { --stone: var(--concrete) }
+[data-feed="brick"] { --stone: var(--brick) }
+[data-feed="coarse"] { --stone: var(--again) }
 
 .product { white-space: nowrap }
 

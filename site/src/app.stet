@@ -7,7 +7,9 @@ import widgets/toasts
 import widgets/tooltips
 import ./navigation { Tab }
 import ./state
+import ./views/bays { Bays }
 import ./views/orders { Orders }
+import ./views/piles { Piles }
 import ./views/plan_tab { PlanTab }
 
 const config = site.Config { base: "./", wasm: ["site/src/planner/planner"] }
@@ -49,6 +51,7 @@ view Page() {
         match navigation.current {
           :plan => <PlanTab/>
           :orders => <Orders/>
+          :stock => <div class="side-by-side"><Piles/><Bays/></div>
         }
       </tabs.Panel>
     </main>

@@ -2,6 +2,7 @@
 pub table Tab | label: Str {
   plan        | "Plan"
   orders      | "Orders"
+  stock       | "Piles and bays"
 }
 
 pub var current = Tab.plan

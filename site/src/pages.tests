@@ -21,3 +21,11 @@ pub fn open_worked_week() -> BrowserTab {
 pub fn wait_for_plan(tab: BrowserTab) {
   expect becomes_true(5s, () => tab.count(css("main[aria-busy=true]")) == 0)
 }
+
+// Returns what's in each row of a table, without the cells that have only buttons.
+pub fn rows(tab: BrowserTab, table: Str) -> List<List<Text>> {
+  within = "table[aria-label='{table}']"
+  cells = tab.texts(css("{within} tbody td"))
+  rows_of_cells = cells.chunks(tab.count(css("{within} thead th"))).list()
+  rows_of_cells.map(row => row.filter(text => not text.is_empty()))
+}

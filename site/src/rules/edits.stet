@@ -1,5 +1,5 @@
 // Adding, changing and removing the things in a yard.
-import ./yard { Order, Yard }
+import ./yard { Bay, Order, Pile, Yard }
 
 // The id that a form gives to something that isn't in the yard yet.
 pub const new_id = 0
@@ -16,4 +16,24 @@ pub fn put_order(edit yard: Yard, order: Order) {
     some(at) => yard.orders[at] = order
     none => yard.orders.push(Order { ..order, id: unused_id(yard.orders.map(it => it.id)) })
   }
+}
+
+pub fn put_pile(edit yard: Yard, pile: Pile) {
+  match yard.piles.find_where(it => it.id == pile.id) {
+    some(at) => yard.piles[at] = pile
+    none => yard.piles.push(Pile { ..pile, id: unused_id(yard.piles.map(it => it.id)) })
+  }
+}
+
+pub fn put_bay(edit yard: Yard, bay: Bay) {
+  match yard.bays.find_where(it => it.id == bay.id) {
+    some(at) => yard.bays[at] = bay
+    none => yard.bays.push(Bay { ..bay, id: unused_id(yard.bays.map(it => it.id)) })
+  }
+}
+
+pub fn name_for_bay(yard: Yard) -> Text {
+  var number = yard.bays.size + 1
+  while yard.bays.any(bay => bay.name == "Bay {number}") { number += 1 }
+  "Bay {number}"
 }

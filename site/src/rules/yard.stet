@@ -33,7 +33,7 @@ pub fn Stock.tons_of(self, product: Product) -> Tons {
 pub fn Stock.can_take(self, product: Product) -> Bool { @tons == 0 or @product == product }
 
 pub data Bay { key id: Int, name: Name, capacity: Weight, opening: Stock = no_stock }
-  where 0 <= opening.tons <= capacity, "That's more than the bay holds."
+  where 0 <= opening.tons <= capacity, "The tons in it have to be from 0 to what it holds."
 
 // The sets of screens that the yard owns. Swapping one for another is the slow part of a change.
 pub table Screens | label: Str {
@@ -129,6 +129,8 @@ pub Pin is Json
 pub Shift is Json
 pub Yard is Json
 
+pub Pile is Fields
+pub Bay is Fields
 pub Order is Fields
 
 pub fn Yard.shift(self, day: Day) -> Shift { @shifts[Int(day)] }

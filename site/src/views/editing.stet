@@ -2,7 +2,7 @@
 import icons { Icon }
 import widgets/dialog
 import widgets/toasts
-import ../rules/stone { Day }
+import ../rules/stone { Day, Grade }
 import ../rules/yard { Yard }
 import ../state
 
@@ -50,6 +50,10 @@ pub view FormButtons(on.cancel) {
 
 pub view DayOptions() {
   for day in Day.all { <option value={day.name}>{day.label}</option> }
+}
+
+pub view GradeOptions() {
+  for grade in Grade.all { <option value={grade.name}>{grade.label}</option> }
 }
 
 pub fn remove(name: Str, take_out: pure fn(edit Yard)) {

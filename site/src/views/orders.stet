@@ -4,7 +4,7 @@ import ../rules/edits
 import ../rules/stone { Day, Grade, weight }
 import ../rules/yard { Order }
 import ../state
-import ./editing { DayOptions, FormButtons, FormDialog, ListSection, RowButtons }
+import ./editing { DayOptions, FormButtons, FormDialog, GradeOptions, ListSection, RowButtons }
 import ./parts { FillBadge, WantedTag }
 import ./pins { RushPin }
 
@@ -84,7 +84,7 @@ pub view OrderForm(order: Order?, on.close) {
         <label>
           "Size"
           <select name="grade" value={order?.grade else Grade.medium}>
-            for grade in Grade.all { <option value={grade.name}>{grade.label}</option> }
+            <GradeOptions/>
           </select>
         </label>
         <label>"Tons" <input name="tons" inputmode="decimal" value={order?.tons}/></label>

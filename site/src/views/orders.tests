@@ -1,5 +1,5 @@
 import test_tabs { BrowserTab, css }
-import ../pages { open_worked_week, wait_for_plan }
+import ../pages { open_worked_week, rows, wait_for_plan }
 
 with test_tabs
 
@@ -9,9 +9,7 @@ fn open_orders() -> BrowserTab {
   tab
 }
 
-fn row(tab: BrowserTab, number: Int) -> List<Text> {
-  tab.texts(css("tbody td")).chunks(7).list()[number - 1].filter(text => not text.is_empty())
-}
+fn row(tab: BrowserTab, number: Int) -> List<Text> { rows(tab, "Orders")[number - 1] }
 
 test "the orders are listed with how the plan does by each" {
   tab = open_orders()

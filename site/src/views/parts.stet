@@ -1,6 +1,6 @@
 // Small pieces that several screens share.
 import ../rules/stone { Product, Tons, weight }
-import ../rules/yard { Order, Screens }
+import ../rules/yard { Feed, Order, Screens }
 
 // Clean stone is blue and mixed stone is brick red. The coarser it is, the darker.
 pub view Swatch(product: Product) {
@@ -9,6 +9,10 @@ pub view Swatch(product: Product) {
 
 pub view ProductTag(product: Product) {
   <span class="product"><Swatch product={product}/>{product.label()}</span>
+}
+
+pub view FeedTag(feed: Feed) {
+  <span class="product"><span class="swatch" data-feed={feed}></span>{feed.label}</span>
 }
 
 // An order that doesn't need clean stone shows both of the colors that it takes.

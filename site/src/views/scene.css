@@ -43,10 +43,7 @@ text.full { fill: var(--destructive); font-weight: 700 }
 .belt { stroke: light-dark(#4a443c, #686156); stroke-width: 9 }
 .rollers { stroke: #b9b2a7; stroke-width: 4; stroke-dasharray: 0 12 }
 .stream { stroke: var(--stone); stroke-width: 7; stroke-dasharray: 2 10 }
-.feed { stroke-width: 6; stroke-dasharray: 1 11 }
-.feed[data-feed="concrete"] { stroke: var(--concrete) }
-.feed[data-feed="brick"] { stroke: var(--brick) }
-.feed[data-feed="coarse"] { stroke: var(--again) }
+.feed { stroke: var(--stone); stroke-width: 6; stroke-dasharray: 1 11 }
 
 @media (prefers-reduced-motion: no-preference) {
   .stream, .feed, .rollers.running { animation: flow 0.25s linear infinite var(--motion) }

@@ -1,0 +1,34 @@
+import test_tabs { css }
+import ../pages { open_worked_week, rows, wait_for_plan }
+
+with test_tabs
+
+test "a bay can't start the week overflowing" {
+  tab = open_worked_week()
+  tab.click("Piles and bays")
+  tab.click("Edit Bay 2")
+  tab.type("Tons in it on Monday", "100.1")
+  tab.click("Save")
+  expect tab.is_visible("The tons in it have to be from 0 to what it holds.")
+  tab.type("Tons in it on Monday", "100")
+  tab.type("Their size", "Coarse")
+  tab.click("Save")
+  expect rows(tab, "Bays")[..2]
+    == [["Bay 1", "100 t", "0 t", "Empty"], ["Bay 2", "100 t", "100 t", "Mixed coarse"]]
+}
+
+test "a new bay is offered a name that isn't taken, and its stock fills an order" {
+  tab = open_worked_week()
+  tab.click("Piles and bays")
+  tab.click("Remove Bay 1")
+  tab.click("Add a bay")
+  expect tab.value("Name") == "Bay 5"
+  tab.type("Tons it holds", "90")
+  tab.type("Tons in it on Monday", "80")
+  tab.type("Their quality", "Clean concrete")
+  tab.click("Save")
+  tab.click("Plan")
+  wait_for_plan(tab)
+  expect tab.texts(css(".bay .label strong")) == ["Bay 2", "Bay 3", "Bay 4", "Bay 5"]
+  expect tab.texts(css(".order .slot"))[0] == "80 t"
+}
