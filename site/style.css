@@ -12,7 +12,7 @@
   --hazard: repeating-linear-gradient(135deg, var(--machine) 0 5px, #2b2722 5px 10px);
 }
 
-body { background: var(--sidebar); font-variant-numeric: tabular-nums }
+html, body { background: var(--sidebar); font-variant-numeric: tabular-nums }
 
 /* The frame */
 
@@ -55,6 +55,7 @@ body { background: var(--sidebar); font-variant-numeric: tabular-nums }
 /* Lists and their forms */
 
 .panel {
+  --background: var(--card);
   display: grid;
   grid-template-columns: minmax(0, 1fr);
   align-content: start;
@@ -72,6 +73,7 @@ body { background: var(--sidebar); font-variant-numeric: tabular-nums }
 
 .side-by-side { display: grid; grid-template-columns: repeat(auto-fit, minmax(min(36rem, 100%), 1fr)); align-items: start; gap: 0.75rem }
 .row-buttons { display: flex; justify-content: end }
+dialog.wide-form { width: 38rem }
 .pair { display: grid; grid-template-columns: repeat(2, minmax(0, 1fr)); align-items: start; gap: 1rem }
 
 /* Stone. Whatever names a product gets its color as --stone. */
@@ -99,6 +101,27 @@ body { background: var(--sidebar); font-variant-numeric: tabular-nums }
 }
 
 .swatch.either { background: linear-gradient(135deg, var(--clean) 50%, var(--mixed) 50%) }
+
+/* A bar of parts side by side, each as wide as its share. */
+.stacked { display: flex; gap: 1px; height: 1.6rem; overflow: hidden; border-radius: 4px }
+.stacked.yield { min-width: 10rem }
+
+.stacked > span {
+  display: grid;
+  flex-basis: 0;
+  place-content: center;
+  container-type: inline-size;
+  background: var(--stone);
+  color: white;
+  font-size: 0.75rem;
+  font-weight: 600;
+  white-space: nowrap;
+}
+
+.stacked > :is([data-grade="fines"], [data-grade="small"]) { color: #2b2722 }
+.rejects { --stone: var(--rejects) }
+
+@container (width < 0.9rem) { .stacked span span { display: none } }
 
 .screens {
   display: inline-grid;

@@ -11,6 +11,8 @@ import ./views/bays { Bays }
 import ./views/orders { Orders }
 import ./views/piles { Piles }
 import ./views/plan_tab { PlanTab }
+import ./views/setups { Setups }
+import ./views/shifts { Changeovers, Shifts }
 
 const config = site.Config { base: "./", wasm: ["site/src/planner/planner"] }
 
@@ -52,6 +54,10 @@ view Page() {
           :plan => <PlanTab/>
           :orders => <Orders/>
           :stock => <div class="side-by-side"><Piles/><Bays/></div>
+          :machine => {
+            <Setups/>
+            <div class="side-by-side"><Shifts/><Changeovers/></div>
+          }
         }
       </tabs.Panel>
     </main>

@@ -3,6 +3,7 @@ pub table Tab | label: Str {
   plan        | "Plan"
   orders      | "Orders"
   stock       | "Piles and bays"
+  machine     | "Machine"
 }
 
 pub var current = Tab.plan

@@ -1,5 +1,5 @@
 // Adding, changing and removing the things in a yard.
-import ./yard { Bay, Order, Pile, Yard }
+import ./yard { Bay, Order, Pile, Setup, Yard }
 
 // The id that a form gives to something that isn't in the yard yet.
 pub const new_id = 0
@@ -36,4 +36,20 @@ pub fn name_for_bay(yard: Yard) -> Text {
   var number = yard.bays.size + 1
   while yard.bays.any(bay => bay.name == "Bay {number}") { number += 1 }
   "Bay {number}"
+}
+
+pub fn put_setup(edit yard: Yard, setup: Setup) {
+  match yard.setup_position(setup.id) {
+    some(at) => yard.setups[at] = setup
+    none => yard.setups.push(Setup { ..setup, id: unused_id(yard.setups.map(it => it.id)) })
+  }
+}
+
+// Days that were pinned to the setup are freed.
+pub fn remove_setup(edit yard: Yard, id: Int) {
+  yard.setups.retain(setup => setup.id != id)
+  if yard.fitted == id { yard.fitted = none }
+  for edit shift in yard.shifts {
+    if shift.pin == :setup(id) { shift.pin = :free }
+  }
 }

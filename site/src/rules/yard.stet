@@ -24,7 +24,8 @@ pub data Pile { key id: Int, name: Name, rubble: Rubble, tons: Weight, arrives: 
 // What's in a bay. At zero tons the bay is empty, and its product means nothing.
 pub data Stock { product: Product, tons: Tons }
 
-pub const no_stock = Stock { product: Product { grade: :fines, quality: :clean }, tons: 0 }
+// A form starts from this, and stone is safer taken for mixed until someone says that it's clean.
+pub const no_stock = Stock { product: Product { grade: :medium, quality: :mixed }, tons: 0 }
 
 pub fn Stock.tons_of(self, product: Product) -> Tons {
   if @product == product { @tons } else { 0 }
@@ -33,7 +34,7 @@ pub fn Stock.tons_of(self, product: Product) -> Tons {
 pub fn Stock.can_take(self, product: Product) -> Bool { @tons == 0 or @product == product }
 
 pub data Bay { key id: Int, name: Name, capacity: Weight, opening: Stock = no_stock }
-  where 0 <= opening.tons <= capacity, "The tons in it have to be from 0 to what it holds."
+  where 0 <= opening.tons <= capacity, "The stock has to be from 0 to what the bay holds."
 
 // The sets of screens that the yard owns. Swapping one for another is the slow part of a change.
 pub table Screens | label: Str {
@@ -96,8 +97,11 @@ pub fn Order.is_open(self, day: Day) -> Bool { Int(@first_day) <= Int(day) <= In
 // What the manager has fixed for a day. A setup is named by its id.
 pub type Pin = free | idle | setup(Int)
 
-pub type Hours = Int where 0 <= it <= 16, "Enter from 0 to 16 hours."
-pub type Minutes = Int where 0 <= it <= 960, "Enter from 0 to 960 minutes."
+pub const max_hours = 16
+pub const max_minutes = max_hours * 60
+
+pub type Hours = Int where 0 <= it <= max_hours
+pub type Minutes = Int where 0 <= it <= max_minutes
 
 pub type ChangeLimit = Int where 0 <= it <= 6
 
@@ -131,6 +135,7 @@ pub Yard is Json
 
 pub Pile is Fields
 pub Bay is Fields
+pub Setup is Fields
 pub Order is Fields
 
 pub fn Yard.shift(self, day: Day) -> Shift { @shifts[Int(day)] }

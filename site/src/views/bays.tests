@@ -9,7 +9,7 @@ test "a bay can't start the week overflowing" {
   tab.click("Edit Bay 2")
   tab.type("Tons in it on Monday", "100.1")
   tab.click("Save")
-  expect tab.is_visible("The tons in it have to be from 0 to what it holds.")
+  expect tab.is_visible("Opening: The stock has to be from 0 to what the bay holds.")
   tab.type("Tons in it on Monday", "100")
   tab.type("Their size", "Coarse")
   tab.click("Save")

@@ -1,10 +1,13 @@
 // The screen that lists the week's orders.
+import calls
+import editing { Draft }
+import form_state
 import extra/data_table
 import ../rules/edits
 import ../rules/stone { Day, Grade, weight }
 import ../rules/yard { Order }
 import ../state
-import ./editing { DayOptions, FormButtons, FormDialog, GradeOptions, ListSection, RowButtons }
+import ./lists { DayOptions, FormButtons, FormDialog, GradeOptions, ListSection, RowButtons }
 import ./parts { FillBadge, WantedTag }
 import ./pins { RushPin }
 
@@ -18,22 +21,24 @@ const columns = [
   data_table.actions_column("Actions", width: 96),
 ]
 
-fn save(order: Order) { state.change(yard => edits.put_order(edit yard, order)) }
+fn save(entered: calls.Edit<Order?>) {
+  order = form_state.typed(entered) else return
+  state.change(yard => edits.put_order(edit yard, order))
+}
 
 fn remove(order: Order) {
-  editing.remove(order.customer, yard => yard.orders.retain(it => it.id != order.id))
+  lists.remove(order.customer, yard => yard.orders.retain(it => it.id != order.id))
 }
 
 pub view Orders() {
-  var is_adding = false
-  var changing: Order? = none
+  var open_id: Int? = none
   live table = data_table.table(state.yard.orders, order => "{order.id}", columns, is_paged: false)
 
   <ListSection
     title="Orders"
     hint="An order can be collected on any of its days, in several loads. Rush orders are filled first."
     add_label="Add an order"
-    on.add={@is_adding = true}
+    on.add={@open_id = edits.new_id}
   >
     <data_table.Table table={@table} label="Orders" empty="There are no orders yet.">
       view cell(order, field) {
@@ -46,15 +51,15 @@ pub view Orders() {
           "planned" => <Outcome id={order.id}/>
           else => <RowButtons
             name={order.customer}
-            on.edit={@changing = order}
+            on.edit={@open_id = order.id}
             on.remove={remove(order)}
           />
         }
       }
     </data_table.Table>
   </ListSection>
-  if @is_adding or @changing is not none {
-    <OrderForm order={@changing} on.close={(@is_adding, @changing) = (false, none)}/>
+  if @open_id is some(id) {
+    <OrderForm order={state.yard.orders.first_where(it => it.id == id)} on.close={@open_id = none}/>
   }
 }
 
@@ -67,43 +72,39 @@ view Outcome(id: Int) {
   }
 }
 
-pub view OrderForm(order: Order?, on.close) {
+view OrderForm(order: Order?, on.close) {
+  var draft = Draft.of(order).preset((edit new) => if order is none {
+    new.id.set(edits.new_id)
+    new.grade.set(:medium)
+    new.first_day.set(:monday)
+    new.last_day.set(:friday)
+  })
+
   <FormDialog
     title={if order is none { "Add an order" } else { "Edit an order" }}
     on.close={on.close()}
   >
     <form
+      edits={edit @draft}
+      key={order?.id}
       on.submit={
         save(form)
         on.close()
       }
     >
-      <input type="hidden" name="id" value={order?.id else edits.new_id}/>
-      <label>"Customer" <input name="customer" value={order?.customer else ""}/></label>
+      <label>"Customer" <input value={edit @draft.customer}/></label>
       <div class="pair">
-        <label>
-          "Size"
-          <select name="grade" value={order?.grade else Grade.medium}>
-            <GradeOptions/>
-          </select>
-        </label>
-        <label>"Tons" <input name="tons" inputmode="decimal" value={order?.tons}/></label>
-        <label>
-          "First day"
-          <select name="first_day" value={order?.first_day else Day.monday}><DayOptions/></select>
-        </label>
-        <label>
-          "Last day"
-          <select name="last_day" value={order?.last_day else Day.friday}><DayOptions/></select>
-        </label>
+        <label>"Size" <select value={edit @draft.grade}><GradeOptions/></select></label>
+        <label>"Tons" <input inputmode="decimal" value={edit @draft.tons}/></label>
+        <label>"First day" <select value={edit @draft.first_day}><DayOptions/></select></label>
+        <label>"Last day" <select value={edit @draft.last_day}><DayOptions/></select></label>
       </div>
       <label>
-        <input type="checkbox" name="needs_clean" checked={order?.needs_clean else false}/>
+        <input type="checkbox" checked={edit @draft.needs_clean}/>
         "Clean concrete only, with no brick"
       </label>
       <label>
-        <input type="checkbox" name="is_rush" checked={order?.is_rush else false}/>
-        "Rush order, to be filled first"
+        <input type="checkbox" checked={edit @draft.is_rush}/>"Rush order, to be filled first"
       </label>
       <FormButtons on.cancel={on.close()}/>
     </form>

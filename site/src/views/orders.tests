@@ -1,4 +1,4 @@
-import test_tabs { BrowserTab, css }
+import test_tabs { BrowserTab, css, open_tab }
 import ../pages { open_worked_week, rows, wait_for_plan }
 
 with test_tabs
@@ -63,4 +63,16 @@ test "editing an order keeps what wasn't touched, and a removal can be undone" {
   expect tab.texts(css(".order strong")) == ["Customer 32"]
   tab.click("Undo")
   expect tab.texts(css(".order strong")) == ["Customer 31", "Customer 32"]
+}
+
+test "an open form doesn't undo what another tab has changed meanwhile" {
+  tab = open_orders()
+  other = open_tab("/")
+  tab.click("Edit Customer 31")
+  tab.type("Tons", "60")
+  other.click("Rush Customer 31")
+  wait_for_plan(tab)
+  tab.click("Save")
+  tab.click("Save")  // The first press only points out the other tab's change.
+  expect row(tab, 1)[2] == "60 t" and tab.attribute("Rush Customer 31", "aria-pressed") == "true"
 }

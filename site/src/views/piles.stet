@@ -1,10 +1,13 @@
 // The piles of rubble that are waiting to be crushed.
+import calls
+import editing { Draft }
+import form_state
 import extra/data_table
 import ../rules/edits
 import ../rules/stone { Day, weight }
 import ../rules/yard { Pile, Rubble }
 import ../state
-import ./editing { DayOptions, FormButtons, FormDialog, ListSection, RowButtons }
+import ./lists { DayOptions, FormButtons, FormDialog, ListSection, RowButtons }
 import ./parts { FeedTag }
 
 const columns = [
@@ -15,22 +18,24 @@ const columns = [
   data_table.actions_column("Actions", width: 96),
 ]
 
-fn save(pile: Pile) { state.change(yard => edits.put_pile(edit yard, pile)) }
+fn save(entered: calls.Edit<Pile?>) {
+  pile = form_state.typed(entered) else return
+  state.change(yard => edits.put_pile(edit yard, pile))
+}
 
 fn remove(pile: Pile) {
-  editing.remove(pile.name, yard => yard.piles.retain(it => it.id != pile.id))
+  lists.remove(pile.name, yard => yard.piles.retain(it => it.id != pile.id))
 }
 
 pub view Piles() {
-  var is_adding = false
-  var changing: Pile? = none
+  var open_id: Int? = none
   live table = data_table.table(state.yard.piles, pile => "{pile.id}", columns, is_paged: false)
 
   <ListSection
     title="Rubble piles"
     hint="Nothing is crushed before the day that it arrives."
     add_label="Add a pile"
-    on.add={@is_adding = true}
+    on.add={@open_id = edits.new_id}
   >
     <data_table.Table table={@table} label="Piles" empty="There are no piles yet.">
       view cell(pile, field) {
@@ -39,39 +44,46 @@ pub view Piles() {
           "rubble" => <FeedTag feed={pile.rubble.feed}/>
           "tons" => "{weight(pile.tons)}"
           "arrives" => "{pile.arrives.label}"
-          else => <RowButtons name={pile.name} on.edit={@changing = pile} on.remove={remove(pile)}/>
+          else => <RowButtons
+            name={pile.name}
+            on.edit={@open_id = pile.id}
+            on.remove={remove(pile)}
+          />
         }
       }
     </data_table.Table>
   </ListSection>
-  if @is_adding or @changing is not none {
-    <PileForm pile={@changing} on.close={(@is_adding, @changing) = (false, none)}/>
+  if @open_id is some(id) {
+    <PileForm pile={state.yard.piles.first_where(it => it.id == id)} on.close={@open_id = none}/>
   }
 }
 
 view PileForm(pile: Pile?, on.close) {
+  var draft = Draft.of(pile).preset((edit new) => if pile is none {
+    new.id.set(edits.new_id)
+    new.rubble.set(:concrete)
+  })
+
   <FormDialog title={if pile is none { "Add a pile" } else { "Edit a pile" }} on.close={on.close()}>
     <form
+      edits={edit @draft}
+      key={pile?.id}
       on.submit={
         save(form)
         on.close()
       }
     >
-      <input type="hidden" name="id" value={pile?.id else edits.new_id}/>
-      <label>"Name" <input name="name" value={pile?.name else ""}/></label>
+      <label>"Name" <input value={edit @draft.name}/></label>
       <label>
         "Rubble"
-        <select name="rubble" value={pile?.rubble else Rubble.concrete}>
+        <select value={edit @draft.rubble}>
           <option value="concrete">"Concrete, with no brick in it"</option>
           <option value="brick">"Brick, or brick and concrete together"</option>
         </select>
       </label>
       <div class="pair">
-        <label>"Tons" <input name="tons" inputmode="decimal" value={pile?.tons}/></label>
-        <label>
-          "Here from"
-          <select name="arrives" value={pile?.arrives else Day.monday}><DayOptions/></select>
-        </label>
+        <label>"Tons" <input inputmode="decimal" value={edit @draft.tons}/></label>
+        <label>"Here from" <select value={edit @draft.arrives}><DayOptions/></select></label>
       </div>
       <FormButtons on.cancel={on.close()}/>
     </form>

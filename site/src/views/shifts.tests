@@ -1,0 +1,26 @@
+import test_tabs { css }
+import ../pages { open_worked_week, wait_for_plan }
+
+with test_tabs
+
+test "the hours and the times for a change go into the plan" {
+  tab = open_worked_week()
+  tab.click("Machine")
+  tab.type("Saturday", "0")
+  tab.type("Minutes for screens", "45")
+  tab.type("On the machine now", "Fine")
+  tab.click("Plan")
+  wait_for_plan(tab)
+  expect tab.texts(css(".crusher .outcome small")) == ["of 40 h"]
+  change = tab.attribute(css(".block[data-kind=screens]"), "aria-label") else ""
+  expect change.starts_with("07:00–07:45 Fit screens A")
+}
+
+test "hours that no day has aren't saved" {
+  tab = open_worked_week()
+  tab.click("Machine")
+  tab.type("Monday", "25")
+  tab.press("tab")
+  expect tab.value("Monday") == "8" and tab.is_disabled("Undo")
+  expect tab.screen().contains("Monday takes a whole number of hours, from 0 to 16.")
+}
