@@ -27,7 +27,7 @@ pub live yard = @store.value.yard
 pub live can_undo = @history.can_undo()
 pub live can_redo = @history.can_redo()
 
-live planned = @store.value.planned
+pub live planned = @store.value.planned
 live replayed = if @planned is some(week) { week.replay() } else { none }
 
 // The plan on show, which is for the yard as it was until the planner has caught up.
@@ -58,8 +58,13 @@ pub action replan() {
   if week.yard != @yard { return }
   was = Standing.of(@plan)
   if week == @planned { return toasts.show("No better plan turned up.") }
-  change_document(document => document.planned = copy week)
+  adopt(week)
   toasts.show(Standing.of(@plan).news_since(was), kind: :success)
+}
+
+// Takes a yard along with the plan that has been made for it.
+pub fn adopt(week: Week) {
+  change_document(document => document = Document { yard: week.yard, planned: week })
 }
 
 pub fn change(make_change: pure fn(edit Yard)) {

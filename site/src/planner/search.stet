@@ -20,7 +20,7 @@ data Candidate { outcome: Outcome, score: Score }
 type Search { site: Site, usual: List<Size?>, best: Candidate, rng: Rng }
 
 // The search starts from the `previous` plan, which may have been for a slightly different yard.
-pub fn find_plan(yard: Yard, effort: Effort, previous: Plan? = none) -> Plan {
+pub fn find_plan(yard: Yard, effort: Effort, previous: read Plan? = none) -> Plan {
   site = Site(Frozen.of(yard))
   starts = if previous is some(plan) { resume.recipes(plan, yard) } else { [] }
   usual = if starts.first() is some(start) { start.days.map(day => day.setup) } else { [] }

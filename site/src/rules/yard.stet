@@ -142,6 +142,14 @@ pub fn Yard.shift(self, day: Day) -> Shift { @shifts[Int(day)] }
 
 pub fn Yard.setup_position(self, id: Int) -> Size? { @setups.find_where(setup => setup.id == id) }
 
+// Whether any setup has been measured to make what the order takes.
+pub fn Yard.has_setup_for(self, order: Order) -> Bool {
+  feeds = Feed.all.filter(feed => feed != :brick or not order.needs_clean)
+  @setups.any(
+    setup => feeds.any(feed => setup.yield_of(feed) is some(it) and it.percent(order.grade) > 0)
+  )
+}
+
 // Whether the day's pin lets the machine use this setup.
 pub fn Yard.allows(self, day: Day, setup: Setup) -> Bool {
   match @shift(day).pin {

@@ -5,7 +5,7 @@ with test_tabs
 
 test "the four figures sum up the week" {
   tab = open_worked_week()
-  expect tab.texts(css("#orders-filled dd")) == ["1 of 2", "15 t short"]
+  expect tab.texts(css("#orders-filled dd")) == ["1 of 2", "15 t short", "What would help?"]
   expect tab.texts(css("#screen-changes dd")) == ["1", "On Fri"]
   expect tab.texts(css("#tons-crushed dd")) == ["160 t", "and 50 t of coarse again"]
   expect tab.texts(css("#surplus dd")) == ["48 t", "3 of 4 bays in use at the end"]

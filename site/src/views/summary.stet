@@ -2,8 +2,10 @@
 import ../report/events
 import ../rules/stone { figure, weight }
 import ../state
+import ./advice { AdviceDialog }
 
 pub view Summary() {
+  var is_asking = false
   live orders = state.plan.yard().orders.size
   live short = state.plan.tons_short()
   live changes = state.plan.ledger.screen_changes
@@ -22,6 +24,11 @@ pub view Summary() {
           <Was is_worse={@short > was.short}>{weight(was.short)}</Was>
         }
       </dd>
+      if @short > 0 {
+        <dd class="help">
+          <button class="small" on.click={@is_asking = true}>"What would help?"</button>
+        </dd>
+      }
     </div>
     <div id="screen-changes">
       <dt>"Screen changes"</dt>
@@ -46,6 +53,7 @@ pub view Summary() {
       <dd>"{@stocks.size} of {state.plan.ledger.stocks.size} bays in use at the end"</dd>
     </div>
   </dl>
+  if @is_asking { <AdviceDialog on.close={@is_asking = false}/> }
 }
 
 view Was(is_worse: Bool, children: view()) {

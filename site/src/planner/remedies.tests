@@ -1,0 +1,52 @@
+import ../rules/samples { order, small_yard }
+import ../rules/yard { Order }
+
+const quick = Effort { rounds: 4, tries: 500 }
+
+fn advice_for(yard: Yard) -> List<Text> {
+  advise(search.find_plan(yard, quick), quick)
+    .map(advice => "{advice.label}: {weight(advice.gain)}")
+}
+
+test "when there's nowhere to put the unwanted size, another bay helps" {
+  // Each run makes two sizes, so one bay is no use at all.
+  var yard = Yard { ..small_yard(), orders: [order(1, 40, :clean, :medium)] }
+  yard.bays.truncate(1)
+  expect advice_for(yard) == ["Add a bay that holds 100 t: 40 t"]
+}
+
+test "when the concrete runs out, more brick is no help to a clean order" {
+  var yard = Yard { ..small_yard(), orders: [order(1, 70, :clean, :small)] }
+  yard.piles.retain(pile => pile.rubble == :brick)
+  expect advice_for(yard) == ["Bring in 300 t more concrete by Monday: 70 t"]
+}
+
+test "when time runs out, more hours or a later day help, and the better comes first" {
+  // After the change of screens, Monday has six hours, which make 252 t.
+  yard = Yard {
+    ..small_yard(),
+    orders: [Order { ..order(1, 350, :clean, :small), last_day: :monday }],
+  }
+
+  expect advice_for(yard) == [
+    "Give Customer 1 until Tuesday: 98 t",
+    "Crush for up to two more hours each working day: 84 t",
+  ]
+}
+
+test "a pin or a limit that's in the way is named" {
+  var yard = Yard { ..small_yard(), orders: [order(1, 70, :clean, :small)] }
+  expect advice_for(Yard { ..yard, max_screen_changes: 0 })
+    == ["Lift the limit on screen changes: 70 t"]
+  for day in 0..6 {
+    yard.shifts[day].hours = if day == 2 { 8 } else { 0 }
+  }
+
+  yard.shifts[2].pin = :setup(21)
+  expect advice_for(yard) == ["Unpin Wednesday: 70 t"]
+}
+
+test "a poor plan is blamed on the plan, and not on the yard" {
+  yard = Yard { ..small_yard(), orders: [order(1, 70, :clean, :small)] }
+  expect advise(Plan(Frozen.of(yard)), quick).map(advice => advice.week.yard) == [yard]
+}
