@@ -1,5 +1,6 @@
 // The tab that shows the week's plan.
 import ../state
+import ./balance { CrusherBalance, ProductAccounts }
 import ./board { Board }
 import ./pins { ReplanControls }
 import ./scene { Scene }
@@ -10,6 +11,7 @@ pub view PlanTab() {
     <div class="overview"><Summary/><ReplanControls/></div>
     <Scene/>
     <Board/>
+    <div class="side-by-side"><CrusherBalance/><ProductAccounts/></div>
   } else {
     <p class="empty" role="status"><span class="spinner"></span>"Planning the week…"</p>
   }

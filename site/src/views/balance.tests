@@ -1,0 +1,24 @@
+import test_tabs { css }
+import ../pages { open_worked_week, rows }
+
+with test_tabs
+
+test "the tons fed in and the tons that came out are both listed, and agree" {
+  tab = open_worked_week()
+  expect tab.texts(css(".side h3 span")) == ["210 t", "210 t"]
+  expect tab.texts(css("#fed li > *"))
+    == ["Concrete", "100 t", "Brick", "60 t", "Coarse again", "50 t"]
+  expect tab.texts(css("#made li > *")) == [
+    "Clean medium", "80 t", "Clean coarse", "60 t", "Mixed medium", "30 t", "Mixed coarse", "18 t",
+    "Rejects", "22 t",
+  ]
+}
+
+test "each product's week is accounted for" {
+  expect rows(open_worked_week(), "Products") == [
+    ["Clean medium", "0", "80", "0", "80", "0"],
+    ["Clean coarse", "0", "60", "50", "0", "10"],
+    ["Mixed medium", "0", "30", "0", "0", "30"],
+    ["Mixed coarse", "0", "18", "0", "10", "8"],
+  ]
+}
