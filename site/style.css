@@ -52,6 +52,12 @@ html, body { background: var(--sidebar); font-variant-numeric: tabular-nums }
   .overview { grid-template-columns: minmax(0, 1fr) }
 }
 
+@media print {
+  html, body { background: none; print-color-adjust: exact }
+  .top-bar [role="tablist"], .tools { display: none }
+  .panel { padding: 0; border: 0 }
+}
+
 /* Lists and their forms */
 
 .panel {

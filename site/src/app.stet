@@ -11,6 +11,7 @@ import ./views/bays { Bays }
 import ./views/orders { Orders }
 import ./views/piles { Piles }
 import ./views/plan_tab { PlanTab }
+import ./views/run_sheet { RunSheet }
 import ./views/setups { Setups }
 import ./views/shifts { Changeovers, Shifts }
 
@@ -54,6 +55,7 @@ view Page() {
           :plan => <PlanTab/>
           :orders => <Orders/>
           :stock => <div class="side-by-side"><Piles/><Bays/></div>
+          :sheet => <RunSheet/>
           :machine => {
             <Setups/>
             <div class="side-by-side"><Shifts/><Changeovers/></div>

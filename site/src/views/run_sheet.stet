@@ -1,0 +1,84 @@
+// The plan as a list for the crew, a day at a time.
+import icons { Icon }
+import ../report/events { Crushing, Event }
+import ../report/timeline { clock }
+import ../report/words
+import ../rules/stone { Day, weight }
+import ../state
+import ./parts { ProductTag, ScreensBadge }
+
+pub view RunSheet() {
+  <section class="panel">
+    <header>
+      <hgroup>
+        <h2>"Run sheet"</h2>
+        <p>"Work down each day in order, since a load often makes room for the next run."</p>
+      </hgroup>
+      <button class="print" disabled={state.is_out_of_date} on.click={Window.print()}>
+        <Icon name={icons.printer}/>"Print"
+      </button>
+    </header>
+    if state.is_out_of_date {
+      <p class="empty" role="status"><span class="spinner"></span>"Planning the week…"</p>
+    } else {
+      for day in Day.all { <DaySheet day={day}/> }
+    }
+  </section>
+}
+
+view DaySheet(day: Day) {
+  live jobs = state.timeline.events.filter(event => event.day == day)
+  live last_run = @jobs.last_where(event => event.work is :crushing(_))
+
+  <article class="sheet" aria-label={day.label}>
+    <header>
+      <h3>{day.label}</h3>
+      if @last_run?.after.setup is some(at) {
+        setup = state.plan.yard().setups[at]
+        <p><ScreensBadge screens={setup.screens}/>"{setup.name}, {setup.gap} mm"</p>
+      }
+    </header>
+    <ol>
+      for index, job in @jobs key index { <Job job={job}/> }
+      if @last_run is some(run) and run.after.has_brick_inside {
+        <li>
+          <time>"Last"</time>
+          <Icon name={icons.brush_cleaning}/>
+          <p>"Sweep the brick out of the machine"</p>
+        </li>
+      }
+      if @jobs.is_empty() { <li class="muted">"Nothing to do"</li> }
+    </ol>
+  </article>
+}
+
+view Job(job: Event) {
+  live icon = match job.work {
+    :change(_) => icons.wrench
+    :crushing(_) => icons.cog
+    :loading(_) => icons.truck
+  }
+
+  <li class.run={job.work is :crushing(_)}>
+    <time>
+      if job.end > job.start { "{clock(job.start)}–{clock(job.end)}" } else { {clock(job.start)} }
+    </time>
+    <Icon name={@icon}/>
+    <div>
+      <p>{words.describe(job.work, state.plan.yard())}</p>
+      if job.work is :crushing(run) { <Outputs run={run}/> }
+    </div>
+  </li>
+}
+
+view Outputs(run: Crushing) {
+  <div class="outputs">
+    for output in run.outputs key output.bay {
+      <span>
+        <ProductTag product={output.stock.product}/>
+        " {weight(output.stock.tons)} to {state.plan.yard().bays[output.bay].name}"
+      </span>
+    }
+    <span>"Rejects {weight(run.rejects)}"</span>
+  </div>
+}
