@@ -1,6 +1,7 @@
 // Plans a week of runs for a rubble crusher.
 import icons { Icon }
 import site
+import widgets/dialog
 import widgets/shortcuts
 import widgets/tabs
 import widgets/toasts
@@ -14,6 +15,7 @@ import ./views/plan_tab { PlanTab }
 import ./views/run_sheet { RunSheet }
 import ./views/setups { Setups }
 import ./views/shifts { Changeovers, Shifts }
+import ./views/yard_menu { YardMenu }
 
 const config = site.Config { base: "./", wasm: ["site/src/planner/planner"] }
 
@@ -47,7 +49,7 @@ view Page() {
       >
         view label(tab) { {tab.label} }
       </tabs.Tabs>
-      <UndoButtons/>
+      <div class="tools"><UndoButtons/><YardMenu/></div>
     </header>
     <main aria-busy={state.is_out_of_date}>
       <tabs.Panel id="tabs" class="tab-panel">
@@ -63,30 +65,29 @@ view Page() {
         }
       </tabs.Panel>
     </main>
+    <dialog.ConfirmDialog/>
     <tooltips.Tooltips/>
     <toasts.ToastList/>
   </div>
 }
 
 view UndoButtons() {
-  <div class="tools">
-    <button
-      class="icon ghost"
-      aria-label="Undo"
-      data-tip="Undo"
-      disabled={not state.can_undo}
-      on.click={state.undo_change()}
-    >
-      <Icon name={icons.undo_2}/>
-    </button>
-    <button
-      class="icon ghost"
-      aria-label="Redo"
-      data-tip="Redo"
-      disabled={not state.can_redo}
-      on.click={state.redo_change()}
-    >
-      <Icon name={icons.redo_2}/>
-    </button>
-  </div>
+  <button
+    class="icon ghost"
+    aria-label="Undo"
+    data-tip="Undo"
+    disabled={not state.can_undo}
+    on.click={state.undo_change()}
+  >
+    <Icon name={icons.undo_2}/>
+  </button>
+  <button
+    class="icon ghost"
+    aria-label="Redo"
+    data-tip="Redo"
+    disabled={not state.can_redo}
+    on.click={state.redo_change()}
+  >
+    <Icon name={icons.redo_2}/>
+  </button>
 }

@@ -1,5 +1,6 @@
 // What's saved in the browser.
 import json { Json }
+import ./rules/edits { new_id }
 import ./rules/plan { Plan }
 import ./rules/steps { Step }
 import ./rules/yard { Yard }
@@ -12,6 +13,23 @@ pub fn Week.replay(self) -> Plan? { Plan.replay(Frozen.of(@yard), @steps) }
 
 // After a change to the yard, `planned` is out of date until the planner has caught up.
 pub data Document { yard: Yard, planned: Week? = none }
+  where has_sound_ids(yard) and (planned.map(week => has_sound_ids(week.yard)) else true)
+
+// A file may have been edited by hand, and the page finds everything by its id.
+fn has_sound_ids(yard: Yard) -> Bool {
+  setups = yard.setups.map(it => it.id)
+  lists = [
+    yard.piles.map(it => it.id),
+    yard.bays.map(it => it.id),
+    yard.orders.map(it => it.id),
+    setups,
+  ]
+  lists.all(ids => Set.of(ids).size == ids.size and ids.all(id => new_id < id < 1 << 50))
+    and (yard.fitted is none or setups.any(id => yard.fitted == id))
+    and yard.shifts.all(
+      shift => shift.pin is not :setup(_) or setups.any(id => shift.pin == :setup(id))
+    )
+}
 
 pub Week is Json
 pub Document is Json

@@ -4,7 +4,7 @@ pub table Tab | label: Str {
   orders      | "Orders"
   stock       | "Piles and bays"
   machine     | "Machine"
-  sheet | "Run sheet"
+  sheet       | "Run sheet"
 }
 
 pub var current = Tab.plan

@@ -36,6 +36,15 @@ pub live timeline = Timeline.of(@plan)
 pub live has_plan = @replayed is not none
 pub live is_out_of_date = not @has_plan or @plan.yard() != @yard
 
+task report_unreadable {
+  if not @store.is_unreadable { return }
+  toasts.show(
+    "The saved yard couldn't be read, so this is the example.",
+    kind: :error,
+    duration: 0s,
+  )
+}
+
 task keep_planned {
   run while @is_out_of_date
   restart on @yard
@@ -65,6 +74,12 @@ pub action replan() {
 // Takes a yard along with the plan that has been made for it.
 pub fn adopt(week: Week) {
   change_document(document => document = Document { yard: week.yard, planned: week })
+}
+
+// Replaces everything, so there's no earlier plan to compare with.
+pub fn start_over(replacement: Document) {
+  change_document(document => document = copy replacement)
+  @before = none
 }
 
 pub fn change(make_change: pure fn(edit Yard)) {

@@ -1,0 +1,1 @@
+.checklist { width: min(36rem, 100%); margin: 2rem auto }

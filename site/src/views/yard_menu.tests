@@ -1,0 +1,78 @@
+import test_tabs { BrowserTab, css }
+import ../pages { open_worked_week, rows, wait_for_plan }
+
+with test_tabs
+
+fn pick(tab: BrowserTab, item: Str) {
+  tab.click("More")
+  tab.click(item)
+}
+
+fn open_file(tab: BrowserTab, text: Str) {
+  pick(tab, "Open a file…")
+  tab.add_file("yard.json", "application/json", text.bytes)
+  tab.drop_files(css(".drop-zone"), ["yard.json"])
+}
+
+test "next week starts from what this week leaves" {
+  tab = open_worked_week()
+  pick(tab, "Start next week…")
+  tab.click("Start next week")
+  wait_for_plan(tab)
+  tab.click("Piles and bays")
+  expect rows(tab, "Piles").map(row => row[2..].join(" "))
+    == ["900 t Monday", "440 t Monday", "200 t Monday"]
+  expect rows(tab, "Bays").map(row => row[2..].join(" "))
+    == ["30 t Mixed medium", "10 t Clean coarse", "8 t Mixed coarse", "0 t Empty"]
+  tab.click("Orders")
+  expect rows(tab, "Orders") == [["Customer 32", "Any coarse", "15 t", "Mon to Sat", "Filled"]]
+  tab.click("Machine")
+  expect tab.value("On the machine now") == "23"
+}
+
+test "an empty yard says what to enter, and emptying it can be called off or undone" {
+  tab = open_worked_week()
+  pick(tab, "Start with an empty yard…")
+  tab.click("Cancel")
+  expect tab.is_disabled("Undo")
+  pick(tab, "Start with an empty yard…")
+  tab.click("Replace the yard")
+  expect tab.texts(css(".checklist small")) == ["None yet", "None yet", "None yet", "None yet"]
+  wait_for_plan(tab)
+  tab.click("Run sheet")
+  expect tab.count(css("li", text: "Nothing to do")) == 6
+  tab.click("Plan")
+  tab.click("Enter setups")
+  expect tab.is_visible("There are no setups yet.")
+  tab.click("Undo")
+  expect rows(tab, "Setups").size == 3
+}
+
+test "a saved file brings back the yard with its very plan" {
+  tab = open_worked_week()
+  pick(tab, "Save to a file")
+  saved = tab.downloads()[0].text()
+  pick(tab, "Load the example…")
+  tab.click("Replace the yard")
+  wait_for_plan(tab)
+  expect tab.texts(css("#orders-filled dd")) == ["7 of 7", "Nothing short"]
+  open_file(tab, saved)
+  expect tab.texts(css("#surplus dd"))[0] == "48 t"
+}
+
+test "a file whose plan breaks a rule is planned afresh, and one that's damaged is refused" {
+  tab = open_worked_week()
+  saved = tab.stored(:local, "crusher") else ""
+  open_file(tab, saved.replace(`"lots":10`, `"lots":40`))
+  wait_for_plan(tab)
+  expect tab.texts(css("#orders-filled dd"))[0] == "2 of 2"
+  for damaged in [
+    "not a plan",
+    saved.replace(`"id":12`, `"id":11`),
+    saved.replace(`"fitted":21`, `"fitted":9`),
+  ] {
+    open_file(tab, damaged)
+    expect tab.has_text(css("[role=alert]"), "nothing was changed")
+    tab.click("Cancel")
+  }
+}
