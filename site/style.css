@@ -45,23 +45,17 @@ html, body { background: var(--sidebar); font-variant-numeric: tabular-nums }
   padding: 0.75rem 1.25rem 3rem;
 }
 
-.tools { display: flex; margin-inline-start: auto }
+.tools { display: flex; align-items: center; gap: 0.15rem; margin-inline-start: auto }
 .overview { display: grid; grid-template-columns: minmax(0, 1fr) auto; gap: 0.75rem }
 
 @media (width < 64rem) {
   .overview { grid-template-columns: minmax(0, 1fr) }
 }
 
-@media print {
-  html, body { background: none; print-color-adjust: exact }
-  .top-bar [role="tablist"], .tools { display: none }
-  .panel { padding: 0; border: 0 }
-}
-
 /* Lists and their forms */
 
 .panel {
-  --background: var(--card);
+  --row-background: var(--card);
   display: grid;
   grid-template-columns: minmax(0, 1fr);
   align-content: start;
@@ -78,6 +72,12 @@ html, body { background: var(--sidebar); font-variant-numeric: tabular-nums }
 .panel hgroup p { margin: 0.15rem 0 0; color: var(--muted-foreground); font-size: 0.88rem }
 
 .side-by-side { display: grid; grid-template-columns: repeat(auto-fit, minmax(min(36rem, 100%), 1fr)); align-items: start; gap: 0.75rem }
+.side-by-side.level { align-items: stretch }
+
+@media (width >= 76rem) {
+  .side-by-side.level { grid-template-columns: minmax(0, 5fr) minmax(0, 6fr) }
+}
+
 .row-buttons { display: flex; justify-content: end }
 dialog.wide-form { width: 38rem }
 .pair { display: grid; grid-template-columns: repeat(2, minmax(0, 1fr)); align-items: start; gap: 1rem }
@@ -110,7 +110,7 @@ dialog.wide-form { width: 38rem }
 
 /* A bar of parts side by side, each as wide as its share. */
 .stacked { display: flex; gap: 1px; height: 1.6rem; overflow: hidden; border-radius: 4px }
-.stacked.yield { min-width: 10rem }
+.stacked.yield { min-width: 13rem }
 
 .stacked > span {
   display: grid;
@@ -148,3 +148,20 @@ dialog.wide-form { width: 38rem }
 [data-screens="d"] { --screens: #c3dd85 }
 [data-screens="e"] { --screens: #bdb8f2 }
 [data-screens="f"] { --screens: #d6d0c7 }
+
+/* Phones and paper */
+
+@media (width < 48rem) {
+  .top-bar { column-gap: 0.5rem; padding: 0.5rem 0.75rem 0 }
+  .top-bar h1 { font-size: 0.95rem }
+  .top-bar [role="tablist"] { order: 1; width: 100%; border: 0 }
+  .tab-panel { padding-inline: 0.75rem }
+  .panel { padding-inline: 0.9rem }
+  .stacked.yield { min-width: 9rem }
+}
+
+@media print {
+  html, body { background: none; print-color-adjust: exact }
+  .top-bar [role="tablist"], .tools { display: none }
+  .panel { padding: 0; border: 0 }
+}

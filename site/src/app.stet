@@ -49,7 +49,18 @@ view Page() {
       >
         view label(tab) { {tab.label} }
       </tabs.Tabs>
-      <div class="tools"><UndoButtons/><YardMenu/></div>
+      <div class="tools">
+        if state.is_example {
+          <span
+            class="badge wide-only"
+            data-tip="Change anything in it, or start with an empty yard from the More menu"
+          >
+            "Example yard"
+          </span>
+        }
+        <UndoButtons/>
+        <YardMenu/>
+      </div>
     </header>
     <main aria-busy={state.is_out_of_date}>
       <tabs.Panel id="tabs" class="tab-panel">

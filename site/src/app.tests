@@ -1,5 +1,5 @@
 import test_tabs { css, open_blank_tab, open_tab }
-import ./pages { wait_for_plan }
+import ./pages { open_worked_week, wait_for_plan }
 
 with test_tabs
 
@@ -28,4 +28,28 @@ test "the page still plans when the browser can't save" {
   tab.visit("/")
   wait_for_plan(tab)
   expect tab.texts(css("#orders-filled dd"))[0] == "7 of 7"
+}
+
+test "every tab fits a phone" {
+  tab = open_worked_week()
+  tab.resize(390, 800)
+  for each_tab in Tab.all {
+    tab.click(css("[role=tab]", text: each_tab.label))
+    expect not tab.overflows_horizontally(css("html"))
+  }
+}
+
+test "no figure is cut off from the tables that stand side by side" {
+  tab = open_tab("/")
+  tab.resize(1280, 800)
+  wait_for_plan(tab)
+  expect not tab.overflows_horizontally(css("div:has(> table[aria-label=Products])"))
+  tab.click("Piles and bays")
+  expect not tab.overflows_horizontally(css("div:has(> table[aria-label=Bays])"))
+}
+
+test "nothing that someone clicks or types makes the page panic" {
+  set_time_limit(120s)
+  tab = open_worked_week()
+  tab.run_random_steps(120)
 }

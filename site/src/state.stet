@@ -24,6 +24,7 @@ var own_yard: Yard? = none
 pub var before: Standing? = none
 
 pub live yard = @store.value.yard
+pub live is_example = @yard == example_yard()
 pub live can_undo = @history.can_undo()
 pub live can_redo = @history.can_redo()
 

@@ -9,11 +9,11 @@ import ./parts { FeedTag, ProductTag }
 
 const columns = [
   data_table.column("product.grade", "Product"),
-  data_table.column("opening", "At the start"),
+  data_table.column("opening", "At start"),
   data_table.column("made", "Made"),
   data_table.column("crushed_again", "Crushed again"),
   data_table.column("collected", "Collected"),
-  data_table.column("left", "Left over"),
+  data_table.column("left", "Left"),
 ]
 
 live products = accounts.of_products(state.timeline)
@@ -67,8 +67,7 @@ pub view CrusherBalance() {
 }
 
 pub view ProductAccounts() {
-  live table =
-    data_table.table(@products, account => account.product.label(), columns, is_paged: false)
+  live table = data_table.table(@products, account => account.product.label(), columns)
 
   <section class="panel">
     <hgroup>
@@ -78,6 +77,7 @@ pub view ProductAccounts() {
     <data_table.Table
       table={@table}
       label="Products"
+      cards={false}
       empty="There's no stone in the bays this week."
     >
       view cell(account, field) {

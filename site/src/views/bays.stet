@@ -7,7 +7,7 @@ import ../rules/edits
 import ../rules/stone { Grade, Quality, weight }
 import ../rules/yard { Bay, no_stock }
 import ../state
-import ./lists { FormButtons, FormDialog, GradeOptions, ListSection, RowButtons }
+import ./lists { Field, FormButtons, FormDialog, GradeOptions, ListSection, RowButtons }
 import ./parts { ProductTag }
 
 const columns = [
@@ -15,7 +15,7 @@ const columns = [
   data_table.column("capacity", "Holds"),
   data_table.column("opening.tons", "On Monday"),
   data_table.column("opening.product.grade", "Product"),
-  data_table.actions_column("Actions", width: 96),
+  data_table.actions_column("Actions"),
 ]
 
 fn save(entered: calls.Edit<Bay?>) {
@@ -29,7 +29,7 @@ fn remove(bay: Bay) {
 
 pub view Bays() {
   var open_id: Int? = none
-  live table = data_table.table(state.yard.bays, bay => "{bay.id}", columns, is_paged: false)
+  live table = data_table.table(state.yard.bays, bay => "{bay.id}", columns)
 
   <ListSection
     title="Storage bays"
@@ -49,6 +49,7 @@ pub view Bays() {
         }
       }
     </data_table.Table>
+    if @table.page_count > 1 { <data_table.Footer table={@table}/> }
   </ListSection>
   if @open_id is some(id) {
     <BayForm bay={state.yard.bays.first_where(it => it.id == id)} on.close={@open_id = none}/>
@@ -70,22 +71,23 @@ view BayForm(bay: Bay?, on.close) {
         on.close()
       }
     >
-      <label>"Name" <input value={edit @draft.name}/></label>
+      <Field label="Name"><input value={edit @draft.name}/></Field>
       <div class="pair">
-        <label>"Tons it holds" <input inputmode="decimal" value={edit @draft.capacity}/></label>
-        <label>
-          "Tons in it on Monday" <input inputmode="decimal" value={edit @draft.opening.tons}/>
-        </label>
-        <label>
-          "Their size" <select value={edit @draft.opening.product.grade}><GradeOptions/></select>
-        </label>
-        <label>
-          "Their quality"
+        <Field label="Tons it holds">
+          <input inputmode="decimal" value={edit @draft.capacity}/>
+        </Field>
+        <Field label="Tons in it on Monday">
+          <input inputmode="decimal" value={edit @draft.opening.tons}/>
+        </Field>
+        <Field label="Their size">
+          <select value={edit @draft.opening.product.grade}><GradeOptions/></select>
+        </Field>
+        <Field label="Their quality">
           <select value={edit @draft.opening.product.quality}>
             <option value="clean">"Clean concrete"</option>
             <option value="mixed">"Mixed, with brick"</option>
           </select>
-        </label>
+        </Field>
       </div>
       <FormButtons on.cancel={on.close()}/>
     </form>

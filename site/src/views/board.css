@@ -9,7 +9,8 @@
   background: var(--card);
 }
 
-.rows { position: relative; min-width: 68rem }
+.rows { min-width: 68rem }
+.chart { position: relative }
 
 .line {
   display: grid;
@@ -18,7 +19,7 @@
   border-top: 1px solid var(--border);
 }
 
-.line:first-child { border-top: 0 }
+.play { border-top: 0 }
 
 h2 {
   margin: 0;
@@ -41,6 +42,8 @@ h2 {
 }
 
 .label > * { overflow: hidden; text-overflow: ellipsis; white-space: nowrap }
+.legend { grid-template-columns: auto auto; gap: 0.2rem 0.5rem; color: var(--muted-foreground); font-size: 0.78rem }
+.changeover { background: var(--hazard) }
 .order .label { grid-template-columns: auto minmax(0, 1fr); column-gap: 0.4rem; padding-inline: 0.5rem }
 .outcome { justify-items: end; padding-inline: 0 1rem; text-align: end }
 strong { font-weight: 600 }
@@ -118,8 +121,22 @@ polygon { fill: var(--stone) }
 
 .over-tracks {
   position: absolute;
-  inset: 7.4rem var(--outcome-width) 0 var(--label-width);
+  inset: 0 var(--outcome-width) 0 var(--label-width);
   pointer-events: none;
 }
 
 .playhead { position: absolute; inset-block: 0; width: 2px; margin-left: -1px; background: var(--machine) }
+
+/* On a narrow screen the tracks scroll under their labels. */
+@media (width < 70rem) {
+  .label { position: sticky; left: 0; z-index: 1; background: var(--card) }
+  h2 span { position: sticky; left: 1rem }
+}
+
+@media (width < 48rem) {
+  .board { --label-width: 9.5rem }
+  .rows { min-width: 63rem }
+  .label { padding-inline: 0.5rem }
+  .legend { grid-template-columns: auto; gap: 0; line-height: 1.2 }
+  .order .label small { white-space: normal }
+}

@@ -5,9 +5,9 @@ import ../report/events { Event }
 import ../report/timeline { Spell, Timeline, clock }
 import ../report/words
 import ../rules/stone { Day, Tons, figure, weight }
-import ../rules/yard { Bay, Order }
+import ../rules/yard { Bay, Feed, Order }
 import ../state
-import ./parts { FillBadge, ProductTag, WantedTag }
+import ./parts { FeedTag, FillBadge, ProductTag, WantedTag }
 import ./pins { DayPin, RushPin }
 
 pub view Board() {
@@ -17,13 +17,15 @@ pub view Board() {
     <div class="rows">
       <PlayRow/>
       <DaysRow/>
-      <CrusherRow/>
-      <h2>"Bays"</h2>
-      for at, bay in @yard.bays { <BayRow at={at} bay={bay}/> }
-      <h2>"Orders"</h2>
-      for at, order in @yard.orders { <OrderRow at={at} order={order}/> }
-      <div class="over-tracks">
-        <div class="playhead" style.left="{state.timeline.percent(playback.tick)}%"></div>
+      <div class="chart">
+        <CrusherRow/>
+        <h2><span>"Bays"</span></h2>
+        for at, bay in @yard.bays { <BayRow at={at} bay={bay}/> }
+        <h2><span>"Orders"</span></h2>
+        for at, order in @yard.orders { <OrderRow at={at} order={order}/> }
+        <div class="over-tracks">
+          <div class="playhead" style.left="{state.timeline.percent(playback.tick)}%"></div>
+        </div>
       </div>
     </div>
   </section>
@@ -54,7 +56,10 @@ view PlayRow() {
 
 view DaysRow() {
   <div class="line days">
-    <div class="label"></div>
+    <div class="label legend">
+      for feed in Feed.all { <FeedTag feed={feed}/> }
+      <span class="product"><span class="swatch changeover"></span>"Screen change"</span>
+    </div>
     <div class="track by-day">
       for day in Day.all {
         <div class="day"><strong>{day.label}</strong><DayPin day={day}/></div>

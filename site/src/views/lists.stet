@@ -41,6 +41,11 @@ pub view FormDialog(title: Str, on.close, children: view(), ...dialog.AlertDialo
   </dialog.AlertDialog>
 }
 
+// A field's message is put after its label, and the div keeps the two in one cell of a grid.
+pub view Field(label: Str, children: view()) {
+  <div><label>{label} children()</label></div>
+}
+
 pub view FormButtons(on.cancel) {
   <footer>
     <button type="button" on.click={on.cancel()}>"Cancel"</button>

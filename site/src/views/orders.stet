@@ -7,7 +7,7 @@ import ../rules/edits
 import ../rules/stone { Day, Grade, weight }
 import ../rules/yard { Order }
 import ../state
-import ./lists { DayOptions, FormButtons, FormDialog, GradeOptions, ListSection, RowButtons }
+import ./lists { DayOptions, Field, FormButtons, FormDialog, GradeOptions, ListSection, RowButtons }
 import ./parts { FillBadge, WantedTag }
 import ./pins { RushPin }
 
@@ -18,7 +18,7 @@ const columns = [
   data_table.column("last_day", "Collected"),
   data_table.column("is_rush", "Rush"),
   data_table.column("planned", "In the plan", has_data: false),
-  data_table.actions_column("Actions", width: 96),
+  data_table.actions_column("Actions"),
 ]
 
 fn save(entered: calls.Edit<Order?>) {
@@ -32,7 +32,7 @@ fn remove(order: Order) {
 
 pub view Orders() {
   var open_id: Int? = none
-  live table = data_table.table(state.yard.orders, order => "{order.id}", columns, is_paged: false)
+  live table = data_table.table(state.yard.orders, order => "{order.id}", columns)
 
   <ListSection
     title="Orders"
@@ -57,6 +57,7 @@ pub view Orders() {
         }
       }
     </data_table.Table>
+    if @table.page_count > 1 { <data_table.Footer table={@table}/> }
   </ListSection>
   if @open_id is some(id) {
     <OrderForm order={state.yard.orders.first_where(it => it.id == id)} on.close={@open_id = none}/>
@@ -92,12 +93,14 @@ view OrderForm(order: Order?, on.close) {
         on.close()
       }
     >
-      <label>"Customer" <input value={edit @draft.customer}/></label>
+      <Field label="Customer"><input value={edit @draft.customer}/></Field>
       <div class="pair">
-        <label>"Size" <select value={edit @draft.grade}><GradeOptions/></select></label>
-        <label>"Tons" <input inputmode="decimal" value={edit @draft.tons}/></label>
-        <label>"First day" <select value={edit @draft.first_day}><DayOptions/></select></label>
-        <label>"Last day" <select value={edit @draft.last_day}><DayOptions/></select></label>
+        <Field label="Size"><select value={edit @draft.grade}><GradeOptions/></select></Field>
+        <Field label="Tons"><input inputmode="decimal" value={edit @draft.tons}/></Field>
+        <Field label="First day">
+          <select value={edit @draft.first_day}><DayOptions/></select>
+        </Field>
+        <Field label="Last day"><select value={edit @draft.last_day}><DayOptions/></select></Field>
       </div>
       <label>
         <input type="checkbox" checked={edit @draft.needs_clean}/>

@@ -7,7 +7,7 @@ import ../rules/edits
 import ../rules/stone { Day, weight }
 import ../rules/yard { Pile, Rubble }
 import ../state
-import ./lists { DayOptions, FormButtons, FormDialog, ListSection, RowButtons }
+import ./lists { DayOptions, Field, FormButtons, FormDialog, ListSection, RowButtons }
 import ./parts { FeedTag }
 
 const columns = [
@@ -15,7 +15,7 @@ const columns = [
   data_table.column("rubble", "Rubble"),
   data_table.column("tons", "Weight"),
   data_table.column("arrives", "Here from"),
-  data_table.actions_column("Actions", width: 96),
+  data_table.actions_column("Actions"),
 ]
 
 fn save(entered: calls.Edit<Pile?>) {
@@ -29,7 +29,7 @@ fn remove(pile: Pile) {
 
 pub view Piles() {
   var open_id: Int? = none
-  live table = data_table.table(state.yard.piles, pile => "{pile.id}", columns, is_paged: false)
+  live table = data_table.table(state.yard.piles, pile => "{pile.id}", columns)
 
   <ListSection
     title="Rubble piles"
@@ -52,6 +52,7 @@ pub view Piles() {
         }
       }
     </data_table.Table>
+    if @table.page_count > 1 { <data_table.Footer table={@table}/> }
   </ListSection>
   if @open_id is some(id) {
     <PileForm pile={state.yard.piles.first_where(it => it.id == id)} on.close={@open_id = none}/>
@@ -73,17 +74,16 @@ view PileForm(pile: Pile?, on.close) {
         on.close()
       }
     >
-      <label>"Name" <input value={edit @draft.name}/></label>
-      <label>
-        "Rubble"
+      <Field label="Name"><input value={edit @draft.name}/></Field>
+      <Field label="Rubble">
         <select value={edit @draft.rubble}>
           <option value="concrete">"Concrete, with no brick in it"</option>
           <option value="brick">"Brick, or brick and concrete together"</option>
         </select>
-      </label>
+      </Field>
       <div class="pair">
-        <label>"Tons" <input inputmode="decimal" value={edit @draft.tons}/></label>
-        <label>"Here from" <select value={edit @draft.arrives}><DayOptions/></select></label>
+        <Field label="Tons"><input inputmode="decimal" value={edit @draft.tons}/></Field>
+        <Field label="Here from"><select value={edit @draft.arrives}><DayOptions/></select></Field>
       </div>
       <FormButtons on.cancel={on.close()}/>
     </form>

@@ -16,7 +16,7 @@ pub view PlanTab() {
     <div class="overview"><Summary/><ReplanControls/></div>
     <Scene/>
     <Board/>
-    <div class="side-by-side"><CrusherBalance/><ProductAccounts/></div>
+    <div class="side-by-side level"><CrusherBalance/><ProductAccounts/></div>
   } else {
     <p class="empty" role="status"><span class="spinner"></span>"Planning the week…"</p>
   }

@@ -18,6 +18,10 @@ svg { display: block; width: 100% }
 
 @media (width < 48rem) {
   .caption { flex-direction: column; margin-bottom: -0.5rem }
+
+  /* This starts the picture scrolled to the bays. */
+  .window { direction: rtl }
+  svg { direction: ltr }
 }
 
 .ground { fill: light-dark(#eadfc9, #35302a) }

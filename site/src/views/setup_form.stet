@@ -6,7 +6,7 @@ import ../rules/edits
 import ../rules/yard { Feed, Screens, Setup }
 import ../rules/yields { Percent, Yield }
 import ../state
-import ./lists { FormButtons, FormDialog }
+import ./lists { Field, FormButtons, FormDialog }
 
 fn save(entered: calls.Edit<Setup?>) {
   setup = form_state.typed(entered) else return
@@ -34,17 +34,18 @@ pub view SetupForm(setup: Setup?, on.close) {
       }
     >
       <div class="pair">
-        <label>"Name" <input value={edit @draft.name}/></label>
-        <label>
-          "Set of screens"
+        <Field label="Name"><input value={edit @draft.name}/></Field>
+        <Field label="Set of screens">
           <select value={edit @draft.screens}>
             for screens in Screens.all {
               <option value={screens.name}>"Set {screens.label}"</option>
             }
           </select>
-        </label>
-        <label>"Gap in mm" <input inputmode="numeric" value={edit @draft.gap}/></label>
-        <label>"Tons an hour" <input inputmode="numeric" value={edit @draft.tons_an_hour}/></label>
+        </Field>
+        <Field label="Gap in mm"><input inputmode="numeric" value={edit @draft.gap}/></Field>
+        <Field label="Tons an hour">
+          <input inputmode="numeric" value={edit @draft.tons_an_hour}/>
+        </Field>
       </div>
       <YieldFields feed={:concrete} measured={edit @draft.concrete}/>
       <YieldFields feed={:brick} measured={edit @draft.brick}/>
@@ -81,8 +82,7 @@ view YieldFields(feed: Feed, edit measured: Draft<Yield?>) {
 }
 
 view ShareField(label: Str, feed: Feed, edit share: Draft<Percent>) {
-  <label>
-    "{label} %"
+  <Field label="{label} %">
     <input aria-label="{label} from {feed.name}" inputmode="numeric" value={edit @share}/>
-  </label>
+  </Field>
 }

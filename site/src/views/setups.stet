@@ -14,10 +14,10 @@ const columns = [
   data_table.column("screens", "Screens"),
   data_table.column("gap", "Gap"),
   data_table.column("tons_an_hour", "Rate"),
-  data_table.column("from_concrete", "From concrete", width: 236, has_data: false),
-  data_table.column("from_brick", "From brick", width: 236, has_data: false),
-  data_table.column("from_coarse", "From coarse again", width: 236, has_data: false),
-  data_table.actions_column("Actions", width: 96),
+  data_table.column("from_concrete", "From concrete", has_data: false),
+  data_table.column("from_brick", "From brick", has_data: false),
+  data_table.column("from_coarse", "From coarse again", has_data: false),
+  data_table.actions_column("Actions"),
 ]
 
 fn remove(setup: Setup) {
@@ -26,7 +26,7 @@ fn remove(setup: Setup) {
 
 pub view Setups() {
   var open_id: Int? = none
-  live table = data_table.table(state.yard.setups, setup => "{setup.id}", columns, is_paged: false)
+  live table = data_table.table(state.yard.setups, setup => "{setup.id}", columns)
 
   <ListSection
     title="Setups"
@@ -52,6 +52,7 @@ pub view Setups() {
         }
       }
     </data_table.Table>
+    if @table.page_count > 1 { <data_table.Footer table={@table}/> }
   </ListSection>
   if @open_id is some(id) {
     <SetupForm setup={state.yard.setups.first_where(it => it.id == id)} on.close={@open_id = none}/>
