@@ -75,6 +75,9 @@ pub fn Ledger.new(yard: Frozen<Yard>) -> Ledger {
 pub fn Ledger.apply(edit self, step: Step) {
   claim if fails { identical(self, old self) }
 
+  // Only the night's sweeping gets brick out of the machine.
+  claim if old @has_brick_inside and step is not :next_day { @has_brick_inside }
+
   // A bay has to be emptied before it holds another product.
   claim every i in 0..@stocks.size {
     (old @stocks)[i].tons == 0 or @stocks[i].product == (old @stocks)[i].product
@@ -115,6 +118,9 @@ pub fn Ledger.minutes_to_fit(self, position: Size) -> Int {
 
 // The machine is set up first thing in the morning, or not at all.
 fn Ledger.fit(edit self, position: Size) {
+  claim if fails { identical(self, old self) } else { @setup == position }
+  claim if succeeds { @yard.allows(@day, @yard.setups[position]) }
+
   setup = @yard.setups.get(position) else fail Refusal.no_such_thing
   if @minutes > 0 { fail Refusal.day_has_begun }
   if not @yard.allows(@day, setup) { fail Refusal.against_pin }
@@ -153,6 +159,11 @@ pub fn minutes_to_crush(setup: Setup, lots: Lots) -> Int {
   (lots * 600).ceil_div(setup.tons_an_hour)
 }
 
+spec fn Ledger.feed_from(self, source: Source) -> Feed {
+  :pile(at) = source else return :coarse
+  if at < @piles.size and @piles[at].rubble == :brick { :brick } else { :concrete }
+}
+
 spec fn Ledger.is_brick_in(self, source: Source) -> Bool {
   match source {
     :pile(at) => at < @piles.size and @piles[at].rubble == :brick
@@ -181,6 +192,19 @@ fn Ledger.crush(edit self, run: Run) {
     every i in 0..@stocks.size {
       @stocks[i].tons <= (old @stocks)[i].tons or @stocks[i].product.quality == :mixed
     }
+  }
+
+  // The bays and the rejects gain just what the setup was measured to make from this feed.
+  claim if succeeds {
+    @setup is some(at)
+      and @yard.setups[at].yield_of(@feed_from(run.source)) is some(measured)
+      and @rejects.units == (old @rejects).units + measured.rejected(run.lots).units
+      and every i in 0..@stocks.size {
+        @stocks[i].tons.units
+          == (old @stocks)[i].tons.units
+            - bays.taken_from(i, run)
+            + bays.tipped_into(i, run, measured)
+      }
   }
 
   // A run keeps to the day's pin.
@@ -215,6 +239,13 @@ fn Ledger.load(edit self, load: Load) {
     product.grade == order.grade
       and (product.quality == :clean or not order.needs_clean)
       and Int(order.first_day) <= Int(@day) <= Int(order.last_day)
+  }
+
+  // What the order gains is what the bay loses.
+  claim if succeeds {
+    @deliveries[load.order].tons().units
+        == (old @deliveries)[load.order].tons().units + load.tons.units
+      and @stocks[load.bay].tons.units == (old @stocks)[load.bay].tons.units - load.tons.units
   }
 
   order = @yard.orders.get(load.order) else fail Refusal.no_such_thing

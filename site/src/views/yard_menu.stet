@@ -31,7 +31,8 @@ action start_next_week() {
 action replace_yard(question: Text, yard: Yard) {
   skip if running
 
-  detail = "This replaces the yard that's here. Undo brings it back until you close or reload the page."
+  detail =
+    "This replaces the yard that's here. Undo brings it back until you close or reload the page."
   if await dialog.confirm(
     question,
     detail: detail,
@@ -64,7 +65,9 @@ view OpenDialog(on.close) {
 
   <dialog.Dialog aria-label="Open a file" on.close={on.close()}>
     <h2>"Open a file"</h2>
-    <p>"It replaces the yard that's here. Undo brings it back until you close or reload the page."</p>
+    <p>
+      "It replaces the yard that's here. Undo brings it back until you close or reload the page."
+    </p>
     <uploads.DropZone class="empty" on.files={if value.first() is some(file) { open(file) }}>
       <uploads.FileButton
         accept=".json"
