@@ -1,7 +1,7 @@
 // What makes one plan better than another.
 import ../rules/plan { Plan }
 import ../rules/steps { Source }
-import ../rules/stone { Tons }
+import ../rules/stone { Grade, Tons }
 import ../rules/yard { Yard }
 import ./follow { Outcome }
 
@@ -20,8 +20,10 @@ pub Score is Ordered
 // The crew has seen that plan, so a day isn't moved for the sake of a few tons of rubble.
 pub fn Score.of(outcome: Outcome, usual: [Size?]) -> Score {
   ledger = outcome.plan.ledger
-  var rush_short: Tons = 0, short: Tons = 0
+  var rush_short: Tons = 0, short: Tons = 0, orders_short = 0
   for at, order in ledger.yard.orders {
+    if ledger.owed(at) == 0 { continue }
+    orders_short += 1
     short += ledger.owed(at)
     if order.is_rush { rush_short += ledger.owed(at) }
   }
@@ -37,18 +39,33 @@ pub fn Score.of(outcome: Outcome, usual: [Size?]) -> Score {
     rush_short,
     short,
     screen_changes: ledger.screen_changes,
-    effort: effort(outcome.plan) + 60 * days_moved,
+    effort: effort(outcome.plan) + 60 * days_moved + 50 * orders_short,
   }
 }
 
 // Effort is counted in tons of rubble, since any that's crushed and not ordered piles up.
 fn effort(plan: Plan) -> Int {
-  plan.steps.sum(step => match step {
+  5 * conveyors_moved(plan) + plan.steps.sum(step => match step {
     :crush(run) => 20 + run.lots * effort_of_lot(run.source, plan.yard())
     :fit(_) => 40
     :load(_) => 1
     :next_day => 0
   })
+}
+
+// The crew would rather a size kept going to the same bay.
+fn conveyors_moved(plan: Plan) -> Int {
+  var moves = 0, last: [Size?; 4] = [none; 4]
+  for step in plan.steps {
+    :crush(run) = step else continue
+    for at, grade in Grade.all {
+      bay = run.conveyors.bay_for(grade) else continue
+      if last[at] != bay { moves += 1 }
+      last[at] = bay
+    }
+  }
+
+  moves
 }
 
 // Concrete is the only source of clean stone, so brick is used first wherever it will do.

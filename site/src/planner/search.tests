@@ -76,6 +76,15 @@ test "a rush order is filled even if an earlier one has to go short" {
   expect find_plan(yard, quick).ledger.deliveries.map(it => it.clean) == [30, 70]
 }
 
+test "of plans that are as many tons short, it picks one that leaves fewer customers short" {
+  var yard = Yard { ..small_yard(), piles: [] }
+  yard.bays[0].opening = stock(100, :clean, :small)
+  yard.orders = [
+    order(1, 110, :clean, :small), order(2, 20, :clean, :small), order(3, 20, :clean, :small),
+  ]
+  expect find_plan(yard, quick).ledger.deliveries.map(it => it.clean) == [60, 20, 20]
+}
+
 test "with only brick to crush, an order for clean concrete gets nothing" {
   var yard = Yard {
     ..small_yard(),
