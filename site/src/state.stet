@@ -60,12 +60,14 @@ fn plan_in_worker(effort: Effort) -> Week {
     else panic("the planner couldn't be loaded")
 }
 
-// Searches for longer than usual, and along other paths.
+// Searches for longer than usual, and along other paths. If anything changes meanwhile, what it
+// finds is dropped.
 pub action replan() {
   skip if running
 
+  start = @planned
   week = await plan_in_worker(Effort { ..planner.long_effort, seed: Random.below(1_000_000) })
-  if week.yard != @yard { return }
+  if @is_out_of_date or @planned != start { return }
   was = Standing.of(@plan)
   if week == @planned { return toasts.show("No better plan turned up.") }
   adopt(week)

@@ -1,4 +1,4 @@
-import test_tabs { becomes_true, css, open_tab }
+import test_tabs { becomes_true, css, open_tab, wait }
 import ../document { Document }
 import ../pages { open_with, open_worked_week, wait_for_plan }
 import ../rules/samples { order, small_yard, stock }
@@ -114,4 +114,14 @@ test "two tabs share one plan, and Undo doesn't erase the other tab's change" {
   second.click("Rush Customer 31")
   wait_for_plan(first)
   expect first.is_disabled("Undo") and first.attribute("Rush Customer 31", "aria-pressed") == "true"
+}
+
+test "a pin that's set during a Replan isn't lost when that finishes" {
+  set_time_limit(120s)
+  tab = open_with(too_little_stock())
+  tab.click("Replan")
+  tab.click("Rush Customer 32")
+  wait(1s)
+  expect tab.texts(css(".order .outcome")) == ["50 t short", "Filled"]
+  expect tab.attribute("Rush Customer 32", "aria-pressed") == "true"
 }
