@@ -29,3 +29,11 @@ pub fn rows(tab: BrowserTab, table: Str) -> List<List<Text>> {
   rows_of_cells = cells.chunks(tab.count(css("{within} thead th"))).list()
   rows_of_cells.map(row => row.filter(text => not text.is_empty()))
 }
+
+// Returns the number that an element's own style gives a property, to two decimal places.
+pub fn style_number(tab: BrowserTab, selector: Str, property: Str) -> Text {
+  style = tab.attribute(css(selector), "style") else ""
+  (_, some(rest)) = style.cut_text("{property}: ") else panic("the element has no such style")
+  number = rest.cut(';').0.replace("%", "").to_float() else panic("the style isn't a number")
+  number.to_fixed(2)
+}

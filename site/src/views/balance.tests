@@ -1,5 +1,5 @@
 import test_tabs { css }
-import ../pages { open_worked_week, rows }
+import ../pages { open_worked_week, rows, style_number }
 
 with test_tabs
 
@@ -21,4 +21,16 @@ test "each product's week is accounted for" {
     ["Mixed medium", "0", "30", "0", "0", "30"],
     ["Mixed coarse", "0", "18", "0", "10", "8"],
   ]
+}
+
+test "each part of a bar is as wide as its tons" {
+  tab = open_worked_week()
+  fed = List.filled_by(
+    3,
+    at => style_number(tab, "#fed .stacked > :nth-child({at + 1})", "flex-grow"),
+  )
+  made =
+    List.filled_by(5, at => style_number(tab, "#made .stacked > :nth-child({at + 1})", "flex-grow"))
+  expect fed == ["1000.00", "600.00", "500.00"]
+  expect made == ["800.00", "600.00", "300.00", "180.00", "220.00"]
 }

@@ -1,5 +1,5 @@
 import test_tabs { css, wait }
-import ../pages { open_worked_week }
+import ../pages { open_worked_week, style_number }
 
 with test_tabs
 
@@ -29,6 +29,10 @@ test "the slider goes to any moment" {
   expect tab.texts(css(".caption > *"))
     == ["Friday 07:10", "Fit screens B and set the gap to 20 mm, for Fine"]
   expect tab.texts(css(".pile .tons")) == ["900 t", "440 t", "200 t"]
+  expect style_number(tab, ".playhead", "left") == "67.90"
+
+  // A pile's area goes by its tons, and 440 t is 0.44 of the largest pile.
+  expect tab.attribute(css("[data-rubble=brick]"), "transform") == "scale(0.663)"
 }
 
 test "the week plays from its start to its end, and can be paused" {

@@ -1,5 +1,5 @@
 import test_tabs { BrowserTab, css }
-import ../pages { open_worked_week, rows, wait_for_plan }
+import ../pages { open_worked_week, rows, style_number, wait_for_plan }
 
 with test_tabs
 
@@ -15,6 +15,10 @@ test "each setup is listed with the yields that were measured" {
     == ["Tight", "A", "40 mm", "60 t/h", "Not measured", "Not measured"]
   expect tab.attribute(css(".yield:has([data-quality=mixed])"), "aria-label")
     == "0% fines, 0% small, 50% medium, 30% coarse, 20% rejects"
+  again = "tr:nth-of-type(2) td:nth-child(7) .yield"
+  expect tab.attribute(css(again), "aria-label")
+    == "0% fines, 0% small, 80% medium, 20% coarse, 0% rejects"
+  expect style_number(tab, "{again} > [data-grade=medium]", "flex-grow") == "80.00"
 }
 
 test "a yield that's blank or over 100% is refused, and the rejects follow the typing" {

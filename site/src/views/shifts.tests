@@ -8,7 +8,9 @@ test "the hours and the times for a change go into the plan" {
   tab.click("Machine")
   tab.type("Saturday", "0")
   tab.type("Minutes for screens", "45")
+  tab.type("Minutes for the gap alone", "5")
   tab.type("On the machine now", "Fine")
+  expect tab.value("Minutes for the gap alone") == "5"
   tab.click("Plan")
   wait_for_plan(tab)
   expect tab.texts(css(".crusher .outcome small")) == ["of 40 h"]
