@@ -1,0 +1,79 @@
+// Two orders want the same stock, and one of them could wait for a later run.
+import test_tabs { BrowserTab, becomes_true, css }
+import ./document { Document, Week }
+import ./pages { open_with, wait_for_plan }
+import ./rules/samples { crush, load, order, stock }
+import ./rules/yard { Bay, Order, Pile, Setup, Yard }
+import ./rules/yields { Yield }
+
+with test_tabs
+
+// There's 100 t of clean medium in stock, and Thursday's concrete makes another 100 t.
+fn ash_and_birch() -> Yard {
+  rubble = Yield { fines: 0, small: 0, medium: 50, coarse: 40 }
+  Yard {
+    piles: [Pile { id: 1, name: "Slab", rubble: :concrete, tons: 200, arrives: :thursday }],
+    bays: [
+      Bay { id: 11, name: "Bay 1", capacity: 200, opening: stock(100, :clean, :medium) },
+      Bay { id: 12, name: "Bay 2", capacity: 200 },
+      Bay { id: 13, name: "Bay 3", capacity: 200 },
+    ],
+    setups: [
+      Setup {
+        id: 21,
+        name: "Jaw",
+        screens: :a,
+        gap: 50,
+        tons_an_hour: 100,
+        concrete: rubble,
+        brick: rubble,
+        coarse: Yield { fines: 0, small: 80, medium: 0, coarse: 0 },
+      },
+    ],
+    orders: [
+      Order { ..order(31, 100, :clean, :medium), customer: "Ash" },
+      Order {
+        ..order(32, 100, :clean, :medium),
+        customer: "Birch",
+        first_day: :tuesday,
+        last_day: :tuesday,
+      },
+    ],
+    fitted: 21,
+  }
+}
+
+fn filled(tab: BrowserTab) -> List<Text> { tab.texts(css("#orders-filled dd")) }
+
+test "giving Ash more days doesn't cost Birch its order" {
+  var yard = ash_and_birch()
+  yard.orders[0].first_day = :thursday
+  tab = open_with(Document { yard })
+  expect filled(tab) == ["2 of 2", "Nothing short"]
+  tab.click(css("[role=tab]", text: "Orders"))
+  tab.click("Edit Ash")
+  tab.type("First day", "Monday")
+  tab.click("Save")
+  wait_for_plan(tab)
+  expect tab.is_visible("Mon to Sat")
+  tab.click("Plan")
+  expect filled(tab) == ["2 of 2", "Nothing short"]
+}
+
+test "Replan keeps a saved plan in which Ash waits" {
+  set_time_limit(120s)
+  yard = ash_and_birch()
+  steps = [
+    :next_day,
+    load(1, 0, 100), :next_day,
+    :next_day,
+    crush(:pile(0), 20, 0, 1), load(0, 0, 100), :next_day,
+    :next_day,
+  ]
+  tab = open_with(Document { yard, planned: Week { yard, steps } })
+  expect filled(tab) == ["2 of 2", "Nothing short"]
+  tab.click("Replan")
+  expect becomes_true(5s, () => not tab.is_visible("Replanning…"))
+  expect filled(tab) == ["2 of 2", "Nothing short"]
+  expect tab.is_visible("No better plan turned up.")
+}
