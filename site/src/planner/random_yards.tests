@@ -1,5 +1,8 @@
 // Yards of all sorts, with odd weights, short days and pins.
 import random { Rng }
+import ../rules/ledger { Ledger }
+import ../rules/plan { Plan }
+import ../rules/steps { Conveyors, Load, Run, Step }
 import ../rules/stone { Day, Grade, Product, Quality, Weight }
 import ../rules/yard { Bay, Order, Pile, Rubble, Screens, Setup, Shift, Stock, Yard }
 import ../rules/yields { Yield }
@@ -75,5 +78,53 @@ fn random_order(id: Int, edit rng: Rng) -> Order {
     first_day: Day.all[first],
     last_day: Day.all[rng.between(first, 5)],
     is_rush: rng.chance(0.2),
+  }
+}
+
+// Gives about half of the orders an earlier first day, a later last day or both.
+pub fn with_more_days(take yard: Yard, seed: Int) -> Yard {
+  var rng = random.stream(seed, 1)
+  for edit order in yard.orders {
+    if rng.chance(0.5) { continue }
+    order.first_day = Day.all[rng.between(0, Int(order.first_day))]
+    order.last_day = Day.all[rng.between(Int(order.last_day), 5)]
+  }
+
+  yard
+}
+
+// A plan that a file could hold, and that the planner wouldn't make: it's whichever of some random
+// steps the ledger accepts. Most orders are then cut to what they got, so that it's hard to better.
+pub fn random_plan(seed: Int) -> Plan {
+  var yard = random_yard(seed), rng = random.stream(seed, 2)
+  if rng.chance(0.5) { yard.max_screen_changes = rng.below(3) }
+  var plan = Plan(Frozen.of(yard))
+  for _ in 0..rng.between(300, 900) {
+    plan.add(random_step(plan.ledger, edit rng)) catch _ { continue }
+  }
+
+  for at, edit order in yard.orders {
+    if rng.chance(0.8) { order.tons = plan.ledger.deliveries[at].tons() }
+  }
+
+  Plan.replay(Frozen.of(yard), plan.steps) else panic("no order was cut to less than it got")
+}
+
+fn random_step(ledger: Ledger, edit rng: Rng) -> Step {
+  yard = ledger.yard
+  bays = List.filled_by(5, _ => Size(rng.below(yard.bays.size)))
+  match rng.below(100) {
+    0 => :next_day
+    1..=3 => :fit(rng.below(yard.setups.size))
+    4..=49 => :crush(Run {
+      source: if rng.chance(0.7) { :pile(rng.below(yard.piles.size)) } else { :bay(bays[4]) },
+      lots: rng.between(1, 12),
+      conveyors: Conveyors { fines: bays[0], small: bays[1], medium: bays[2], coarse: bays[3] },
+    })
+    else => {
+      order = Size(rng.below(yard.orders.size))
+      tons = min(any_weight(edit rng, 100), min(ledger.owed(order), ledger.stocks[bays[0]].tons))
+      :load(Load { order, bay: bays[0], tons })
+    }
   }
 }

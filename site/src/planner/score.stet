@@ -5,6 +5,24 @@ import ../rules/stone { Grade, Tons }
 import ../rules/yard { Yard }
 import ./follow { Outcome }
 
+// What the manager judges a plan by: the screen changes over his limit, then the rush tons short,
+// then all tons short, and then the screen changes. Lower is better.
+pub spec fn rank(plan: Plan) -> (Int, Int, Int, Int) {
+  (ledger, orders) = (plan.ledger, plan.yard().orders)
+  changes = ledger.screen_changes
+  (
+    if plan.yard().max_screen_changes is some(limit) and changes > limit { changes - limit } else { 0 },
+    range_list(0, orders.size).sum(at => if orders[at].is_rush { lacking(plan, at) } else { 0 }),
+    range_list(0, orders.size).sum(at => lacking(plan, at)),
+    changes,
+  )
+}
+
+spec fn lacking(plan: Plan, order: Int) -> Int {
+  delivery = plan.ledger.deliveries[order]
+  plan.yard().orders[order].tons.units - delivery.clean.units - delivery.mixed.units
+}
+
 // Lower is better, and each field counts only when those above it are equal.
 pub data Score {
   changes_over_limit: Int,

@@ -7,7 +7,7 @@ import ./follow { Outcome, Site }
 import ./moves
 import ./recipe { Recipe }
 import ./resume
-import ./score { Score }
+import ./score { Score, rank }
 
 // How hard to look. The same yard, effort and seed always give the same plan.
 pub data Effort { rounds: Int, tries: Int, seed: Int = 0 }
@@ -21,6 +21,17 @@ type Search { site: Site, usual: List<Size?>, best: Candidate, rng: Rng }
 
 // The search starts from the `previous` plan, which may have been for a slightly different yard.
 pub fn find_plan(yard: Yard, effort: Effort, previous: read Plan? = none) -> Plan {
+  // Replanning never gives a worse plan, wherever the previous one came from.
+  claim if previous is some(had) and had.yard() == yard { rank(result) <= rank(had) }
+
+  // With more days for its orders, a plan is never worse than taking the same steps as before.
+  claim if previous is some(had)
+      and yard != had.yard()
+      and yard.only_adds_days_to(had.yard())
+      and Plan.replay(Frozen.of(yard), had.steps) returns some(same_steps) {
+    rank(result) <= rank(same_steps)
+  }
+
   site = Site(Frozen.of(yard))
   starts = if previous is some(plan) { resume.recipes(plan, yard) } else { [] }
   usual = if starts.first() is some(start) { start.days.map(day => day.setup) } else { [] }

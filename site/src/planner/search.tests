@@ -1,7 +1,7 @@
 import ../example { example_yard }
 import ./audit
 import ./recipe { Batch, Material }
-import ./random_yards { random_yard }
+import ./random_yards { random_plan, random_yard, with_more_days }
 import ../rules/samples { order, small_yard, stock }
 import ../rules/yard { Order }
 
@@ -123,16 +123,44 @@ test "a plan for any yard passes a separate audit, which agrees with its figures
   expect model.day == 5
 }
 
-fn standing(plan: Plan) -> (Int, Int, Int) {
-  rush = plan.short_orders().filter(at => plan.yard().orders[at].is_rush)
-  (rush.sum(at => plan.ledger.owed(at).units), plan.tons_short().units, plan.ledger.screen_changes)
+// Ranks a plan by the audit's figures, and not by the planner's own.
+fn standing(yard: Yard, plan: Plan) -> (Int, Int, Int, Int) {
+  model = audit.audit(yard, plan.steps)
+  var rush_short = 0, short = 0
+  for at, wanted in yard.orders {
+    short += wanted.tons.units - model.delivered[at]
+    if wanted.is_rush { rush_short += wanted.tons.units - model.delivered[at] }
+  }
+
+  over_limit = yard.max_screen_changes.map(limit => max(0, model.screen_changes - limit)) else 0
+  (over_limit, rush_short, short, model.screen_changes)
 }
 
 test "replanning the same yard never gives a worse plan" (seed: u32) {
   yard = random_yard(seed)
   first = find_plan(yard, Effort { rounds: 1, tries: 150 })
   again = find_plan(yard, Effort { rounds: 0, tries: 1, seed: 1 }, previous: first)
-  expect standing(again) <= standing(first)
+  expect standing(yard, again) <= standing(yard, first)
+}
+
+test "replanning never gives a worse plan than one that was made by hand" (seed: u32) {
+  by_hand = random_plan(seed)
+  yard = by_hand.yard()
+  again = find_plan(yard, Effort { rounds: 1, tries: 30 }, previous: by_hand)
+  expect standing(yard, again) <= standing(yard, by_hand)
+}
+
+test "giving orders more days never gives a worse plan" (seed: u32, is_by_hand: Bool) {
+  had = if is_by_hand {
+    random_plan(seed)
+  } else {
+    find_plan(random_yard(seed), Effort { rounds: 1, tries: 150 })
+  }
+
+  yard = with_more_days(had.yard(), seed)
+  again = find_plan(yard, Effort { rounds: 1, tries: 30 }, previous: had)
+  expect again.yard() == yard
+  expect standing(yard, again) <= standing(had.yard(), had)
 }
 
 test "a plan for one yard is a safe start for any other" (seed: u32, other: u32) {

@@ -150,6 +150,18 @@ pub fn Yard.has_setup_for(self, order: Order) -> Bool {
   )
 }
 
+// Whether this is the `earlier` yard, apart from any days that its orders have gained.
+pub fn Yard.only_adds_days_to(self, earlier: Yard) -> Bool {
+  if @orders.size != earlier.orders.size { return false }
+  for at, order in @orders {
+    was = earlier.orders[at]
+    if not order.is_open(was.first_day) or not order.is_open(was.last_day) { return false }
+    if order != Order { ..was, first_day: order.first_day, last_day: order.last_day } { return false }
+  }
+
+  self == Yard { ..earlier, orders: @orders }
+}
+
 // Whether the day's pin lets the machine use this setup.
 pub fn Yard.allows(self, day: Day, setup: Setup) -> Bool {
   match @shift(day).pin {
