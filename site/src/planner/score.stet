@@ -3,7 +3,6 @@ import ../rules/plan { Plan }
 import ../rules/steps { Source }
 import ../rules/stone { Grade, Tons }
 import ../rules/yard { Yard }
-import ./follow { Outcome }
 
 // What the manager judges a plan by: the screen changes over his limit, then the rush tons short,
 // then all tons short, and then the screen changes. Lower is better.
@@ -34,10 +33,16 @@ pub data Score {
 
 pub Score is Ordered
 
-// `usual` has each day's setup in the plan that's being replaced, and is empty if there was none.
+pub spec fn Score.is_true_of(self, plan: Plan) -> Bool {
+  (@changes_over_limit, @rush_short.units, @short.units, @screen_changes) == rank(plan)
+}
+
+// `days_moved` counts the days that have another setup than in the plan that's being replaced.
 // The crew has seen that plan, so a day isn't moved for the sake of a few tons of rubble.
-pub fn Score.of(outcome: Outcome, usual: [Size?]) -> Score {
-  ledger = outcome.plan.ledger
+pub fn Score.of(plan: Plan, days_moved: Int) -> Score {
+  claim result.is_true_of(plan)
+
+  ledger = plan.ledger
   var rush_short: Tons = 0, short: Tons = 0, orders_short = 0
   for at, order in ledger.yard.orders {
     if ledger.owed(at) == 0 { continue }
@@ -46,18 +51,13 @@ pub fn Score.of(outcome: Outcome, usual: [Size?]) -> Score {
     if order.is_rush { rush_short += ledger.owed(at) }
   }
 
-  var days_moved = 0
-  for day, setup in usual {
-    if outcome.recipe.days[day].setup != setup { days_moved += 1 }
-  }
-
   limit = ledger.yard.max_screen_changes else ledger.screen_changes
   Score {
     changes_over_limit: max(0, ledger.screen_changes - limit),
     rush_short,
     short,
     screen_changes: ledger.screen_changes,
-    effort: effort(outcome.plan) + 60 * days_moved + 50 * orders_short,
+    effort: effort(plan) + 60 * days_moved + 50 * orders_short,
   }
 }
 

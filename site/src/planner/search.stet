@@ -15,7 +15,18 @@ pub data Effort { rounds: Int, tries: Int, seed: Int = 0 }
 // A temperature is about how many tons a change to the recipe may lose and still be kept.
 data Round { hottest: F64, coldest: F64, tons_a_change: Int }
 
-data Candidate { outcome: Outcome, score: Score }
+type Candidate { outcome: Outcome, score: Score }
+  claim @score.is_true_of(@outcome.plan)
+
+// `usual` has each day's setup in the plan that's being replaced, and is empty if there was none.
+fn Candidate.of(take outcome: Outcome, usual: [Size?]) -> Candidate {
+  var days_moved = 0
+  for day, setup in usual {
+    if outcome.recipe.days[day].setup != setup { days_moved += 1 }
+  }
+
+  Candidate { score: Score.of(outcome.plan, days_moved), outcome }
+}
 
 type Search { site: Site, usual: List<Size?>, best: Candidate, rng: Rng }
 
@@ -32,12 +43,27 @@ pub fn find_plan(yard: Yard, effort: Effort, previous: read Plan? = none) -> Pla
     rank(result) <= rank(same_steps)
   }
 
+  had = previous else return search_from([], yard, effort).outcome.plan
+  found = search_from(resume.recipes(had, yard), yard, effort)
+
+  // A recipe can't repeat every plan, so what was found still has to beat the previous steps. After
+  // any other change they don't compete, since they might pass the ledger and yet ignore a new pin.
+  if had.yard() == yard {
+    if found.score < Score.of(had, days_moved: 0) { found.outcome.plan } else { had }
+  } else if yard.only_adds_days_to(had.yard()) {
+    same_steps = Plan.replay(Frozen.of(yard), had.steps)
+      else panic("a step that passed the ledger still does when the orders have more days")
+    if Score.of(same_steps, days_moved: 0) < found.score { same_steps } else { found.outcome.plan }
+  } else {
+    found.outcome.plan
+  }
+}
+
+fn search_from(starts: [Recipe], yard: Yard, effort: Effort) -> Candidate {
   site = Site(Frozen.of(yard))
-  starts = if previous is some(plan) { resume.recipes(plan, yard) } else { [] }
   usual = if starts.first() is some(start) { start.days.map(day => day.setup) } else { [] }
-  outcome = site.follow(Recipe.idle(yard))
-  idle = Candidate { score: Score.of(outcome, usual), outcome }
-  if yard.orders.is_empty() { return idle.outcome.plan }
+  idle = Candidate.of(site.follow(Recipe.idle(yard)), usual)
+  if yard.orders.is_empty() { return idle }
 
   var search = Search { site, usual, best: idle, rng: random.new(effort.seed) }
   for start in starts { _ = search.try_recipe(start) }
@@ -59,12 +85,11 @@ pub fn find_plan(yard: Yard, effort: Effort, previous: read Plan? = none) -> Pla
     tons_a_change: 10,
   })
 
-  search.best.outcome.plan
+  search.best
 }
 
 fn Search.try_recipe(edit self, take recipe: Recipe) -> Candidate {
-  outcome = @site.follow(recipe)
-  candidate = Candidate { score: Score.of(outcome, @usual), outcome }
+  candidate = Candidate.of(@site.follow(recipe), @usual)
   if candidate.score < @best.score { @best = candidate }
   candidate
 }
