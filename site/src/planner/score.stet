@@ -10,7 +10,11 @@ pub spec fn rank(plan: Plan) -> (Int, Int, Int, Int) {
   (ledger, orders) = (plan.ledger, plan.yard().orders)
   changes = ledger.screen_changes
   (
-    if plan.yard().max_screen_changes is some(limit) and changes > limit { changes - limit } else { 0 },
+    if plan.yard().max_screen_changes is some(limit) and changes > limit {
+      changes - limit
+    } else {
+      0
+    },
     range_list(0, orders.size).sum(at => if orders[at].is_rush { lacking(plan, at) } else { 0 }),
     range_list(0, orders.size).sum(at => lacking(plan, at)),
     changes,

@@ -35,12 +35,9 @@ pub fn find_plan(yard: Yard, effort: Effort, previous: read Plan? = none) -> Pla
   // Replanning never gives a worse plan, wherever the previous one came from.
   claim if previous is some(had) and had.yard() == yard { rank(result) <= rank(had) }
 
-  // With more days for its orders, a plan is never worse than taking the same steps as before.
-  claim if previous is some(had)
-      and yard != had.yard()
-      and yard.only_adds_days_to(had.yard())
-      and Plan.replay(Frozen.of(yard), had.steps) returns some(same_steps) {
-    rank(result) <= rank(same_steps)
+  // Nor does giving orders more days.
+  claim if previous is some(had) and yard.only_adds_days_to(had.yard()) {
+    rank(result) <= rank(had)
   }
 
   had = previous else return search_from([], yard, effort).outcome.plan
@@ -51,8 +48,7 @@ pub fn find_plan(yard: Yard, effort: Effort, previous: read Plan? = none) -> Pla
   if had.yard() == yard {
     if found.score < Score.of(had, days_moved: 0) { found.outcome.plan } else { had }
   } else if yard.only_adds_days_to(had.yard()) {
-    same_steps = Plan.replay(Frozen.of(yard), had.steps)
-      else panic("a step that passed the ledger still does when the orders have more days")
+    same_steps = had.with_more_days(yard)
     if Score.of(same_steps, days_moved: 0) < found.score { same_steps } else { found.outcome.plan }
   } else {
     found.outcome.plan

@@ -4,8 +4,11 @@ import ./steps { Step }
 import ./stone { Day, Tons }
 import ./yard { Yard }
 
+part plan_proofs
+
 // The only way to add a step is to get it past the ledger, so any Plan keeps the rules.
 pub type Plan { pub readonly steps: List<Step> = [], pub readonly ledger: Ledger }
+  claim played(@ledger.yard, @steps) == some(@ledger)
 
 pub fn Plan.new(yard: Frozen<Yard>) -> Plan { Plan { ledger: Ledger(yard) } }
 
@@ -18,11 +21,24 @@ pub fn Plan.add(edit self, step: Step) {
 
 // Returns none if any of the steps breaks a rule, as saved ones might.
 pub fn Plan.replay(yard: Frozen<Yard>, steps: [Step]) -> Plan? {
+  claim if result is some(plan) { plan.ledger.yard == yard and plan.steps == steps }
+
   var plan = Plan(yard)
   for step in steps {
     plan.add(step) catch _ { return none }
   }
 
+  plan
+}
+
+// Takes the same steps in a yard whose orders have more days, and they do just what they did
+// before.
+pub fn Plan.with_more_days(self, yard: Yard) -> Plan {
+  proved require yard.only_adds_days_to(@yard())
+  claim result.yard() == yard and are_alike(@ledger, result.ledger)
+
+  plan = Plan.replay(Frozen.of(yard), @steps) else panic("more days never rule a step out")
+  proof steps_end_alike(@ledger.yard, plan.ledger.yard, @steps)
   plan
 }
 

@@ -156,7 +156,9 @@ pub fn Yard.only_adds_days_to(self, earlier: Yard) -> Bool {
   for at, order in @orders {
     was = earlier.orders[at]
     if not order.is_open(was.first_day) or not order.is_open(was.last_day) { return false }
-    if order != Order { ..was, first_day: order.first_day, last_day: order.last_day } { return false }
+    if order != Order { ..was, first_day: order.first_day, last_day: order.last_day } {
+      return false
+    }
   }
 
   self == Yard { ..earlier, orders: @orders }

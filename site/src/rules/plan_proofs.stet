@@ -1,0 +1,42 @@
+// Shows that a plan's steps do the same when the orders have more days. None of this is run.
+part of plan
+
+// The ledger that some steps leave, if it accepts them all.
+spec fn played(yard: Frozen<Yard>, steps: [Step]) -> Ledger? {
+  last = steps.last() else return Ledger(yard)
+  after(try played(yard, steps[..steps.size - 1]), last)
+}
+
+// A proof can't make a call that edits its argument, so this makes it on a copy.
+fn after(take ledger: Ledger, step: Step) -> Ledger? {
+  ledger.apply(step) catch _ { return none }
+  ledger
+}
+
+// Whether two ledgers agree on everything but their yards.
+spec fn are_alike(a: Ledger, b: Ledger) -> Bool {
+  (a.day, a.minutes, a.setup, a.has_brick_inside) == (b.day, b.minutes, b.setup, b.has_brick_inside)
+    and a.piles == b.piles
+    and a.stocks == b.stocks
+    and a.deliveries == b.deliveries
+    and (a.rejects, a.screen_changes) == (b.rejects, b.screen_changes)
+}
+
+proof fn step_ends_alike(a: Ledger, b: Ledger, step: Step) {
+  require b.yard.only_adds_days_to(a.yard.value) and are_alike(a, b)
+  claim if after(a, step) is some(x) and after(b, step) is some(y) {
+    are_alike(x, y) and x.yard == a.yard and y.yard == b.yard
+  }
+}
+
+proof fn steps_end_alike(a: Frozen<Yard>, b: Frozen<Yard>, steps: [Step]) {
+  require b.only_adds_days_to(a.value)
+  claim if played(a, steps) is some(x) and played(b, steps) is some(y) {
+    are_alike(x, y) and x.yard == a and y.yard == b
+  }
+
+  last = steps.last() else return
+  earlier = steps[..steps.size - 1]
+  steps_end_alike(a, b, earlier)
+  if played(a, earlier) is some(x) and played(b, earlier) is some(y) { step_ends_alike(x, y, last) }
+}
