@@ -45,6 +45,61 @@ fn ash_and_birch() -> Yard {
 
 fn filled(tab: BrowserTab) -> List<Text> { tab.texts(css("#orders-filled dd")) }
 
+// Returns the rubble crushed, the coarse crushed again and what's left in the bays.
+fn work(tab: BrowserTab) -> List<Text> {
+  tab.texts(css("#tons-crushed dd")) + [tab.texts(css("#surplus dd"))[0]]
+}
+
+// Returns what an order collects on each day of the week.
+fn loads(tab: BrowserTab, order: Int) -> List<Text> {
+  tab.texts(css(".order .slot"))[6 * order..6 * order + 6]
+}
+
+test "Ash waits for Thursday's run and Birch gets the stock, whichever is a rush order" {
+  var yard = ash_and_birch()
+  rush = each("neither", "Ash", "Birch")
+  for edit wanted in yard.orders { wanted.is_rush = wanted.customer == rush }
+  tab = open_with(Document { yard })
+  expect filled(tab) == ["2 of 2", "Nothing short"]
+  expect work(tab) == ["200 t", "Nothing crushed twice", "80 t"]
+  expect loads(tab, 0)[..3] == ["", "", ""]
+  expect loads(tab, 1) == ["", "100 t", "", "", "", ""]
+}
+
+test "Ash waits for part of its order, when Birch needs only part of the stock" {
+  var yard = ash_and_birch()
+  (yard.orders[1].tons, yard.piles[0].tons) = (60, 120)
+  tab = open_with(Document { yard })
+  expect filled(tab) == ["2 of 2", "Nothing short"]
+  expect work(tab) == ["120 t", "Nothing crushed twice", "48 t"]
+  expect loads(tab, 0)[..3].sum(load => load.replace(" t", "").to_float() else 0.0) <= 40.0
+  expect loads(tab, 1) == ["", "60 t", "", "", "", ""]
+}
+
+test "Ash leaves coarse stone in its bay, to be crushed again for Birch" {
+  var yard = ash_and_birch()
+  yard.bays[0].opening = stock(100, :clean, :coarse)
+  yard.piles[0].tons = 250
+  yard.orders[0].grade = :coarse
+  (yard.orders[1].grade, yard.orders[1].tons) = (:small, 80)
+  tab = open_with(Document { yard })
+  expect filled(tab) == ["2 of 2", "Nothing short"]
+  expect work(tab) == ["250 t", "and 100 t of coarse again", "125 t"]
+  expect loads(tab, 0)[..3] == ["", "", ""]
+  expect loads(tab, 1) == ["", "80 t", "", "", "", ""]
+}
+
+test "when only brick is coming, Ash has nothing to wait for, and a rush order gets the stock" {
+  var yard = ash_and_birch()
+  yard.piles[0].rubble = :brick
+  yard.orders[1].is_rush = true
+  tab = open_with(Document { yard })
+  expect filled(tab) == ["1 of 2", "100 t short", "What would help?"]
+  expect work(tab) == ["0 t", "Nothing crushed twice", "0 t"]
+  expect tab.texts(css(".order .outcome")) == ["100 t short", "Filled"]
+  expect loads(tab, 1) == ["", "100 t", "", "", "", ""]
+}
+
 test "giving Ash more days doesn't cost Birch its order" {
   var yard = ash_and_birch()
   yard.orders[0].first_day = :thursday
