@@ -2,6 +2,7 @@
 import random { Rng }
 import ../rules/ledger { Ledger }
 import ../rules/plan { Plan }
+import ../rules/samples { small_yard, stock }
 import ../rules/steps { Conveyors, Load, Run, Step }
 import ../rules/stone { Day, Grade, Product, Quality, Weight }
 import ../rules/yard { Bay, Order, Pile, Rubble, Screens, Setup, Shift, Stock, Yard }
@@ -79,6 +80,53 @@ fn random_order(id: Int, edit rng: Rng) -> Order {
     last_day: Day.all[rng.between(first, 5)],
     is_rush: rng.chance(0.2),
   }
+}
+
+// All the orders are for clean medium, which is in stock and is made from piles that arrive all
+// week. There are hours and bays to spare.
+pub fn one_product_yard(seed: Int) -> Yard {
+  var yard = small_yard(), rng = random.new(seed)
+  yard.setups.truncate(1)
+  yard.setups[0].tons_an_hour = 200
+  for edit bay in yard.bays { bay.capacity = 1000 }
+  yard.bays[0].opening = stock(any_weight(edit rng, 300), :clean, :medium)
+  for edit pile in yard.piles {
+    (pile.rubble, pile.arrives) = (:concrete, Day.all[rng.between(1, 5)])
+    pile.tons = Weight.units(100 * rng.below(40))
+  }
+
+  yard.orders = List.filled_by(rng.between(2, 8), id => Order {
+    ..random_order(id, edit rng),
+    grade: :medium,
+    tons: any_weight(edit rng, 150),
+  })
+
+  for edit order in yard.orders {
+    if rng.chance(0.5) { (order.first_day, order.last_day) = (:monday, :saturday) }
+  }
+
+  yard
+}
+
+// A yard that has stock, and rubble arriving all week. Its orders each have one day, and there are
+// enough of them to want the same stone.
+pub fn contested_yard(seed: Int) -> Yard {
+  var yard = random_yard(seed), rng = random.stream(seed, 3)
+  for edit pile in yard.piles { (pile.tons, pile.arrives) = (any_weight(edit rng, 300), Day.all[rng.between(1, 5)]) }
+  for edit shift in yard.shifts { shift = Shift {} }
+  grades = [Grade.all[rng.below(3)], :coarse]
+  yard.bays = List.filled_by(6, id => Bay { id, name: "Bay", capacity: 400 })
+  for at, grade in grades {
+    product = Product { grade, quality: Quality.all[rng.below(2)] }
+    yard.bays[at].opening = Stock { product, tons: any_weight(edit rng, 300) }
+  }
+
+  yard.orders = List.filled_by(rng.between(4, 10), id => {
+    day = Day.all[rng.below(6)]
+    Order { ..random_order(id, edit rng), grade: grades[rng.below(2)], first_day: day, last_day: day }
+  })
+
+  yard
 }
 
 // Gives about half of the orders an earlier first day, a later last day or both.

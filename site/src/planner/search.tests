@@ -1,8 +1,9 @@
 import ../example { example_yard }
 import ./audit
 import ./recipe { Batch, Material }
-import ./random_yards { random_plan, random_yard, with_more_days }
+import ./random_yards { contested_yard, one_product_yard, random_plan, random_yard, with_more_days }
 import ../rules/samples { order, small_yard, stock }
+import ../rules/stone { Day }
 import ../rules/yard { Order }
 
 const quick = Effort { rounds: 4, tries: 1000 }
@@ -191,10 +192,10 @@ test "a small change to an order leaves the setups where they were" {
   expect daily_setups(again) == daily_setups(first)
 }
 
-test "it fills orders that are exactly what some random recipe delivers" {
-  seed = each(0..40)
-  var yard = random_yard(seed), rng = random.new(seed)
-  var recipe = Recipe.idle(yard)
+// Cuts the orders down to what a random recipe delivers, so that they can all be filled. Returns
+// the screen changes that it takes.
+fn order_what_can_be_made(edit yard: Yard, seed: Int) -> Int {
+  var recipe = Recipe.idle(yard), rng = random.new(seed)
   for edit day in recipe.days {
     day.setup = Size(rng.below(yard.setups.size))
     day.batches = Material.all.map(material => Batch { material, lots: rng.below(20) })
@@ -202,6 +203,46 @@ test "it fills orders that are exactly what some random recipe delivers" {
 
   known = Site(Frozen.of(yard)).follow(recipe).plan.ledger
   for at, delivery in known.deliveries { yard.orders[at].tons = delivery.tons() }
+  known.screen_changes
+}
+
+test "it fills orders that are exactly what some random recipe delivers" {
+  seed = each(0..40)
+  var yard = random_yard(seed)
+  changes = order_what_can_be_made(edit yard, seed)
   plan = find_plan(yard, Effort { rounds: 8, tries: 2000 })
-  expect plan.tons_short() == 0 and plan.ledger.screen_changes <= known.screen_changes
+  expect plan.tons_short() == 0 and plan.ledger.screen_changes <= changes
+}
+
+// The most that some orders can get, if hours and bays are no limit and concrete gives 40% medium.
+// Each is loaded on its last day, from all the stone that could exist by then.
+fn most_for(orders: [Order], yard: Yard) -> Int {
+  var in_bays = yard.bays.sum(bay => bay.opening.tons.units), loaded = 0
+  for day in Day.all {
+    in_bays += yard.piles
+      .filter(pile => pile.arrives == day)
+      .sum(pile => pile.tons.units * 40 / 100)
+    due = orders.filter(it => it.last_day == day).sum(it => it.tons.units)
+    loaded += min(due, in_bays)
+    in_bays -= min(due, in_bays)
+  }
+
+  loaded
+}
+
+test "orders that share one kind of stone get as much as they could by waiting for each other" {
+  yard = one_product_yard(each(0..60))
+  rush = yard.orders.filter(it => it.is_rush)
+  (_, rush_short, short, _) = standing(yard, find_plan(yard, Effort { rounds: 8, tries: 2000 }))
+  expect rush_short == rush.sum(it => it.tons.units) - most_for(rush, yard)
+  expect short == yard.orders.sum(it => it.tons.units) - most_for(yard.orders, yard)
+}
+
+test "orders that can all be filled on set days are all filled when some would take other days" {
+  seed = each(0..60)
+  var yard = contested_yard(seed)
+  changes = order_what_can_be_made(edit yard, seed)
+  yard = with_more_days(yard, seed)
+  (_, _, short, changed) = standing(yard, find_plan(yard, Effort { rounds: 8, tries: 2000 }))
+  expect short == 0 and changed <= changes
 }
