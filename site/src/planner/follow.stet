@@ -28,11 +28,12 @@ pub fn Site.follow(self, take recipe: Recipe) -> Outcome {
   var plan = Plan(@yard)
   for day in Day.all {
     if day != :monday { take_step(edit plan, :next_day) }
-    @load_trucks(edit plan, recipe.allowances)
+    allowances = recipe.allowances_on(day)
+    @load_trucks(edit plan, allowances)
     edit today = recipe.days[Int(day)]
     set_up(edit plan, today.setup)
     today.setup = plan.ledger.setup
-    for edit batch in today.batches { batch.lots = @crush(edit plan, batch, recipe.allowances) }
+    for edit batch in today.batches { batch.lots = @crush(edit plan, batch, allowances) }
     today.batches.retain(batch => batch.lots > 0)
   }
 

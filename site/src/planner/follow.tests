@@ -1,5 +1,6 @@
 import ../rules/samples { order, small_yard, stock }
 import ../rules/yard { Order }
+import ./recipe { Wait }
 
 fn on_monday(yard: Yard, batches: List<Batch>) -> Outcome {
   var recipe = Recipe.idle(yard)
@@ -54,4 +55,18 @@ test "a pin overrides the recipe" {
   outcome = on_monday(yard, [Batch { material: :concrete, lots: 10 }])
   expect outcome.plan.steps[0] == :fit(2)
   expect outcome.plan.ledger.stocks.has(stock(70, :clean, :small))
+}
+
+test "a wait keeps stone back through its day, and the order takes the rest after that" {
+  var yard = small_yard()
+  yard.bays[0].opening = stock(70, :clean, :small)
+  yard.orders = [
+    order(1, 60, :clean, :small),
+    Order { ..order(2, 20, :clean, :small), first_day: :tuesday, last_day: :tuesday },
+  ]
+  var recipe = Recipe.idle(yard)
+  recipe.waits = [Wait { order: 0, quality: :clean, through: :tuesday, most: 10 }]
+  plan = Site(Frozen.of(yard)).follow(recipe).plan
+  expect Day.all[..3].map(day => plan.deliveries_by(day).map(it => it.clean))
+    == [[10, 0], [10, 20], [50, 20]]
 }

@@ -1,15 +1,17 @@
 // The small changes that the search makes to a recipe.
 import random { Rng }
 import ../rules/ledger { Delivery }
-import ../rules/yard { Order, Setup, Yard }
+import ../rules/plan { Plan }
+import ../rules/stone { Day, Product, Quality, Tons }
+import ../rules/yard { Order, Setup, Stock, Yard }
 import ./follow { Outcome }
-import ./recipe { Batch, DayRecipe, Material, Recipe }
+import ./recipe { Batch, DayRecipe, Material, Recipe, Wait }
 
 // Returns the outcome's recipe with one thing changed.
 pub fn vary(outcome: Outcome, edit rng: Rng) -> Recipe {
   var recipe = outcome.recipe
   yard = outcome.plan.yard()
-  match rng.below(100) {
+  match rng.below(112) {
     0..=24 => cover_shortfall(edit recipe, outcome, edit rng)
     25..=31 => change_favorite(edit recipe, yard, edit rng)
     32..=46 => resize_batch(edit recipe, edit rng)
@@ -18,23 +20,38 @@ pub fn vary(outcome: Outcome, edit rng: Rng) -> Recipe {
     68..=72 => reorder_batches(edit recipe, edit rng)
     73..=84 => change_setups(edit recipe, yard, edit rng)
     85..=92 => move_day(edit recipe, edit rng)
-    else => change_allowance(edit recipe, outcome, edit rng)
+    93..=99 => change_allowance(edit recipe, outcome, edit rng)
+    100..=107 => add_waits(edit recipe, outcome.plan, edit rng)
+    else => ease_waits(edit recipe, outcome.plan, edit rng)
   }
 
   recipe
 }
 
-// Adds enough of something to make what one order lacks, on a day before it's due.
 fn cover_shortfall(edit recipe: Recipe, outcome: Outcome, edit rng: Rng) {
-  yard = outcome.plan.yard()
-  short = rng.choice(outcome.plan.short_orders()) else return resize_batch(edit recipe, edit rng)
-  order = yard.orders[short]
-  edit day = recipe.days[rng.below(Int(order.last_day) + 1)]
+  plan = outcome.plan
+  short = rng.choice(plan.short_orders()) else return resize_batch(edit recipe, edit rng)
+  _ = cover(edit recipe, plan.yard(), short, plan.ledger.owed(short), :monday, edit rng)
+}
+
+// Adds enough of something to make some tons for an order, on a day from `earliest` until it's due.
+// Returns the batch that was added.
+fn cover(
+  edit recipe: Recipe,
+  yard: Yard,
+  at: Size,
+  tons: Tons,
+  earliest: Day,
+  edit rng: Rng,
+) -> Batch? {
+  order = yard.orders[at]
+  edit day = recipe.days[rng.between(Int(earliest), Int(order.last_day))]
   if day.setup is none or rng.chance(0.2) { day.setup = any_position(yard.setups.size, edit rng) }
-  setup = yard.setups[day.setup else return]
-  material = rng.choice(Material.all.filter(it => percent_for(order, setup, it) > 0)) else return
-  lots = outcome.plan.ledger.owed(short).units.ceil_div(percent_for(order, setup, material))
-  add_lots(edit day, Batch { material, lots })
+  setup = yard.setups[try day.setup]
+  material = try rng.choice(Material.all.filter(it => percent_for(order, setup, it) > 0))
+  batch = Batch { material, lots: tons.units.ceil_div(percent_for(order, setup, material)) }
+  add_lots(edit day, batch)
+  batch
 }
 
 // Returns how much of a material a setup turns into stone that the order takes.
@@ -161,5 +178,79 @@ fn change_allowance(edit recipe: Recipe, outcome: Outcome, edit rng: Rng) {
     }
   } else {
     allowance = Delivery { clean: order.tons, mixed: order.tons }
+  }
+}
+
+// Finds stone for an order that's short, by having others wait. That's either stone of its own
+// size, or coarse stone to crush again for it.
+fn add_waits(edit recipe: Recipe, plan: Plan, edit rng: Rng) {
+  short = rng.choice(plan.short_orders()) else return
+  (order, owed) = (plan.yard().orders[short], plan.ledger.owed(short))
+
+  // What the week leaves over is just what the others could wait for at no loss.
+  spare = plan.ledger.stocks.filter(it => order.accepts(it.product)).sum(it => it.tons)
+  tons = match rng.below(3) {
+    0 if spare > 0 => min(owed, spare)
+    1 => Tons.units(part_of(owed.units, edit rng))
+    else => owed
+  }
+
+  if rng.chance(0.6) {
+    quality: Quality = if order.needs_clean or rng.chance(0.5) { :clean } else { :mixed }
+    wanted = Stock { product: Product { grade: order.grade, quality }, tons }
+    keep_back(edit recipe, plan, short, wanted, edit rng)
+  } else if cover(edit recipe, plan.yard(), short, tons, :monday, edit rng) is some(batch)
+      and batch.material.feed == :coarse {
+    product = Product { grade: :coarse, quality: batch.material.quality }
+    wanted = Stock { product, tons: Tons.units(100 * batch.lots) }
+    keep_back(edit recipe, plan, short, wanted, edit rng)
+  }
+}
+
+// Has other orders leave some stone for the `short` one, and usually makes more for them later.
+// That's one move, since the search would seldom let a rush order go short between two.
+fn keep_back(edit recipe: Recipe, plan: Plan, short: Size, wanted: Stock, edit rng: Rng) {
+  (orders, quality) = (plan.yard().orders, wanted.product.quality)
+  due = orders[short].last_day
+  through = if rng.chance(0.5) { due } else { Day.all[rng.between(0, Int(due))] }
+
+  // Trucks come before the day's first run, so even an order that's due may have to let stone by.
+  includes_due = rng.chance(0.2)
+  var others = List<Size>()
+  for at, other in orders {
+    if at == short or not other.accepts(wanted.product) { continue }
+    if other.can_wait_through(through) or (includes_due and other.is_open(through)) {
+      others.push(at)
+    }
+  }
+
+  if others.is_empty() { return }
+  rng.shuffle(edit others)
+  had = plan.deliveries_by(through)
+  var lacking = wanted.tons
+  for at in others {
+    taken = had[at].tons_of(quality)
+    left = min(lacking, taken)
+    lacking -= left
+
+    // An order that leaves nothing still waits, or it would take what the others have left.
+    if left == 0 and had[at].tons() == orders[at].tons { continue }
+    recipe.waits.retain(it => (it.order, it.quality, it.through) != (at, quality, through))
+    recipe.waits.push(Wait { order: at, quality, through, most: taken - left })
+    if left > 0 and rng.chance(0.7) {
+      earliest = Day.all[min(Int(through) + 1, Int(orders[at].last_day))]
+      _ = cover(edit recipe, plan.yard(), at, left, earliest, edit rng)
+    }
+  }
+}
+
+// Lets a waiting order take what it has gone short of, or ends its wait, or ends all of one day's.
+fn ease_waits(edit recipe: Recipe, plan: Plan, edit rng: Rng) {
+  at = any_position(recipe.waits.size, edit rng) else return
+  (owed, through) = (plan.ledger.owed(recipe.waits[at].order), recipe.waits[at].through)
+  match rng.below(4) {
+    0 | 1 if owed > 0 => recipe.waits[at].most += owed
+    0 | 2 => _ = recipe.waits.remove(at)
+    else => recipe.waits.retain(it => it.through != through)
   }
 }

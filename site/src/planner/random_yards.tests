@@ -112,7 +112,10 @@ pub fn one_product_yard(seed: Int) -> Yard {
 // enough of them to want the same stone.
 pub fn contested_yard(seed: Int) -> Yard {
   var yard = random_yard(seed), rng = random.stream(seed, 3)
-  for edit pile in yard.piles { (pile.tons, pile.arrives) = (any_weight(edit rng, 300), Day.all[rng.between(1, 5)]) }
+  for edit pile in yard.piles {
+    (pile.tons, pile.arrives) = (any_weight(edit rng, 300), Day.all[rng.between(1, 5)])
+  }
+
   for edit shift in yard.shifts { shift = Shift {} }
   grades = [Grade.all[rng.below(3)], :coarse]
   yard.bays = List.filled_by(6, id => Bay { id, name: "Bay", capacity: 400 })
@@ -123,7 +126,12 @@ pub fn contested_yard(seed: Int) -> Yard {
 
   yard.orders = List.filled_by(rng.between(4, 10), id => {
     day = Day.all[rng.below(6)]
-    Order { ..random_order(id, edit rng), grade: grades[rng.below(2)], first_day: day, last_day: day }
+    Order {
+      ..random_order(id, edit rng),
+      grade: grades[rng.below(2)],
+      first_day: day,
+      last_day: day,
+    }
   })
 
   yard

@@ -1,7 +1,7 @@
 // A recipe is a rough wish for the week, such as "200 tons of concrete on Monday". Any recipe can
 // be followed, since what doesn't fit is left out. So the search can change one freely.
 import ../rules/ledger { Delivery }
-import ../rules/stone { Quality }
+import ../rules/stone { Day, Quality, Tons }
 import ../rules/yard { Feed, Yard }
 
 // What a batch is made from, whichever pile or bay that's in.
@@ -19,9 +19,27 @@ pub data Batch { material: Material, lots: Int, favorites: [Size?; 4] = [none; 4
 // With no setup, the machine is left as it was the day before.
 pub data DayRecipe { setup: Size? = none, batches: List<Batch> = [] }
 
-// An order's allowance is the most that it may take of each quality. That's how stone is kept back
-// for a later order that needs it more.
-pub data Recipe { days: List<DayRecipe>, allowances: List<Delivery> }
+// By the end of the day `through`, an order has taken no more than `most` of one quality.
+pub data Wait { order: Size, quality: Quality, through: Day, most: Tons }
+
+// An order's allowance is the most that it may take of each quality in the whole week. Allowances
+// and waits are how stone is kept back for an order that needs it more.
+pub data Recipe { days: List<DayRecipe>, allowances: List<Delivery>, waits: List<Wait> = [] }
+
+// Returns the most that each order may have taken by the end of a day.
+pub fn Recipe.allowances_on(self, day: Day) -> List<Delivery> {
+  var allowances = copy @allowances
+  for wait in @waits {
+    if wait.through.is_before(day) { continue }
+    edit allowance = allowances[wait.order]
+    match wait.quality {
+      :clean => allowance.clean = min(allowance.clean, wait.most)
+      :mixed => allowance.mixed = min(allowance.mixed, wait.most)
+    }
+  }
+
+  allowances
+}
 
 // Crushes nothing, and fills what orders it can from stock.
 pub fn Recipe.idle(yard: Yard) -> Recipe {

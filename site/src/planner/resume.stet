@@ -2,14 +2,18 @@
 import ../rules/ledger { Delivery, Ledger }
 import ../rules/plan { Plan }
 import ../rules/steps { Run }
+import ../rules/stone { Day, Quality }
 import ../rules/yard { Yard }
-import ./recipe { Batch, Material, Recipe }
+import ./recipe { Batch, Material, Recipe, Wait }
 
-// Returns the plan's recipe as it was, and the same with no stone kept back. `yard` may have
-// changed since the plan was made, so its bays, setups and orders are matched by id.
+// Returns the plan's recipe with and without its allowances, and then each of those with its waits.
+// `yard` may have changed since the plan was made, so its bays, setups and orders are matched by
+// id.
 pub fn recipes(previous: Plan, yard: Yard) -> List<Recipe> {
   recipe = recipe_from(previous, yard)
-  [Recipe { ..recipe, allowances: allowances_from(previous, yard) }, recipe]
+  prompt = [Recipe { ..recipe, allowances: allowances_from(previous, yard) }, recipe]
+  waits = waits_from(previous, yard)
+  prompt + prompt.map(it => Recipe { ..it, waits })
 }
 
 fn recipe_from(previous: Plan, yard: Yard) -> Recipe {
@@ -48,4 +52,23 @@ fn allowances_from(previous: Plan, yard: Yard) -> List<Delivery> {
     some(at) => previous.ledger.deliveries[at]
     none => Delivery { clean: order.tons, mixed: order.tons }
   })
+}
+
+// Has each order wait for the days on which it was loaded before.
+fn waits_from(previous: Plan, yard: Yard) -> List<Wait> {
+  by_day = Day.all.map(day => previous.deliveries_by(day))
+  var waits = List<Wait>()
+  for at, order in yard.orders {
+    was = previous.yard().orders.find_where(it => it.id == order.id) else continue
+    for through in Day.all.filter(day => order.can_wait_through(day)) {
+      for quality in Quality.all {
+        most = by_day[Int(through)][was].tons_of(quality)
+        if by_day[Int(through) + 1][was].tons_of(quality) > most {
+          waits.push(Wait { order: at, quality, through, most })
+        }
+      }
+    }
+  }
+
+  waits
 }

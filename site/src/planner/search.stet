@@ -63,6 +63,7 @@ fn search_from(starts: [Recipe], yard: Yard, effort: Effort) -> Candidate {
 
   var search = Search { site, usual, best: idle, rng: random.new(effort.seed) }
   for start in starts { _ = search.try_recipe(start) }
+  search.drop_needless_waits()
   average_order = F64(yard.orders.sum(order => order.tons.units)) / 10.0 / F64(yard.orders.size)
   hottest = max(average_order / 4.0, 10.0)
   for round in 0..effort.rounds {
@@ -81,7 +82,27 @@ fn search_from(starts: [Recipe], yard: Yard, effort: Effort) -> Candidate {
     tons_a_change: 10,
   })
 
+  search.drop_needless_waits()
   search.best
+}
+
+// An order is only kept waiting if the plan would be worse otherwise.
+fn Search.drop_needless_waits(edit self) { @drop_waits_between(0, @best.outcome.recipe.waits.size) }
+
+// Most waits are needless, and a large yard has many, so they're tried all at once and then by
+// halves.
+fn Search.drop_waits_between(edit self, from: Int, to: Int) {
+  if from == to { return }
+  var recipe = copy @best.outcome.recipe
+  recipe.waits.remove_range(from, to)
+  candidate = Candidate.of(@site.follow(recipe), @usual)
+  if candidate.score <= @best.score {
+    @best = candidate
+  } else if to - from > 1 {
+    middle = (from + to) / 2
+    @drop_waits_between(middle, to)
+    @drop_waits_between(from, middle)
+  }
 }
 
 fn Search.try_recipe(edit self, take recipe: Recipe) -> Candidate {

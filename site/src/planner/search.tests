@@ -4,7 +4,8 @@ import ./recipe { Batch, Material }
 import ./random_yards { contested_yard, one_product_yard, random_plan, random_yard, with_more_days }
 import ../rules/samples { order, small_yard, stock }
 import ../rules/stone { Day }
-import ../rules/yard { Order }
+import ../rules/yard { Order, Pile, Setup }
+import ../rules/yields { Yield }
 
 const quick = Effort { rounds: 4, tries: 1000 }
 
@@ -84,6 +85,54 @@ test "of plans that are as many tons short, it picks one that leaves fewer custo
     order(1, 110, :clean, :small), order(2, 20, :clean, :small), order(3, 20, :clean, :small),
   ]
   expect find_plan(yard, quick).ledger.deliveries.map(it => it.clean) == [60, 20, 20]
+}
+
+// The first order could take the stock on Monday, and the second can only come on Tuesday.
+fn stock_for_one() -> Yard {
+  var yard = small_yard()
+  yard.piles = [yard.piles[2]]
+  yard.bays[0].opening = stock(50, :clean, :coarse)
+  yard.orders = [
+    order(1, 50, :clean, :coarse),
+    Order { ..order(2, 50, :clean, :coarse), first_day: :tuesday, last_day: :tuesday },
+  ]
+  yard
+}
+
+test "a rush order waits for just as much as it can without loss" {
+  var yard = stock_for_one()
+  yard.orders[0].is_rush = true
+  yard.piles[0].tons = 70
+  expect find_plan(yard, quick).ledger.deliveries.map(it => it.clean) == [50, 35]
+}
+
+test "no order waits once the reason for it has gone" {
+  var yard = stock_for_one()
+  first = find_plan(yard, quick)
+  expect first.deliveries_by(:tuesday).map(it => it.clean) == [0, 50]
+  yard.bays[0].opening.tons = 100
+  again = find_plan(yard, quick, previous: first)
+  expect again.deliveries_by(:monday).map(it => it.clean) == [50, 0]
+}
+
+test "an order goes on waiting after some other change, without another search" {
+  var yard = stock_for_one()
+  first = find_plan(yard, quick)
+  yard.orders[1].customer = "Birch"
+  expect find_plan(yard, Effort { rounds: 0, tries: 0 }, previous: first).steps == first.steps
+}
+
+test "on its last day, an order lets clean coarse stone be crushed again and takes mixed" {
+  var yard = stock_for_one()
+  yard.shifts[0].hours = 0
+  yard.piles = [Pile { id: 1, name: "Walls", rubble: :brick, tons: 100, arrives: :tuesday }]
+  yard.setups = [
+    Setup { ..yard.setups[1], brick: Yield { fines: 0, small: 0, medium: 0, coarse: 50 } },
+  ]
+  yard.fitted = 22
+  (yard.orders[0].needs_clean, yard.orders[0].last_day) = (false, :tuesday)
+  (yard.orders[1].grade, yard.orders[1].tons) = (:medium, 40)
+  expect find_plan(yard, quick).tons_short() == 0
 }
 
 test "with only brick to crush, an order for clean concrete gets nothing" {

@@ -12,6 +12,10 @@ pub data Delivery { clean: Tons = 0, mixed: Tons = 0 }
 
 pub fn Delivery.tons(self) -> Tons { @clean + @mixed }
 
+pub fn Delivery.tons_of(self, quality: Quality) -> Tons {
+  if quality == :clean { @clean } else { @mixed }
+}
+
 pub type Ledger {
   pub readonly yard: Frozen<Yard>,
   pub readonly day: Day = :monday,

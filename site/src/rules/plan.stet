@@ -1,5 +1,5 @@
 // A week's steps, with the yard that they leave behind.
-import ./ledger { Ledger }
+import ./ledger { Delivery, Ledger }
 import ./steps { Step }
 import ./stone { Day, Tons }
 import ./yard { Yard }
@@ -43,6 +43,17 @@ pub fn Plan.with_more_days(self, yard: Yard) -> Plan {
 }
 
 pub fn Plan.yard(self) -> read Yard { @ledger.yard.value }
+
+// Returns what each order has had by the end of a day.
+pub fn Plan.deliveries_by(self, day: Day) -> List<Delivery> {
+  var ledger = Ledger(@ledger.yard)
+  for step in @steps {
+    if ledger.day == day and step is :next_day { break }
+    ledger.apply(step) catch _ { panic("a plan's steps have all passed the ledger") }
+  }
+
+  ledger.deliveries
+}
 
 // Returns the orders that aren't filled, by their positions.
 pub fn Plan.short_orders(self) -> List<Size> {

@@ -94,6 +94,9 @@ pub fn Order.days(self) -> Text {
 
 pub fn Order.is_open(self, day: Day) -> Bool { Int(@first_day) <= Int(day) <= Int(@last_day) }
 
+// Whether the order could be loaded by a day, and could also be loaded after it.
+pub fn Order.can_wait_through(self, day: Day) -> Bool { @is_open(day) and day != @last_day }
+
 // What the manager has fixed for a day. A setup is named by its id.
 pub type Pin = free | idle | setup(Int)
 
