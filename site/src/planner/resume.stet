@@ -7,13 +7,12 @@ import ../rules/yard { Yard }
 import ./recipe { Batch, Material, Recipe, Wait }
 
 // Returns the plan's recipe with and without its allowances, and then each of those with its waits.
-// `yard` may have changed since the plan was made, so its bays, setups and orders are matched by
-// id.
+// `yard` may have changed since the plan was made, so the things in it are matched by id.
 pub fn recipes(previous: Plan, yard: Yard) -> List<Recipe> {
   recipe = recipe_from(previous, yard)
-  prompt = [Recipe { ..recipe, allowances: allowances_from(previous, yard) }, recipe]
+  without_waits = [Recipe { ..recipe, allowances: allowances_from(previous, yard) }, recipe]
   waits = waits_from(previous, yard)
-  prompt + prompt.map(it => Recipe { ..it, waits })
+  without_waits + without_waits.map(it => Recipe { ..it, waits })
 }
 
 fn recipe_from(previous: Plan, yard: Yard) -> Recipe {

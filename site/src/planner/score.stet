@@ -26,6 +26,19 @@ spec fn lacking(plan: Plan, order: Int) -> Int {
   plan.yard().orders[order].tons.units - delivery.clean.units - delivery.mixed.units
 }
 
+pub proof fn days_leave_rank_alone(earlier: Plan, plan: Plan) {
+  require plan.yard().only_adds_days_to(earlier.yard())
+  require plan.ledger.deliveries == earlier.ledger.deliveries
+  require plan.ledger.screen_changes == earlier.ledger.screen_changes
+  claim rank(plan) == rank(earlier)
+
+  // The sums are equal term by term.
+  prove every at in 0..plan.yard().orders.size {
+    lacking(plan, at) == lacking(earlier, at)
+      and plan.yard().orders[at].is_rush == earlier.yard().orders[at].is_rush
+  }
+}
+
 // Lower is better, and each field counts only when those above it are equal.
 pub data Score {
   changes_over_limit: Int,

@@ -49,6 +49,7 @@ pub fn find_plan(yard: Yard, effort: Effort, previous: read Plan? = none) -> Pla
     if found.score < Score.of(had, days_moved: 0) { found.outcome.plan } else { had }
   } else if yard.only_adds_days_to(had.yard()) {
     same_steps = had.with_more_days(yard)
+    proof score.days_leave_rank_alone(had, same_steps)
     if Score.of(same_steps, days_moved: 0) < found.score { same_steps } else { found.outcome.plan }
   } else {
     found.outcome.plan
