@@ -22,14 +22,23 @@ pub spec fn taken_from(bay: Int, run: Run) -> Int {
 
 // What a run's conveyors drop into one bay.
 pub spec fn tipped_into(bay: Int, run: Run, measured: Yield) -> Int {
-  share_for(bay, run.conveyors.fines, measured.made(:fines, run.lots).units)
-    + share_for(bay, run.conveyors.small, measured.made(:small, run.lots).units)
-    + share_for(bay, run.conveyors.medium, measured.made(:medium, run.lots).units)
-    + share_for(bay, run.conveyors.coarse, measured.made(:coarse, run.lots).units)
+  share_into(bay, :fines, run, measured)
+    + share_into(bay, :small, run, measured)
+    + share_into(bay, :medium, run, measured)
+    + share_into(bay, :coarse, run, measured)
 }
 
-spec fn share_for(bay: Int, conveyor: Size?, units: Int) -> Int {
-  if conveyor is some(at) and at == bay { units } else { 0 }
+// How much of that is of one size. A percent of a lot is a tenth of a ton. This reads the fields,
+// and doesn't call the code's own lookups, so that it would show a slip in those.
+pub spec fn share_into(bay: Int, grade: Grade, run: Run, measured: Yield) -> Int {
+  (conveyor, percent) = match grade {
+    :fines => (run.conveyors.fines, measured.fines)
+    :small => (run.conveyors.small, measured.small)
+    :medium => (run.conveyors.medium, measured.medium)
+    :coarse => (run.conveyors.coarse, measured.coarse)
+  }
+
+  if conveyor is some(at) and at == bay { run.lots * percent } else { 0 }
 }
 
 // Returns what the bays hold once the run is over.

@@ -163,9 +163,12 @@ pub fn minutes_to_crush(setup: Setup, lots: Lots) -> Int {
   (lots * 600).ceil_div(setup.tons_an_hour)
 }
 
-spec fn Ledger.feed_from(self, source: Source) -> Feed {
-  :pile(at) = source else return :coarse
-  if at < @piles.size and @piles[at].rubble == :brick { :brick } else { :concrete }
+// The yield that was entered for this source, on the setup that's fitted. It reads the yard's own
+// fields, so that a slip in the lookups that a run uses can't change the claims as well.
+spec fn Ledger.measured_for(self, source: Source) -> Yield? {
+  setup = try @yard.setups.get(try @setup)
+  :pile(at) = source else return setup.coarse
+  if (try @yard.piles.get(at)).rubble == :brick { setup.brick } else { setup.concrete }
 }
 
 spec fn Ledger.is_brick_in(self, source: Source) -> Bool {
@@ -198,11 +201,24 @@ fn Ledger.crush(edit self, run: Run) {
     }
   }
 
+  // Each size goes to a bay that holds just that size, and is clean only if no brick was included.
+  // That covers the bay that the run is fed from, which may lose more than it gains.
+  claim if succeeds and @measured_for(run.source) is some(measured) {
+    quality = if includes_brick { Quality.mixed } else { Quality.clean }
+    every i in 0..@stocks.size {
+      every grade: Grade {
+        bays.share_into(i, grade, run, measured) == 0
+          or @stocks[i].product == Product { grade, quality }
+      }
+    }
+  }
+
   // The bays and the rejects gain just what the setup was measured to make from this feed.
   claim if succeeds {
-    @setup is some(at)
-      and @yard.setups[at].yield_of(@feed_from(run.source)) is some(measured)
-      and @rejects.units == (old @rejects).units + measured.rejected(run.lots).units
+    @measured_for(run.source) is some(measured)
+      and @rejects.units
+        == (old @rejects).units
+          + run.lots * (100 - measured.fines - measured.small - measured.medium - measured.coarse)
       and every i in 0..@stocks.size {
         @stocks[i].tons.units
           == (old @stocks)[i].tons.units
