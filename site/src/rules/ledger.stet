@@ -36,10 +36,9 @@ pub type Ledger {
   claim bays.all_fit(@stocks, @yard.bays)
   // The machine never works past the end of its shift.
   claim 0 <= @minutes <= @yard.shift(@day).hours * 60
-  // A pile is untouched until the day that it arrives.
+  // Only a pile's weight ever changes, and not before the day that it arrives.
   claim every i in 0..@piles.size {
-    @piles[i].arrives == @yard.piles[i].arrives
-      and @piles[i].rubble == @yard.piles[i].rubble
+    @piles[i] == Pile { ..@yard.piles[i], tons: @piles[i].tons }
       and (Int(@day) >= Int(@piles[i].arrives) or @piles[i].tons == @yard.piles[i].tons)
   }
   // No order gets more than it asked for, and an order for clean concrete gets nothing mixed.
@@ -67,6 +66,15 @@ spec fn concrete_in(piles: [Pile]) -> Int {
 
 // Returns the yard as it stands on Monday morning.
 pub fn Ledger.new(yard: Frozen<Yard>) -> Ledger {
+  claim result.yard == yard and result.day == :monday and result.minutes == 0
+  claim result.piles == yard.piles and result.stocks == yard.bays.map(bay => bay.opening)
+  claim every delivery in result.deliveries { delivery.clean == 0 and delivery.mixed == 0 }
+  claim result.rejects == 0 and result.screen_changes == 0 and not result.has_brick_inside
+  claim match result.setup {
+    some(at) => yard.fitted == yard.setups[at].id
+    none => every setup in yard.setups { yard.fitted != setup.id }
+  }
+
   Ledger {
     yard,
     setup: if yard.fitted is some(id) { yard.setup_position(id) } else { none },
@@ -86,6 +94,39 @@ pub fn Ledger.apply(edit self, step: Step) {
   claim every i in 0..@stocks.size {
     (old @stocks)[i].tons == 0 or @stocks[i].product == (old @stocks)[i].product
   }
+
+  // No step changes what was entered.
+  claim @yard == old @yard
+
+  // A change of setup or a new day moves no stone.
+  claim if step is :fit(_) | :next_day {
+    @piles == old @piles
+      and @stocks == old @stocks
+      and @deliveries == old @deliveries
+      and @rejects == old @rejects
+  }
+
+  // A load touches only its own bay and its own order.
+  claim if step is :load(load) {
+    @piles == old @piles
+      and @rejects == old @rejects
+      and (every i in 0..@stocks.size { i == load.bay or @stocks[i] == (old @stocks)[i] })
+      and every i in 0..@deliveries.size {
+        i == load.order or @deliveries[i] == (old @deliveries)[i]
+      }
+  }
+
+  // A run fills no order, and touches no pile but the one that it's fed from.
+  claim if step is :crush(run) {
+    @deliveries == old @deliveries
+      and every i in 0..@piles.size { run.source == :pile(i) or @piles[i] == (old @piles)[i] }
+  }
+
+  // The day, the setup and the brick in the machine each change only by their own steps.
+  claim Int(@day) == Int(old @day) + (if succeeds and step is :next_day { 1 } else { 0 })
+  claim @setup == if succeeds and step is :fit(setup) { some(setup) } else { old @setup }
+  claim if step is :fit(_) | :load(_) { @has_brick_inside == old @has_brick_inside }
+  claim if succeeds and step is :next_day { not @has_brick_inside }
 
   match step {
     :fit(setup) => @fit(setup)
@@ -261,10 +302,13 @@ fn Ledger.load(edit self, load: Load) {
       and Int(order.first_day) <= Int(@day) <= Int(order.last_day)
   }
 
-  // What the order gains is what the bay loses.
+  // What the order gains is what the bay loses, and it's booked as the quality that it is.
   claim if succeeds {
-    @deliveries[load.order].tons().units
-        == (old @deliveries)[load.order].tons().units + load.tons.units
+    (had, has) = ((old @deliveries)[load.order], @deliveries[load.order])
+    clean = if (old @stocks)[load.bay].product.quality == :clean { load.tons.units } else { 0 }
+    load.tons > 0
+      and has.clean.units == had.clean.units + clean
+      and has.mixed.units == had.mixed.units + load.tons.units - clean
       and @stocks[load.bay].tons.units == (old @stocks)[load.bay].tons.units - load.tons.units
   }
 
