@@ -28,17 +28,55 @@ pub spec fn tipped_into(bay: Int, run: Run, measured: Yield) -> Int {
     + share_into(bay, :coarse, run, measured)
 }
 
-// How much of that is of one size. A percent of a lot is a tenth of a ton. This reads the fields,
-// and doesn't call the code's own lookups, so that it would show a slip in those.
+// How much of that is of one size. A percent of a lot is a tenth of a ton.
 pub spec fn share_into(bay: Int, grade: Grade, run: Run, measured: Yield) -> Int {
-  (conveyor, percent) = match grade {
+  (conveyor, percent) = stream(grade, run, measured)
+  if conveyor is some(at) and at == bay { run.lots * percent } else { 0 }
+}
+
+// One size's conveyor and its share of the feed. This reads the fields, and doesn't call the code's
+// own lookups, so that it would show a slip in those.
+spec fn stream(grade: Grade, run: Run, measured: Yield) -> (Size?, Int) {
+  match grade {
     :fines => (run.conveyors.fines, measured.fines)
     :small => (run.conveyors.small, measured.small)
     :medium => (run.conveyors.medium, measured.medium)
     :coarse => (run.conveyors.coarse, measured.coarse)
   }
+}
 
-  if conveyor is some(at) and at == bay { run.lots * percent } else { 0 }
+// Whether each size that a run makes has a bay to itself, with room, that's empty or already holds
+// that product.
+pub spec fn can_hold(
+  stocks: [Stock],
+  bays: [Bay],
+  run: Run,
+  measured: Yield,
+  quality: Quality,
+) -> Bool {
+  has_bay(:fines, stocks, bays, run, measured, quality)
+    and has_bay(:small, stocks, bays, run, measured, quality)
+    and has_bay(:medium, stocks, bays, run, measured, quality)
+    and has_bay(:coarse, stocks, bays, run, measured, quality)
+}
+
+spec fn has_bay(
+  grade: Grade,
+  stocks: [Stock],
+  bays: [Bay],
+  run: Run,
+  measured: Yield,
+  quality: Quality,
+) -> Bool {
+  (conveyor, percent) = stream(grade, run, measured)
+  if percent == 0 { return true }
+  at = conveyor else return false
+  stock = stocks.get(at) else return false
+  bay = bays.get(at) else return false
+  made = run.lots * percent
+  tipped_into(at, run, measured) == made
+    and stock.tons.units - taken_from(at, run) + made <= bay.capacity.units
+    and (stock.tons == 0 or stock.product == Product { grade, quality })
 }
 
 // Returns what the bays hold once the run is over.
@@ -54,6 +92,7 @@ pub fn after_run(
     at < bays.size and tons_in(run.lots) <= before[at].tons
   }
 
+  claim succeeds == can_hold(before, bays, run, measured, quality)
   claim if succeeds { all_fit(result, bays) }
 
   // Each bay gains exactly what's tipped into it, and loses exactly what's taken out.

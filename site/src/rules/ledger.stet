@@ -1,6 +1,7 @@
 // The yard at one moment of the week. Every plan is played through a Ledger, a step at a time, and
 // a step that would break a rule is refused. So the planner can be as clever as it likes, and needs
 // no proof of its own.
+import ./allowed { is_allowed, minutes_for }
 import ./bays
 import ./steps { Load, Refusal, Run, Source, Step }
 import ./stone { Day, Grade, Product, Quality, Tons }
@@ -85,7 +86,13 @@ pub fn Ledger.new(yard: Frozen<Yard>) -> Ledger {
 }
 
 pub fn Ledger.apply(edit self, step: Step) {
+  claim succeeds == is_allowed(old self, step)
   claim if fails { identical(self, old self) }
+
+  // Each step takes the time that was entered for it, and each day starts afresh.
+  claim if succeeds {
+    @minutes == if step is :next_day { 0 } else { old @minutes + minutes_for(old self, step) }
+  }
 
   // Only the night's sweeping gets brick out of the machine.
   claim if old @has_brick_inside and step is not :next_day { @has_brick_inside }
@@ -206,13 +213,13 @@ pub fn minutes_to_crush(setup: Setup, lots: Lots) -> Int {
 
 // The yield that was entered for this source, on the setup that's fitted. It reads the yard's own
 // fields, so that a slip in the lookups that a run uses can't change the claims as well.
-spec fn Ledger.measured_for(self, source: Source) -> Yield? {
+pub spec fn Ledger.measured_for(self, source: Source) -> Yield? {
   setup = try @yard.setups.get(try @setup)
   :pile(at) = source else return setup.coarse
   if (try @yard.piles.get(at)).rubble == :brick { setup.brick } else { setup.concrete }
 }
 
-spec fn Ledger.is_brick_in(self, source: Source) -> Bool {
+pub spec fn Ledger.is_brick_in(self, source: Source) -> Bool {
   match source {
     :pile(at) => at < @piles.size and @piles[at].rubble == :brick
     :bay(at) => at < @stocks.size and @stocks[at].product.quality == :mixed
