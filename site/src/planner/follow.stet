@@ -25,6 +25,8 @@ pub fn Site.new(yard: Frozen<Yard>) -> Site {
 }
 
 pub fn Site.follow(self, take recipe: Recipe) -> Outcome {
+  claim result.plan.ledger.yard == @yard
+
   var plan = Plan(@yard)
   for day in Day.all {
     if day != :monday { take_step(edit plan, :next_day) }

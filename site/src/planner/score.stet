@@ -1,42 +1,42 @@
 // What makes one plan better than another.
 import ../rules/plan { Plan }
-import ../rules/steps { Source }
+import ../rules/steps { Source, Step }
 import ../rules/stone { Grade, Tons }
+import ../rules/tally
 import ../rules/yard { Yard }
 
 // What the manager judges a plan by: the screen changes over his limit, then the rush tons short,
 // then all tons short, and then the screen changes. Lower is better.
-pub spec fn rank(plan: Plan) -> (Int, Int, Int, Int) {
-  (ledger, orders) = (plan.ledger, plan.yard().orders)
-  changes = ledger.screen_changes
-  (
-    if plan.yard().max_screen_changes is some(limit) and changes > limit {
-      changes - limit
-    } else {
-      0
-    },
-    range_list(0, orders.size).sum(at => if orders[at].is_rush { lacking(plan, at) } else { 0 }),
-    range_list(0, orders.size).sum(at => lacking(plan, at)),
-    changes,
-  )
+pub spec fn rank(yard: Yard, steps: [Step]) -> (Int, Int, Int, Int) {
+  changes = tally.screen_changes(yard, steps)
+  over_limit = if yard.max_screen_changes is some(limit) and changes > limit {
+    changes - limit
+  } else {
+    0
+  }
+
+  (over_limit, tally.rush_short(yard, steps), tally.short(yard, steps), changes)
 }
 
-spec fn lacking(plan: Plan, order: Int) -> Int {
-  delivery = plan.ledger.deliveries[order]
-  plan.yard().orders[order].tons.units - delivery.clean.units - delivery.mixed.units
-}
-
-pub proof fn days_leave_rank_alone(earlier: Plan, plan: Plan) {
-  require plan.yard().only_adds_days_to(earlier.yard())
-  require plan.ledger.deliveries == earlier.ledger.deliveries
-  require plan.ledger.screen_changes == earlier.ledger.screen_changes
-  claim rank(plan) == rank(earlier)
+pub proof fn days_leave_rank_alone(earlier: Yard, yard: Yard, steps: [Step]) {
+  require yard.only_adds_days_to(earlier)
+  claim rank(yard, steps) == rank(earlier, steps)
 
   // The sums are equal term by term.
-  prove every at in 0..plan.yard().orders.size {
-    lacking(plan, at) == lacking(earlier, at)
-      and plan.yard().orders[at].is_rush == earlier.yard().orders[at].is_rush
+  prove every at in 0..yard.orders.size {
+    tally.lacking(at, yard, steps) == tally.lacking(at, earlier, steps)
+      and yard.orders[at].is_rush == earlier.orders[at].is_rush
   }
+
+  same_screens(earlier, yard, steps)
+}
+
+proof fn same_screens(a: Yard, b: Yard, steps: [Step]) {
+  require a.setups == b.setups and a.fitted == b.fitted
+  claim tally.screens_after(a, steps) == tally.screens_after(b, steps)
+  claim tally.screen_changes(a, steps) == tally.screen_changes(b, steps)
+
+  if steps.size > 0 { same_screens(a, b, steps[..steps.size - 1]) }
 }
 
 // Lower is better, and each field counts only when those above it are equal.
@@ -51,7 +51,8 @@ pub data Score {
 pub Score is Ordered
 
 pub spec fn Score.is_true_of(self, plan: Plan) -> Bool {
-  (@changes_over_limit, @rush_short.units, @short.units, @screen_changes) == rank(plan)
+  (@changes_over_limit, @rush_short.units, @short.units, @screen_changes)
+    == rank(plan.yard(), plan.steps)
 }
 
 // `days_moved` counts the days that have another setup than in the plan that's being replaced.

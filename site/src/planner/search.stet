@@ -29,15 +29,21 @@ fn Candidate.of(take outcome: Outcome, usual: [Size?]) -> Candidate {
 }
 
 type Search { site: Site, usual: List<Size?>, best: Candidate, rng: Rng }
+  claim @best.outcome.plan.ledger.yard == @site.yard
 
 // The search starts from the `previous` plan, which may have been for a slightly different yard.
 pub fn find_plan(yard: Yard, effort: Effort, previous: read Plan? = none) -> Plan {
+  // The plan is for the yard that was asked about, and not for the previous plan's.
+  claim result.yard() == yard
+
   // Replanning never gives a worse plan, wherever the previous one came from.
-  claim if previous is some(had) and had.yard() == yard { rank(result) <= rank(had) }
+  claim if previous is some(had) and had.yard() == yard {
+    rank(yard, result.steps) <= rank(yard, had.steps)
+  }
 
   // Nor does giving orders more days.
   claim if previous is some(had) and yard.only_adds_days_to(had.yard()) {
-    rank(result) <= rank(had)
+    rank(yard, result.steps) <= rank(had.yard(), had.steps)
   }
 
   had = previous else return search_from([], yard, effort).outcome.plan
@@ -49,7 +55,7 @@ pub fn find_plan(yard: Yard, effort: Effort, previous: read Plan? = none) -> Pla
     if found.score < Score.of(had, days_moved: 0) { found.outcome.plan } else { had }
   } else if yard.only_adds_days_to(had.yard()) {
     same_steps = had.with_more_days(yard)
-    proof score.days_leave_rank_alone(had, same_steps)
+    proof score.days_leave_rank_alone(had.yard(), yard, had.steps)
     if Score.of(same_steps, days_moved: 0) < found.score { same_steps } else { found.outcome.plan }
   } else {
     found.outcome.plan
@@ -57,6 +63,8 @@ pub fn find_plan(yard: Yard, effort: Effort, previous: read Plan? = none) -> Pla
 }
 
 fn search_from(starts: [Recipe], yard: Yard, effort: Effort) -> Candidate {
+  claim result.outcome.plan.yard() == yard
+
   site = Site(Frozen.of(yard))
   usual = if starts.first() is some(start) { start.days.map(day => day.setup) } else { [] }
   idle = Candidate.of(site.follow(Recipe.idle(yard)), usual)
@@ -93,6 +101,8 @@ fn Search.drop_needless_waits(edit self) { @drop_waits_between(0, @best.outcome.
 // Most waits are needless, and a large yard has many, so they're tried all at once and then by
 // halves.
 fn Search.drop_waits_between(edit self, from: Int, to: Int) {
+  claim @site == old @site
+
   if from == to { return }
   var recipe = copy @best.outcome.recipe
   recipe.waits.remove_range(from, to)

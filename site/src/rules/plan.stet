@@ -2,6 +2,7 @@
 import ./ledger { Delivery, Ledger }
 import ./steps { Step }
 import ./stone { Day, Tons }
+import ./tally
 import ./yard { Yard }
 
 part plan_proofs
@@ -9,6 +10,13 @@ part plan_proofs
 // The only way to add a step is to get it past the ledger, so any Plan keeps the rules.
 pub type Plan { pub readonly steps: List<Step> = [], pub readonly ledger: Ledger }
   claim played(@ledger.yard, @steps) == some(@ledger)
+  // The ledger's count of screen changes is right, and so is what it says that each order has had.
+  claim @ledger.screen_changes == tally.screen_changes(@ledger.yard.value, @steps)
+  claim tally.screens_after(@ledger.yard.value, @steps)
+    == if @ledger.setup is some(at) { some(@ledger.yard.setups[at].screens) } else { none }
+  claim every at, delivery in @ledger.deliveries {
+    delivery.clean.units + delivery.mixed.units == tally.loaded_for(at, @steps)
+  }
 
 pub fn Plan.new(yard: Frozen<Yard>) -> Plan { Plan { ledger: Ledger(yard) } }
 
@@ -60,4 +68,8 @@ pub fn Plan.short_orders(self) -> List<Size> {
   List.filled_by(@yard().orders.size, at => Size(at)).filter(at => @ledger.owed(at) > 0)
 }
 
-pub fn Plan.tons_short(self) -> Tons { @short_orders().sum(at => @ledger.owed(at)) }
+pub fn Plan.tons_short(self) -> Tons {
+  claim result.units == tally.short(@yard(), @steps)
+
+  @short_orders().sum(at => @ledger.owed(at))
+}
