@@ -19,7 +19,7 @@ pub spec fn rank(yard: Yard, steps: [Step]) -> (Int, Int, Int, Int) {
 }
 
 pub proof fn days_leave_rank_alone(earlier: Yard, yard: Yard, steps: [Step]) {
-  require yard.only_adds_days_to(earlier)
+  require yard.has_just_more_days_than(earlier)
   claim rank(yard, steps) == rank(earlier, steps)
 
   // The sums are equal term by term.

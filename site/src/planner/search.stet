@@ -42,7 +42,7 @@ pub fn find_plan(yard: Yard, effort: Effort, previous: read Plan? = none) -> Pla
   }
 
   // Nor does giving orders more days.
-  claim if previous is some(had) and yard.only_adds_days_to(had.yard()) {
+  claim if previous is some(had) and yard.has_just_more_days_than(had.yard()) {
     rank(yard, result.steps) <= rank(had.yard(), had.steps)
   }
 

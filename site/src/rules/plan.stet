@@ -42,7 +42,7 @@ pub fn Plan.replay(yard: Frozen<Yard>, steps: [Step]) -> Plan? {
 // Takes the same steps in a yard whose orders have more days, and they do just what they did
 // before.
 pub fn Plan.with_more_days(self, yard: Yard) -> Plan {
-  proved require yard.only_adds_days_to(@yard())
+  proved require yard.has_just_more_days_than(@yard())
   claim result.yard() == yard and are_alike(@ledger, result.ledger)
 
   plan = Plan.replay(Frozen.of(yard), @steps) else panic("more days never rule a step out")

@@ -23,14 +23,14 @@ spec fn are_alike(a: Ledger, b: Ledger) -> Bool {
 }
 
 proof fn step_ends_alike(a: Ledger, b: Ledger, step: Step) {
-  require b.yard.only_adds_days_to(a.yard.value) and are_alike(a, b)
+  require b.yard.has_just_more_days_than(a.yard.value) and are_alike(a, b)
   claim if after(a, step) is some(x) and after(b, step) is some(y) {
     are_alike(x, y) and x.yard == a.yard and y.yard == b.yard
   }
 }
 
 proof fn steps_end_alike(a: Frozen<Yard>, b: Frozen<Yard>, steps: [Step]) {
-  require b.only_adds_days_to(a.value)
+  require b.has_just_more_days_than(a.value)
   claim if played(a, steps) is some(x) and played(b, steps) is some(y) {
     are_alike(x, y) and x.yard == a and y.yard == b
   }

@@ -153,8 +153,24 @@ pub fn Yard.has_setup_for(self, order: Order) -> Bool {
   )
 }
 
-// Whether this is the `earlier` yard, apart from any days that its orders have gained.
+// Whether this is the `earlier` yard, apart from any days that its orders have gained. The claims
+// about more days have this as their condition, and not the code below.
+pub spec fn Yard.has_just_more_days_than(self, earlier: Yard) -> Bool {
+  Yard { ..self, orders: earlier.orders } == earlier
+    and @orders.size == earlier.orders.size
+    and every at, was in earlier.orders {
+      order = @orders[at]
+      (order.id, order.grade, order.needs_clean, order.tons, order.is_rush)
+          == (was.id, was.grade, was.needs_clean, was.tons, was.is_rush)
+        and order.customer == was.customer
+        and Int(order.first_day) <= Int(was.first_day)
+        and Int(order.last_day) >= Int(was.last_day)
+    }
+}
+
 pub fn Yard.only_adds_days_to(self, earlier: Yard) -> Bool {
+  claim result == @has_just_more_days_than(earlier)
+
   if @orders.size != earlier.orders.size { return false }
   for at, order in @orders {
     was = earlier.orders[at]
