@@ -1,7 +1,9 @@
 // What the page asks of the planner. This module runs as Wasm, in a worker.
 import ../document { Week }
+import ../rules/plan { played }
 import ../rules/yard { Yard }
 import ./remedies { Advice }
+import ./score { rank }
 import ./search { Effort }
 
 // Takes about half a second.
@@ -10,6 +12,16 @@ pub const usual_effort = Effort { rounds: 8, tries: 4000 }
 pub const long_effort = Effort { rounds: 24, tries: 6000 }
 
 export fn plan_week(yard: Yard, previous: Week?, effort: Effort) -> Week {
+  // What goes back to the page is for its yard, and the ledger accepts all of it.
+  claim result.yard == yard and played(Frozen.of(yard), result.steps) is not none
+
+  // It's no worse than a plan that the page had, if the yard is the same or only has more days.
+  claim if previous is some(had)
+      and played(Frozen.of(had.yard), had.steps) is not none
+      and yard.has_just_more_days_than(had.yard) {
+    rank(yard, result.steps) <= rank(had.yard, had.steps)
+  }
+
   start = if previous is some(week) { week.replay() } else { none }
   Week { yard, steps: search.find_plan(yard, effort, previous: start).steps }
 }

@@ -18,6 +18,18 @@ pub type Plan { pub readonly steps: List<Step> = [], pub readonly ledger: Ledger
     delivery.clean.units + delivery.mixed.units == tally.loaded_for(at, @steps)
   }
 
+// The ledger that some steps leave, if it accepts them all.
+pub spec fn played(yard: Frozen<Yard>, steps: [Step]) -> Ledger? {
+  last = steps.last() else return Ledger(yard)
+  after(try played(yard, steps[..steps.size - 1]), last)
+}
+
+// A proof can't make a call that edits its argument, so this makes it on a copy.
+fn after(take ledger: Ledger, step: Step) -> Ledger? {
+  ledger.apply(step) catch _ { return none }
+  ledger
+}
+
 pub fn Plan.new(yard: Frozen<Yard>) -> Plan { Plan { ledger: Ledger(yard) } }
 
 pub fn Plan.add(edit self, step: Step) {
@@ -30,10 +42,14 @@ pub fn Plan.add(edit self, step: Step) {
 // Returns none if any of the steps breaks a rule, as saved ones might.
 pub fn Plan.replay(yard: Frozen<Yard>, steps: [Step]) -> Plan? {
   claim if result is some(plan) { plan.ledger.yard == yard and plan.steps == steps }
+  claim (result is none) == (played(yard, steps) is none)
 
   var plan = Plan(yard)
-  for step in steps {
-    plan.add(step) catch _ { return none }
+  for at, step in steps {
+    plan.add(step) catch _ {
+      proof refusal_is_final(yard, steps, at + 1)
+      return none
+    }
   }
 
   plan

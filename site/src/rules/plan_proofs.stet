@@ -1,18 +1,6 @@
 // Shows that a plan's steps do the same when the orders have more days. None of this is run.
 part of plan
 
-// The ledger that some steps leave, if it accepts them all.
-spec fn played(yard: Frozen<Yard>, steps: [Step]) -> Ledger? {
-  last = steps.last() else return Ledger(yard)
-  after(try played(yard, steps[..steps.size - 1]), last)
-}
-
-// A proof can't make a call that edits its argument, so this makes it on a copy.
-fn after(take ledger: Ledger, step: Step) -> Ledger? {
-  ledger.apply(step) catch _ { return none }
-  ledger
-}
-
 // Whether two ledgers agree on everything but their yards.
 spec fn are_alike(a: Ledger, b: Ledger) -> Bool {
   (a.day, a.minutes, a.setup, a.has_brick_inside) == (b.day, b.minutes, b.setup, b.has_brick_inside)
@@ -39,4 +27,11 @@ proof fn steps_end_alike(a: Frozen<Yard>, b: Frozen<Yard>, steps: [Step]) {
   earlier = steps[..steps.size - 1]
   steps_end_alike(a, b, earlier)
   if played(a, earlier) is some(x) and played(b, earlier) is some(y) { step_ends_alike(x, y, last) }
+}
+
+proof fn refusal_is_final(yard: Frozen<Yard>, steps: [Step], count: Size) {
+  require count <= steps.size and played(yard, steps[..count]) is none
+  claim played(yard, steps) is none
+
+  if count < steps.size { refusal_is_final(yard, steps[..steps.size - 1], count) }
 }
