@@ -61,9 +61,10 @@ pub fn Plan.with_more_days(self, yard: Yard) -> Plan {
   proved require yard.has_just_more_days_than(@yard())
   claim result.yard() == yard and are_alike(@ledger, result.ledger)
 
-  plan = Plan.replay(Frozen.of(yard), @steps) else panic("more days never rule a step out")
-  proof steps_end_alike(@ledger.yard, plan.ledger.yard, @steps)
-  plan
+  // More days never rule a step out.
+  proof steps_end_alike(@ledger.yard, Frozen.of(yard), @steps)
+  prove played(Frozen.of(yard), @steps) is not none
+  Plan.replay(Frozen.of(yard), @steps) else panic("more days never rule a step out")
 }
 
 pub fn Plan.yard(self) -> read Yard { @ledger.yard.value }

@@ -12,6 +12,7 @@ spec fn are_alike(a: Ledger, b: Ledger) -> Bool {
 
 proof fn step_ends_alike(a: Ledger, b: Ledger, step: Step) {
   require b.yard.has_just_more_days_than(a.yard.value) and are_alike(a, b)
+  claim if after(a, step) is not none { after(b, step) is not none }
   claim if after(a, step) is some(x) and after(b, step) is some(y) {
     are_alike(x, y) and x.yard == a.yard and y.yard == b.yard
   }
@@ -19,6 +20,7 @@ proof fn step_ends_alike(a: Ledger, b: Ledger, step: Step) {
 
 proof fn steps_end_alike(a: Frozen<Yard>, b: Frozen<Yard>, steps: [Step]) {
   require b.has_just_more_days_than(a.value)
+  claim if played(a, steps) is not none { played(b, steps) is not none }
   claim if played(a, steps) is some(x) and played(b, steps) is some(y) {
     are_alike(x, y) and x.yard == a and y.yard == b
   }
