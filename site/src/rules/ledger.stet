@@ -59,9 +59,9 @@ pub type Ledger {
   claim concrete_in(@piles) + bays.clean_in(@stocks) + @deliveries.sum(it => it.clean.units)
     <= concrete_in(@yard.piles) + bays.clean_in(@yard.bays.map(bay => bay.opening))
 
-spec fn rubble_in(piles: [Pile]) -> Int { piles.sum(pile => pile.tons.units) }
+pub spec fn rubble_in(piles: [Pile]) -> Int { piles.sum(pile => pile.tons.units) }
 
-spec fn concrete_in(piles: [Pile]) -> Int {
+pub spec fn concrete_in(piles: [Pile]) -> Int {
   piles.sum(pile => if pile.rubble == :concrete { pile.tons.units } else { 0 })
 }
 

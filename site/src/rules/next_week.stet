@@ -1,9 +1,56 @@
 // Carries the yard over from the end of one week to the start of the next.
+import ./bays
 import ./ledger { Ledger }
+
 import ./yard { Bay, Order, Pile, Shift, Yard }
 
 // Orders that went short stay, for what they lack, and can be collected from Monday. Pins go.
 pub fn next_week(end: Ledger) -> Yard {
+  // Each bay opens with just what it closed with, so mixed stone stays mixed.
+  claim result.bays.size == end.stocks.size
+  claim every at, bay in result.bays { bay == Bay { ..end.yard.bays[at], opening: end.stocks[at] } }
+
+  // Each pile that has anything left stays, with its weight and its kind of rubble.
+  claim result.piles
+    == end.piles.filter(it => it.tons > 0).map(it => Pile { ..it, arrives: :monday })
+
+  // Every ton that the week began with is carried over, unless it was collected or rejected.
+  claim tons_in_yard(result)
+      + end.deliveries.sum(it => it.clean.units + it.mixed.units)
+      + end.rejects.units
+    == tons_in_yard(end.yard.value)
+
+  // Nothing is carried over as clean that wasn't.
+  claim clean_in_yard(result) + end.deliveries.sum(it => it.clean.units)
+    <= clean_in_yard(end.yard.value)
+
+  // Each order that's short stays, and no other. One for clean concrete still needs that.
+  claim every at in 0..end.yard.orders.size {
+    lacking(end, at) == 0 or any order in result.orders { is_rest_of(order, end, at) }
+  }
+
+  claim every order in result.orders {
+    order.tons > 0 and any at in 0..end.yard.orders.size { is_rest_of(order, end, at) }
+  }
+
+  claim result.orders.sum(it => it.tons.units)
+    == range_list(0, end.yard.orders.size).sum(at => lacking(end, at))
+
+  // The machine starts as it was left, and nothing else changes but the pins.
+  claim result.fitted == if end.setup is some(at) { some(end.yard.setups[at].id) } else { none }
+  claim every at, shift in result.shifts {
+    shift == Shift { hours: end.yard.shifts[at].hours, pin: :free }
+  }
+
+  claim result == Yard {
+    ..end.yard.value,
+    piles: result.piles,
+    bays: result.bays,
+    orders: result.orders,
+    shifts: result.shifts,
+    fitted: result.fitted,
+  }
+
   var yard = copy end.yard.value
   yard.piles =
     end.piles.filter(pile => pile.tons > 0).map(pile => Pile { ..pile, arrives: :monday })
@@ -13,4 +60,22 @@ pub fn next_week(end: Ledger) -> Yard {
   for edit shift in yard.shifts { shift.pin = :free }
   yard.fitted = end.setup.map(at => end.yard.setups[at].id)
   yard
+}
+
+// The claims count in tenths of a ton.
+spec fn tons_in_yard(yard: Yard) -> Int {
+  ledger.rubble_in(yard.piles) + bays.total_in(yard.bays.map(bay => bay.opening))
+}
+
+spec fn clean_in_yard(yard: Yard) -> Int {
+  ledger.concrete_in(yard.piles) + bays.clean_in(yard.bays.map(bay => bay.opening))
+}
+
+spec fn lacking(end: Ledger, at: Int) -> Int {
+  end.yard.orders[at].tons.units - end.deliveries[at].clean.units - end.deliveries[at].mixed.units
+}
+
+spec fn is_rest_of(order: Order, end: Ledger, at: Int) -> Bool {
+  order.tons.units == lacking(end, at)
+    and order == Order { ..end.yard.orders[at], tons: order.tons, first_day: :monday }
 }
