@@ -1,10 +1,11 @@
 // A plan's steps as a person would tell them: what happens, when, and what it leaves in the yard.
 import ../rules/ledger { Ledger }
-import ../rules/plan { Plan }
+import ../rules/plan { Plan, leads_to, played }
 import ../rules/steps { Run, Source, Step }
 import ../rules/stone { Day, Grade, Quality, Tons }
 import ../rules/yard { Feed, Stock }
 import ../rules/yields { tons_in }
+import ./told
 
 pub data Change { setup: Size, changes_screens: Bool }
 
@@ -28,8 +29,13 @@ pub type Work = change(Change) | crushing(Crushing) | loading(Loading)
 pub data Event { day: Day, start: Int, end: Int, work: Work, before: Ledger, after: Ledger }
 
 pub fn events_of(plan: Plan) -> List<Event> {
+  claim told.tell_steps(result, plan.ledger.yard, plan.steps)
+
   var events = List<Event>(), after = Ledger(plan.ledger.yard)
-  for step in plan.steps {
+  for at, step in plan.steps {
+    invariant played(plan.ledger.yard, plan.steps[..at]) == some(after)
+    invariant told.tell_steps(events, plan.ledger.yard, plan.steps[..at])
+
     before = copy after
     after.apply(step) catch _ { panic("a plan's steps have all passed the ledger") }
     work = work_of(step, before, after) else continue
@@ -47,6 +53,13 @@ pub fn events_of(plan: Plan) -> List<Event> {
 }
 
 fn work_of(step: Step, before: Ledger, after: Ledger) -> Work? {
+  proved require leads_to(before, step, after)
+  claim if result is some(work) {
+    told.tells_step(work, step, before, after)
+  } else {
+    step is :next_day
+  }
+
   match step {
     :fit(setup) =>
       :change(Change { setup, changes_screens: after.screen_changes > before.screen_changes })
@@ -62,25 +75,37 @@ fn work_of(step: Step, before: Ledger, after: Ledger) -> Work? {
 // The figures are read from the ledger, so the page shows what was checked, and doesn't work them
 // out a second time.
 fn crushing_of(run: Run, before: Ledger, after: Ledger) -> Crushing {
+  proved require leads_to(before, :crush(run), after)
+  claim told.tells_run(result, run, before, after)
+
   supply = before.supply(run.source) else panic("a plan's runs all have a supply")
+  Crushing {
+    source: run.source,
+    feed: supply.feed,
+    tons: tons_in(run.lots),
+    quality: before.quality_made_from(supply),
+    outputs: outputs_of(run, before.stocks, after.stocks),
+    rejects: after.rejects - before.rejects,
+  }
+}
+
+fn outputs_of(run: Run, before: [Stock], after: [Stock]) -> List<Output> {
+  proved require before.size == after.size
+  claim told.list_gains(result, run, before, after)
+
   var outputs = List<Output>()
-  for bay, stock in after.stocks {
+  for bay, stock in after {
+    invariant told.list_gains(outputs, run, before[..bay], after[..bay])
+
     taken = if run.source == :bay(bay) { tons_in(run.lots) } else { 0 }
-    tons = stock.tons - before.stocks[bay].tons + taken
+    tons = stock.tons - before[bay].tons + taken
     if tons > 0 {
       outputs.push(Output { bay, stock: Stock { product: stock.product, tons } })
     }
   }
 
   outputs.sort_by(output => Int(output.stock.product.grade))
-  Crushing {
-    source: run.source,
-    feed: supply.feed,
-    tons: tons_in(run.lots),
-    quality: before.quality_made_from(supply),
-    outputs,
-    rejects: after.rejects - before.rejects,
-  }
+  outputs
 }
 
 pub fn crushings(events: [Event]) -> List<Crushing> {

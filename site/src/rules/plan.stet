@@ -24,6 +24,10 @@ pub spec fn played(yard: Frozen<Yard>, steps: [Step]) -> Ledger? {
   after(try played(yard, steps[..steps.size - 1]), last)
 }
 
+pub spec fn leads_to(start: Ledger, step: Step, end: Ledger) -> Bool {
+  after(start, step) == some(end)
+}
+
 // A proof can't make a call that edits its argument, so this makes it on a copy.
 fn after(take ledger: Ledger, step: Step) -> Ledger? {
   ledger.apply(step) catch _ { return none }
