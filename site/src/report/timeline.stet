@@ -5,13 +5,21 @@ import ../rules/plan { Plan }
 import ../rules/stone { Day, Product, Tons }
 import ../rules/yard { Stock }
 import ./events { Event }
+import ./told
 
 const margin = 30
 const shift_starts = 7 * 60
 
-pub data Timeline { plan: Plan, events: List<Event>, ticks_a_day: Int }
+pub type Timeline {
+  pub readonly plan: Plan,
+  pub readonly events: List<Event>,
+  pub readonly ticks_a_day: Int,
+}
+  claim told.tell_steps(@events, @plan.ledger.yard, @plan.steps)
 
 pub fn Timeline.of(plan: Plan) -> Timeline {
+  claim result.plan == plan
+
   longest = plan.yard().shifts.map(shift => shift.hours).max() else 0
   Timeline { plan, events: events.events_of(plan), ticks_a_day: longest * 60 + 2 * margin }
 }

@@ -78,5 +78,7 @@ pub spec fn list_gains(outputs: [Output], run: Run, before: [Stock], after: [Sto
 }
 
 spec fn gain(bay: Int, run: Run, before: [Stock], after: [Stock]) -> Int {
+  require 0 <= bay < after.size and before.size == after.size
+
   after[bay].tons.units - before[bay].tons.units + bays.taken_from(bay, run)
 }

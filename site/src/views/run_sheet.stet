@@ -1,6 +1,7 @@
 // The plan as a list for the crew, a day at a time.
 import icons { Icon }
 import ../report/events { Crushing, Event }
+import ../report/sheet { Sheet }
 import ../report/timeline { clock }
 import ../report/words
 import ../rules/stone { Day, weight }
@@ -27,27 +28,26 @@ pub view RunSheet() {
 }
 
 view DaySheet(day: Day) {
-  live jobs = state.timeline.events.filter(event => event.day == day)
-  live last_run = @jobs.last_where(event => event.work is :crushing(_))
+  live sheet = Sheet.of(state.timeline, day)
 
   <article class="sheet" aria-label={day.label}>
     <header>
       <h3>{day.label}</h3>
-      if @last_run?.after.setup is some(at) {
+      if @sheet.setup is some(at) {
         setup = state.plan.yard().setups[at]
         <p><ScreensBadge screens={setup.screens}/>"{setup.name}, {setup.gap} mm"</p>
       }
     </header>
     <ol>
-      for index, job in @jobs key index { <Job job={job}/> }
-      if @last_run is some(run) and run.after.has_brick_inside {
+      for index, job in @sheet.jobs key index { <Job job={job}/> }
+      if @sheet.ends_with_sweep {
         <li>
           <time>"Last"</time>
           <Icon name={icons.brush_cleaning}/>
           <p>"Sweep the brick out of the machine"</p>
         </li>
       }
-      if @jobs.is_empty() { <li class="muted">"Nothing to do"</li> }
+      if @sheet.jobs.is_empty() { <li class="muted">"Nothing to do"</li> }
     </ol>
   </article>
 }
