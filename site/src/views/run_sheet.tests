@@ -1,5 +1,9 @@
-import test_tabs { css }
-import ../pages { open_worked_week }
+import test_tabs { BrowserTab, css }
+import ../document { Document, Week }
+import ../pages { open_with, open_worked_week }
+import ../planner/random_yards { random_plan, random_yard }
+import ../planner/search { Effort }
+import ./crew { Crew, with_plain_names }
 
 with test_tabs
 
@@ -26,4 +30,37 @@ test "the machine is swept after a day with brick, and only then" {
   tab.click("Run sheet")
   expect tab.count(css("p", text: "Sweep the brick out of the machine")) == 1
   expect tab.has_text(css("[aria-label=Wednesday]"), "Sweep the brick")
+}
+
+fn jobs_on(tab: BrowserTab, day: Day) -> List<List<Text>> {
+  within = "[aria-label={day.label}]"
+  List.filled_by(
+    tab.count(css("{within} li:not(.muted)")),
+    at => tab.texts(css("{within} li:nth-child({at + 1}) :is(time, p, .outputs > span)")),
+  )
+}
+
+test "a crew with only the sheet keeps the rules, and ends where the plan does" (
+  seed: u32,
+  is_by_hand: Bool,
+) {
+  plan = if is_by_hand {
+    random_plan(seed)
+  } else {
+    search.find_plan(random_yard(seed), Effort { rounds: 1, tries: 150 })
+  }
+
+  yard = with_plain_names(plan.yard())
+  tab = open_with(Document { yard, planned: Week { yard, steps: plan.steps } })
+  tab.click("Run sheet")
+  var crew = Crew(yard)
+  for day in Day.all {
+    crew.work(day, tab.texts(css("[aria-label={day.label}] > header p")), jobs_on(tab, day))
+  }
+
+  end = plan.ledger
+  expect crew.piles == end.piles.map(pile => pile.tons)
+  expect crew.bays.map(heap => heap.tons) == end.stocks.map(stock => stock.tons)
+  expect crew.loaded == end.deliveries.map(delivery => delivery.tons())
+  expect crew.rejects == end.rejects and crew.screen_changes == end.screen_changes
 }
