@@ -33,7 +33,8 @@ pub fn Crew.new(yard: Yard) -> Crew {
   }
 }
 
-// Names everything by one word that ends in its position, and gives it an id that a file could have.
+// Names everything by one word that ends in its position, and gives it an id that a file could
+// have.
 pub fn with_plain_names(take yard: Yard) -> Yard {
   for at, edit pile in yard.piles { (pile.id, pile.name) = (pile.id + 1, "pile-{at}") }
   for at, edit bay in yard.bays { (bay.id, bay.name) = (bay.id + 1, "bay-{at}") }
@@ -53,7 +54,9 @@ fn position(kind: Str, name: Str) -> Int {
 
 fn tons_of(word: Str) -> Tons { Tons.read(word) else panic("a weight isn't a number") }
 
-fn clock(minute: Int) -> Text { "{(7 + minute / 60).zero_pad(2)}:{(minute % 60).zero_pad(2)}" }
+fn clock(minute: Int) -> Text {
+  "{(7 + minute / 60).zero_pad(2)}:{(minute % 60).zero_pad(2)}"
+}
 
 // `heading` has the day's setup, if it has one. Each job is its time, its sentence and any outputs.
 pub fn Crew.work(edit self, day: Day, heading: [Text], jobs: [List<Text>]) {
@@ -113,7 +116,14 @@ fn Crew.fit(edit self, name: Str, gap: Str, screens: Str?) -> Int {
   if was?.gap == next.gap { 0 } else { @yard.gap_change_minutes }
 }
 
-fn Crew.crush_rubble(edit self, day: Day, tons: Tons, rubble: Str, at: Int, outputs: [Text]) -> Int {
+fn Crew.crush_rubble(
+  edit self,
+  day: Day,
+  tons: Tons,
+  rubble: Str,
+  at: Int,
+  outputs: [Text],
+) -> Int {
   expect rubble == @yard.piles[at].rubble.name and Int(@yard.piles[at].arrives) <= Int(day)
   expect tons <= @piles[at]
   @piles[at] -= tons
@@ -135,7 +145,12 @@ fn Crew.crush(edit self, fed: Tons, measured: Yield?, outputs: [Text]) -> Int {
   var left = fed, line = 0
   for grade, percent in [shares.fines, shares.small, shares.medium, shares.coarse] {
     if percent == 0 { continue }
-    made = Heap { quality, grade: Grade.all[grade].name, tons: Tons.units(fed.units * percent / 100) }
+    made = Heap {
+      quality,
+      grade: Grade.all[grade].name,
+      tons: Tons.units(fed.units * percent / 100),
+    }
+
     @tip(made, outputs[line])
     left -= made.tons
     line += 1
@@ -150,7 +165,8 @@ fn Crew.crush(edit self, fed: Tons, measured: Yield?, outputs: [Text]) -> Int {
 
 fn Crew.tip(edit self, made: Heap, output: Str) {
   line = output.replace(",", "").lower_ascii()
-  [quality, grade, tons, "t", "to", bay] = line.words().list()[..] else panic("the crew doesn't understand an output")
+  [quality, grade, tons, "t", "to", bay] =
+    line.words().list()[..] else panic("the crew doesn't understand an output")
   expect Heap { quality, grade, tons: tons_of(tons) } == made
   at = position("bay", bay)
   had = copy @bays[at]

@@ -3,6 +3,7 @@ import ../document { Document, Week }
 import ../pages { open_with, open_worked_week }
 import ../planner/random_yards { random_plan, random_yard }
 import ../planner/search { Effort }
+import ../rules/plan { Plan }
 import ./crew { Crew, with_plain_names }
 
 with test_tabs
@@ -32,6 +33,22 @@ test "the machine is swept after a day with brick, and only then" {
   expect tab.has_text(css("[aria-label=Wednesday]"), "Sweep the brick")
 }
 
+type Origin = by_hand | planned | crushed_again
+
+// Few random weeks crush mixed stone again and also load a truck, so this looks for one that does.
+fn busy_plan(seed: Int) -> Plan {
+  for other in 1000 * seed..1000 * (seed + 1) {
+    plan = random_plan(other)
+    runs = events.crushings(events.events_of(plan))
+    if runs.any(run => run.feed == :coarse and run.quality == :mixed)
+        and plan.steps.any(step => step is :load(_)) {
+      return plan
+    }
+  }
+
+  panic("no week crushes mixed stone again")
+}
+
 fn jobs_on(tab: BrowserTab, day: Day) -> List<List<Text>> {
   within = "[aria-label={day.label}]"
   List.filled_by(
@@ -40,14 +57,13 @@ fn jobs_on(tab: BrowserTab, day: Day) -> List<List<Text>> {
   )
 }
 
-test "a crew with only the sheet keeps the rules, and ends where the plan does" (
-  seed: u32,
-  is_by_hand: Bool,
-) {
-  plan = if is_by_hand {
-    random_plan(seed)
-  } else {
-    search.find_plan(random_yard(seed), Effort { rounds: 1, tries: 150 })
+// Each week opens a page, so there are few of them. The proofs cover the jobs of every plan.
+test "a crew with only the sheet keeps the rules, and ends where the plan does" {
+  seed = each(0..12)
+  plan = match each(Origin.by_hand, :planned, :crushed_again) {
+    :by_hand => random_plan(seed)
+    :planned => search.find_plan(random_yard(seed), Effort { rounds: 1, tries: 150 })
+    :crushed_again => busy_plan(seed)
   }
 
   yard = with_plain_names(plan.yard())
