@@ -2,8 +2,9 @@
 // the week is planned again with it.
 import ../document { Week }
 import ../rules/edits
-import ../rules/plan { Plan }
+import ../rules/plan { Plan, played }
 import ../rules/stone { Day, Tons, Weight, weight }
+import ../rules/tally
 import ../rules/yard { Bay, Pile, Rubble, Yard, max_hours }
 import ./search { Effort }
 
@@ -21,6 +22,8 @@ pub data Advice { label: Text, gain: Tons, screen_changes: Int, week: Week }
 
 // Returns the remedies that fill more of the orders, with the best first.
 pub fn advise(plan: Plan, effort: Effort) -> List<Advice> {
+  claim every advice in result { keeps_promise(advice, plan) }
+
   var found = List<Advice>()
   for remedy in candidates(plan) {
     better = search.find_plan(with_remedy(plan, remedy), effort, previous: plan)
@@ -39,6 +42,15 @@ pub fn advise(plan: Plan, effort: Effort) -> List<Advice> {
 
   found.sort_by(advice => -advice.gain.units)
   found
+}
+
+// Its week passes the ledger, fills as many more tons as it says, and has the changes that it says.
+spec fn keeps_promise(advice: Advice, plan: Plan) -> Bool {
+  (yard, steps) = (advice.week.yard, advice.week.steps)
+  played(Frozen.of(yard), steps) is not none
+    and advice.gain > 0
+    and advice.gain.units == tally.short(plan.yard(), plan.steps) - tally.short(yard, steps)
+    and advice.screen_changes == tally.screen_changes(yard, steps)
 }
 
 // Changing nothing comes first, so that no remedy gets the credit for what more searching finds.

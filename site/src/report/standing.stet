@@ -1,10 +1,15 @@
 // The figures by which a person compares two plans.
 import ../rules/plan { Plan }
 import ../rules/stone { Tons, weight }
+import ../rules/tally
 
 pub data Standing { rush_short: Tons, short: Tons, screen_changes: Int }
 
 pub fn Standing.of(plan: Plan) -> Standing {
+  claim result.rush_short.units == tally.rush_short(plan.yard(), plan.steps)
+  claim result.short.units == tally.short(plan.yard(), plan.steps)
+  claim result.screen_changes == tally.screen_changes(plan.yard(), plan.steps)
+
   rush = plan.short_orders().filter(at => plan.yard().orders[at].is_rush)
   Standing {
     rush_short: rush.sum(at => plan.ledger.owed(at)),
