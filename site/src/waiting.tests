@@ -115,6 +115,24 @@ test "giving Ash more days doesn't cost Birch its order" {
   expect filled(tab) == ["2 of 2", "Nothing short"]
 }
 
+// A search always fits a pinned setup, so only the saved steps get by with no screen change.
+test "after an order is given more days, the planner starts from the plan that the page had" {
+  var yard = ash_and_birch()
+  yard.orders = [Order { ..yard.orders[0], last_day: :tuesday }]
+  yard.setups.push(Setup { ..yard.setups[0], id: 22, name: "Cone", screens: :b })
+  yard.shifts[4].pin = :setup(22)
+  tab = open_with(Document { yard, planned: Week { yard, steps: [load(0, 0, 100)] } })
+  tab.click(css("[role=tab]", text: "Orders"))
+  tab.click("Edit Ash")
+  tab.type("Last day", "Wednesday")
+  tab.click("Save")
+  wait_for_plan(tab)
+  expect tab.is_visible("Mon to Wed")
+  tab.click("Plan")
+  expect filled(tab) == ["1 of 1", "Nothing short"]
+  expect tab.texts(css("#screen-changes dd"))[0] == "0"
+}
+
 test "Replan keeps a saved plan in which Ash waits" {
   set_time_limit(120s)
   yard = ash_and_birch()

@@ -1,8 +1,10 @@
+import json
 import test_tabs { BrowserTab, css }
 import ../document { Document, Week }
-import ../pages { open_with, open_worked_week }
+import ../pages { open_with, open_worked_week, wait_for_plan }
 import ../planner/random_yards { random_plan, random_yard }
 import ../planner/search { Effort }
+import ../report/worked_week { worked_plan }
 import ../rules/plan { Plan }
 import ./crew { Crew, with_plain_names }
 
@@ -31,6 +33,21 @@ test "the machine is swept after a day with brick, and only then" {
   tab.click("Run sheet")
   expect tab.count(css("p", text: "Sweep the brick out of the machine")) == 1
   expect tab.has_text(css("[aria-label=Wednesday]"), "Sweep the brick")
+}
+
+test "a sheet for a yard that has since changed is neither shown nor printed" {
+  tab = open_worked_week()
+  tab.click("Run sheet")
+  expect tab.count(css(".sheet")) == 6 and not tab.is_disabled("Print")
+  had = worked_plan()
+  var yard = copy had.yard()
+  yard.piles[0].rubble = :brick
+  changed = Document { yard, planned: Week { yard: had.yard(), steps: had.steps } }
+  tab.store(:local, "crusher", json.encode(changed))
+  expect tab.is_visible("Planning the week…")
+  expect tab.count(css(".sheet")) == 0 and tab.is_disabled("Print")
+  wait_for_plan(tab)
+  expect tab.count(css(".sheet")) == 6 and not tab.is_disabled("Print")
 }
 
 type Origin = by_hand | planned | crushed_again

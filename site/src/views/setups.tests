@@ -62,3 +62,14 @@ test "a new setup can be pinned, and removing it frees the day" {
   wait_for_plan(tab)
   expect tab.count(css(".pinned")) == 0 and tab.texts(css("#screen-changes dd"))[0] == "0"
 }
+
+test "removing the setup that's on the machine leaves the machine empty" {
+  tab = open_machine()
+  expect tab.value("On the machine now") == "21"
+  tab.click("Remove Rough")
+  wait_for_plan(tab)
+  tab.reload()
+  tab.click("Machine")
+  expect rows(tab, "Setups").map(row => row[0]) == ["Tight", "Fine"]
+  expect tab.value("On the machine now") == ""
+}

@@ -1,4 +1,4 @@
-import test_tabs { BrowserTab, css }
+import test_tabs { BrowserTab, css, open_tab }
 import ../pages { open_worked_week, rows, wait_for_plan }
 
 with test_tabs
@@ -28,6 +28,19 @@ test "next week starts from what this week leaves" {
   expect rows(tab, "Orders") == [["Customer 32", "Any coarse", "15 t", "Mon to Sat", "Filled"]]
   tab.click("Machine")
   expect tab.value("On the machine now") == "23"
+}
+
+test "next week isn't started from a plan that another tab has changed meanwhile" {
+  tab = open_worked_week()
+  other = open_tab("/")
+  pick(tab, "Start next week…")
+  other.click("Rush Customer 32")
+  wait_for_plan(other)
+  wait_for_plan(tab)
+  tab.click("Start next week")
+  expect tab.has_text(css(".toasts"), "The plan changed meanwhile")
+  tab.click("Piles and bays")
+  expect rows(tab, "Piles").map(row => row[2]) == ["1,000 t", "500 t", "200 t"]
 }
 
 test "an empty yard says what to enter, and emptying it can be called off or undone" {
