@@ -27,16 +27,6 @@ pub proof fn days_leave_rank_alone(earlier: Yard, yard: Yard, steps: [Step]) {
     tally.lacking(at, yard, steps) == tally.lacking(at, earlier, steps)
       and yard.orders[at].is_rush == earlier.orders[at].is_rush
   }
-
-  same_screens(earlier, yard, steps)
-}
-
-proof fn same_screens(a: Yard, b: Yard, steps: [Step]) {
-  require a.setups == b.setups and a.fitted == b.fitted
-  claim tally.screens_after(a, steps) == tally.screens_after(b, steps)
-  claim tally.screen_changes(a, steps) == tally.screen_changes(b, steps)
-
-  if steps.size > 0 { same_screens(a, b, steps[..steps.size - 1]) }
 }
 
 // Lower is better, and each field counts only when those above it are equal.

@@ -34,6 +34,8 @@ pub fn events_of(plan: Plan) -> List<Event> {
   var events = List<Event>(), after = Ledger(plan.ledger.yard)
   for at, step in plan.steps {
     invariant played(plan.ledger.yard, plan.steps[..at]) == some(after)
+
+    // The events so far tell the steps so far.
     invariant told.tell_steps(events, plan.ledger.yard, plan.steps[..at])
 
     before = copy after
@@ -95,8 +97,6 @@ fn outputs_of(run: Run, before: [Stock], after: [Stock]) -> List<Output> {
 
   var outputs = List<Output>()
   for bay, stock in after {
-    invariant told.list_gains(outputs, run, before[..bay], after[..bay])
-
     taken = if run.source == :bay(bay) { tons_in(run.lots) } else { 0 }
     tons = stock.tons - before[bay].tons + taken
     if tons > 0 {

@@ -1,7 +1,6 @@
 // Carries the yard over from the end of one week to the start of the next.
 import ./bays
 import ./ledger { Ledger }
-
 import ./yard { Bay, Order, Pile, Shift, Yard }
 
 // Orders that went short stay, for what they lack, and can be collected from Monday. Pins go.

@@ -65,8 +65,9 @@ pub fn Plan.with_more_days(self, yard: Yard) -> Plan {
   proved require yard.has_just_more_days_than(@yard())
   claim result.yard() == yard and are_alike(@ledger, result.ledger)
 
-  // More days never rule a step out.
   proof steps_end_alike(@ledger.yard, Frozen.of(yard), @steps)
+
+  // So the panic below is never reached.
   prove played(Frozen.of(yard), @steps) is not none
   Plan.replay(Frozen.of(yard), @steps) else panic("more days never rule a step out")
 }
