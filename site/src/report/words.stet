@@ -22,16 +22,25 @@ pub fn describe(work: Work, yard: Yard) -> Text {
       "Crush {weight(run.tons)} of {run.feed.name} from {source_name(run.source, yard)}"
     :loading(load) => {
       stone = "{weight(load.stock.tons)} of {load.stock.product.label().lower_ascii()}"
-      "Load {stone} from {yard.bays[load.bay].name} for {yard.orders[load.order].customer}"
+      "Load {stone} from {bay_name(load.bay, yard)} for {yard.orders[load.order].customer}"
     }
   }
 }
 
 fn source_name(source: Source, yard: Yard) -> Text {
   match source {
-    :pile(at) => yard.piles[at].name
-    :bay(at) => yard.bays[at].name
+    :pile(at) => name_among(yard.piles.map(pile => pile.name[..]), at)
+    :bay(at) => bay_name(at, yard)
   }
+}
+
+pub fn bay_name(at: Size, yard: Yard) -> Text { name_among(yard.bays.map(bay => bay.name[..]), at) }
+
+// The crew has only the name to go by, and nothing stops two bays or piles from sharing one.
+fn name_among(names: [Str], at: Size) -> Text {
+  name = names[at]
+  is_shared = names.count(other => other.trim().equals_no_case_ascii(name.trim())) > 1
+  if is_shared { "{name} (no. {at + 1} in the list)" } else { name }
 }
 
 pub fn duration(minutes: Int) -> Text {

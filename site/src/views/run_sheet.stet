@@ -76,7 +76,7 @@ view Outputs(run: Crushing) {
     for output in run.outputs key output.bay {
       <span>
         <ProductTag product={output.stock.product}/>
-        " {weight(output.stock.tons)} to {state.plan.yard().bays[output.bay].name}"
+        " {weight(output.stock.tons)} to {words.bay_name(output.bay, state.plan.yard())}"
       </span>
     }
     <span>"Rejects {weight(run.rejects)}"</span>

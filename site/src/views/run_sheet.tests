@@ -35,6 +35,23 @@ test "the machine is swept after a day with brick, and only then" {
   expect tab.has_text(css("[aria-label=Wednesday]"), "Sweep the brick")
 }
 
+test "bays or piles that share a name are told apart, so that brick isn't tipped on clean stone" {
+  plan = worked_plan()
+  var yard = copy plan.yard()
+  (yard.bays[1].name, yard.bays[2].name, yard.piles[2].name) = ("North", "north", "Walls")
+  tab = open_with(Document { yard, planned: Week { yard, steps: plan.steps } })
+  tab.click("Run sheet")
+  expect jobs_on(tab, :tuesday)[1][1]
+    == "Crush 50 t of coarse again, from North (no. 2 in the list)"
+  expect jobs_on(tab, :wednesday)[1][1..4] == [
+    "Crush 60 t of brick from Walls (no. 2 in the list)",
+    "Mixed medium 30 t to Bay 1",
+    "Mixed coarse 18 t to north (no. 3 in the list)",
+  ]
+  expect jobs_on(tab, :friday)[1][1]
+    == "Load 10 t of mixed coarse from north (no. 3 in the list) for Customer 32"
+}
+
 test "a sheet for a yard that has since changed is neither shown nor printed" {
   tab = open_worked_week()
   tab.click("Run sheet")
