@@ -6,6 +6,8 @@ import ../planner/random_yards { random_plan, random_yard }
 import ../planner/search { Effort }
 import ../report/worked_week { worked_plan }
 import ../rules/plan { Plan }
+import ../rules/samples { load, order, small_yard, stock }
+import ../rules/yard { Order }
 import ./crew { Crew, with_plain_names }
 
 with test_tabs
@@ -50,6 +52,27 @@ test "bays or piles that share a name are told apart, so that brick isn't tipped
   ]
   expect jobs_on(tab, :friday)[1][1]
     == "Load 10 t of mixed coarse from north (no. 3 in the list) for Customer 32"
+}
+
+test "a customer's two orders are told apart, and so are bays whose names only print alike" {
+  var yard = small_yard()
+  (yard.bays[0].opening, yard.bays[1].opening) =
+    (stock(50, :clean, :medium), stock(50, :mixed, :medium))
+  yard.bays[1].name = "Bay  1"
+  yard.orders = [
+    Order { ..order(31, 60, :clean, :medium), customer: "Ash" },
+    Order { ..order(32, 70, :mixed, :medium), customer: "Ash" },
+  ]
+  tab = open_with(Document {
+    yard,
+    planned: Week { yard, steps: [load(0, 0, 50), load(1, 1, 50)] },
+  })
+
+  tab.click("Run sheet")
+  expect jobs_on(tab, :monday).map(job => job[1]) == [
+    "Load 50 t of clean medium from Bay 1 (no. 1 in the list) for Ash (order 1, for 60 t of clean medium)",
+    "Load 50 t of mixed medium from Bay 1 (no. 2 in the list) for Ash (order 2, for 70 t of any medium)",
+  ]
 }
 
 test "a sheet for a yard that has since changed is neither shown nor printed" {
