@@ -1,6 +1,7 @@
 // When orders go short, finds out why by trying things: each remedy is one change to the yard, and
 // the week is planned again with it.
 import ../document { Week }
+import ../report/words
 import ../rules/edits
 import ../rules/plan { Plan, played }
 import ../rules/stone { Day, Tons, Weight, weight }
@@ -116,6 +117,6 @@ fn label_of(remedy: Remedy, yard: Yard) -> Text {
     :longer_days => "Crush for up to two more hours each working day"
     :more_rubble(rubble) =>
       "Bring in {weight(yard.piles[yard.piles.size - 1].tons)} more {rubble.name} by Monday"
-    :later_day(at) => "Give {yard.orders[at].customer} until {yard.orders[at].last_day.label}"
+    :later_day(at) => "Give {words.order_name(at, yard)} until {yard.orders[at].last_day.label}"
   }
 }

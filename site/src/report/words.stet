@@ -1,4 +1,5 @@
 // Puts a plan's work into sentences.
+import unicode
 import ../rules/steps { Source }
 import ../rules/stone { weight }
 import ../rules/yard { Yard }
@@ -22,7 +23,7 @@ pub fn describe(work: Work, yard: Yard) -> Text {
       "Crush {weight(run.tons)} of {run.feed.name} from {source_name(run.source, yard)}"
     :loading(load) => {
       stone = "{weight(load.stock.tons)} of {load.stock.product.label().lower_ascii()}"
-      "Load {stone} from {bay_name(load.bay, yard)} for {yard.orders[load.order].customer}"
+      "Load {stone} from {bay_name(load.bay, yard)} for {order_name(load.order, yard)}"
     }
   }
 }
@@ -36,12 +37,25 @@ fn source_name(source: Source, yard: Yard) -> Text {
 
 pub fn bay_name(at: Size, yard: Yard) -> Text { name_among(yard.bays.map(bay => bay.name[..]), at) }
 
+// One of a customer's orders may need clean stone while another doesn't.
+pub fn order_name(at: Size, yard: Yard) -> Text {
+  order = yard.orders[at]
+  if not is_shared(yard.orders.map(it => it.customer[..]), at) { return order.customer }
+  "{order.customer} (order {at + 1}, for {weight(order.tons)} of {order.wanted().lower_ascii()})"
+}
+
 // The crew has only the name to go by, and nothing stops two bays or piles from sharing one.
 fn name_among(names: [Str], at: Size) -> Text {
-  name = names[at]
-  is_shared = names.count(other => other.trim().equals_no_case_ascii(name.trim())) > 1
-  if is_shared { "{name} (no. {at + 1} in the list)" } else { name }
+  if is_shared(names, at) { "{names[at]} (no. {at + 1} in the list)" } else { names[at] }
 }
+
+fn is_shared(names: [Str], at: Size) -> Bool {
+  key = key_of(names[at])
+  names.count(name => key_of(name) == key) > 1
+}
+
+// A browser prints any run of spaces as one.
+fn key_of(name: Str) -> Text { unicode.name_key(unicode.words(name).join(" ")) }
 
 pub fn duration(minutes: Int) -> Text {
   match (minutes / 60, minutes % 60) {
