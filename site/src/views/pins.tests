@@ -1,7 +1,8 @@
 import test_tabs { becomes_true, css, open_tab, wait }
-import ../document { Document }
+import ../document { Document, Week }
 import ../pages { open_with, open_worked_week, wait_for_plan }
 import ../rules/samples { order, small_yard, stock }
+import ../rules/steps { Step }
 import ../rules/yard { Order, Yard }
 
 with test_tabs
@@ -45,6 +46,15 @@ test "a pin that the day is too short for says so" {
   tab.click("Pin Fine")
   wait_for_plan(tab)
   expect tab.is_visible("No time to fit it")
+}
+
+test "a saved plan that skips a pinned setup, or stops before its day, is planned afresh" {
+  var yard = two_orders().yard
+  yard.shifts[4].pin = :setup(23)
+  steps = List.filled(each(0, 5), Step.next_day)
+  tab = open_with(Document { yard, planned: Week { yard, steps } })
+  expect not tab.is_visible("No time to fit it")
+  expect tab.texts(css("#screen-changes dd"))[0] == "1"
 }
 
 test "a limit on screen changes is kept, and can be lifted" {
