@@ -1,7 +1,7 @@
 // What's saved in the browser.
 import json { Json }
 import ./rules/edits { new_id }
-import ./rules/plan { Plan }
+import ./rules/plan { Plan, is_whole_week }
 import ./rules/steps { Step }
 import ./rules/yard { Yard }
 
@@ -9,7 +9,12 @@ import ./rules/yard { Yard }
 pub data Week { yard: Yard, steps: List<Step> }
 
 // Saved steps aren't trusted. They're played through the ledger again before they're shown.
-pub fn Week.replay(self) -> Plan? { Plan.replay(Frozen.of(@yard), @steps) }
+pub fn Week.replay(self) -> Plan? {
+  claim (result is not none) == is_whole_week(@yard, @steps)
+  claim if result is some(plan) { plan.yard() == @yard and plan.steps == @steps }
+
+  Plan.replay(Frozen.of(@yard), @steps)
+}
 
 // After a change to the yard, `planned` is out of date until the planner has caught up.
 pub data Document { yard: Yard, planned: Week? = none }

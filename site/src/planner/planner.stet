@@ -1,6 +1,6 @@
 // What the page asks of the planner. This module runs as Wasm, in a worker.
 import ../document { Week }
-import ../rules/plan { played }
+import ../rules/plan { is_whole_week, played }
 import ../rules/yard { Yard }
 import ./remedies { Advice }
 import ./score { rank }
@@ -12,8 +12,8 @@ pub const usual_effort = Effort { rounds: 8, tries: 4000 }
 pub const long_effort = Effort { rounds: 24, tries: 6000 }
 
 export fn plan_week(yard: Yard, previous: Week?, effort: Effort) -> Week {
-  // What goes back to the page is for its yard, and the ledger accepts all of it.
-  claim result.yard == yard and played(Frozen.of(yard), result.steps) is not none
+  // What goes back to the page is for its yard, passes the ledger and skips no pin.
+  claim result.yard == yard and is_whole_week(yard, result.steps)
 
   // It's no worse than a plan that the page had, if the yard is the same or only has more days.
   claim if previous is some(had)

@@ -3,7 +3,7 @@
 import ./bays
 import ./ledger { Ledger }
 import ./steps { Load, Run, Step }
-import ./stone { Grade, Product, Quality }
+import ./stone { Day, Grade, Product, Quality }
 import ./yard { Setup }
 
 pub spec fn is_allowed(ledger: Ledger, step: Step) -> Bool {
@@ -17,8 +17,21 @@ pub spec fn is_allowed(ledger: Ledger, step: Step) -> Bool {
       and is_there(ledger, run)
       and has_bays_for(ledger, run)
     :load(load) => may_load(ledger, load)
-    :next_day => ledger.day != :saturday
+    :next_day => ledger.day != :saturday and not skips_pin(ledger, ledger.day)
   }
+}
+
+// A plan's steps may stop early, but not before a pinned setup that's still to be fitted.
+pub spec fn may_end_week(ledger: Ledger) -> Bool {
+  every day: Day { Int(day) < Int(ledger.day) or not skips_pin(ledger, day) }
+}
+
+// Whether the machine, left as it is, would miss a day's pinned setup that there's time to fit.
+pub spec fn skips_pin(ledger: Ledger, day: Day) -> Bool {
+  shift = ledger.yard.shifts[Int(day)]
+  :setup(id) = shift.pin else return false
+  at = ledger.yard.setups.find_where(setup => setup.id == id) else return false
+  ledger.setup != at and minutes_for(ledger, :fit(at)) <= shift.hours * 60
 }
 
 // How long a step keeps the machine busy. A run's time is rounded up to a whole minute.

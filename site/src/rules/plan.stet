@@ -1,4 +1,5 @@
 // A week's steps, with the yard that they leave behind.
+import ./allowed { may_end_week }
 import ./ledger { Delivery, Ledger }
 import ./steps { Step }
 import ./stone { Day, Tons }
@@ -22,6 +23,11 @@ pub type Plan { pub readonly steps: List<Step> = [], pub readonly ledger: Ledger
 pub spec fn played(yard: Frozen<Yard>, steps: [Step]) -> Ledger? {
   last = steps.last() else return Ledger(yard)
   after(try played(yard, steps[..steps.size - 1]), last)
+}
+
+// Whether the ledger accepts all the steps, and the week may end with them.
+pub spec fn is_whole_week(yard: Yard, steps: [Step]) -> Bool {
+  played(Frozen.of(yard), steps) is some(end) and may_end_week(end)
 }
 
 pub spec fn leads_to(start: Ledger, step: Step, end: Ledger) -> Bool {
