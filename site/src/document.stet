@@ -13,7 +13,8 @@ pub fn Week.replay(self) -> Plan? {
   claim (result is not none) == is_whole_week(@yard, @steps)
   claim if result is some(plan) { plan.yard() == @yard and plan.steps == @steps }
 
-  Plan.replay(Frozen.of(@yard), @steps)
+  plan = try Plan.replay(Frozen.of(@yard), @steps)
+  if plan.ledger.can_end_week() { plan } else { none }
 }
 
 // After a change to the yard, `planned` is out of date until the planner has caught up.

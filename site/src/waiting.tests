@@ -115,13 +115,14 @@ test "giving Ash more days doesn't cost Birch its order" {
   expect filled(tab) == ["2 of 2", "Nothing short"]
 }
 
-// A search always fits a pinned setup, so only the saved steps get by with no screen change.
+// A search starts on the first pile, so only the saved steps get by with one run.
 test "after an order is given more days, the planner starts from the plan that the page had" {
   var yard = ash_and_birch()
-  yard.orders = [Order { ..yard.orders[0], last_day: :tuesday }]
-  yard.setups.push(Setup { ..yard.setups[0], id: 22, name: "Cone", screens: :b })
-  yard.shifts[4].pin = :setup(22)
-  tab = open_with(Document { yard, planned: Week { yard, steps: [load(0, 0, 100)] } })
+  yard.orders = [Order { ..yard.orders[0], tons: 200, last_day: :tuesday }]
+  yard.piles[0].arrives = :monday
+  yard.piles.insert(0, Pile { id: 2, name: "Scraps", rubble: :concrete, tons: 10 })
+  steps = [crush(:pile(1), 20, 0, 1), load(0, 0, 200)]
+  tab = open_with(Document { yard, planned: Week { yard, steps } })
   tab.click(css("[role=tab]", text: "Orders"))
   tab.click("Edit Ash")
   tab.type("Last day", "Wednesday")
@@ -130,7 +131,7 @@ test "after an order is given more days, the planner starts from the plan that t
   expect tab.is_visible("Mon to Wed")
   tab.click("Plan")
   expect filled(tab) == ["1 of 1", "Nothing short"]
-  expect tab.texts(css("#screen-changes dd"))[0] == "0"
+  expect tab.count(css(".block")) == 1
 }
 
 test "Replan keeps a saved plan in which Ash waits" {

@@ -1,4 +1,5 @@
 // Follows a recipe through the week, and writes down the steps that it takes.
+import ../rules/allowed { may_end_week, skips_pin }
 import ../rules/ledger { Delivery }
 import ../rules/plan { Plan }
 import ../rules/steps { Load, Step }
@@ -25,10 +26,17 @@ pub fn Site.new(yard: Frozen<Yard>) -> Site {
 }
 
 pub fn Site.follow(self, take recipe: Recipe) -> Outcome {
-  claim result.plan.ledger.yard == @yard
+  claim result.plan.ledger.yard == @yard and may_end_week(result.plan.ledger)
 
   var plan = Plan(@yard)
-  for day in Day.all {
+  for at, day in Day.all {
+    invariant plan.ledger.yard == @yard and Int(plan.ledger.day) == max(at - 1, 0)
+    invariant if at == 0 {
+      plan.ledger.minutes == 0
+    } else {
+      not skips_pin(plan.ledger, plan.ledger.day)
+    }
+
     if day != :monday { take_step(edit plan, :next_day) }
     allowances = recipe.allowances_on(day)
     @load_trucks(edit plan, allowances)
@@ -60,8 +68,15 @@ fn set_up(edit plan: Plan, wished: Size?) {
   take_step(edit plan, :fit(setup))
 }
 
+spec fn is_same_shift(a: Plan, b: Plan) -> Bool {
+  a.ledger.yard == b.ledger.yard
+    and (a.ledger.day, a.ledger.setup) == (b.ledger.day, b.ledger.setup)
+}
+
 // Trucks are loaded after each run, which may make room for another. Returns the lots crushed.
 fn Site.crush(self, edit plan: Plan, batch: Batch, allowances: [Delivery]) -> Int {
+  claim is_same_shift(plan, old plan)
+
   var done = 0
   while runs.longest_run(plan.ledger, batch, batch.lots - done) is some(run) {
     take_step(edit plan, :crush(run))
@@ -73,6 +88,8 @@ fn Site.crush(self, edit plan: Plan, batch: Batch, allowances: [Delivery]) -> In
 }
 
 fn Site.load_trucks(self, edit plan: Plan, allowances: [Delivery]) {
+  claim is_same_shift(plan, old plan) and plan.ledger.minutes == (old plan).ledger.minutes
+
   for at in @queue {
     order = @yard.orders[at]
     if not order.is_open(plan.ledger.day) or plan.ledger.owed(at) == 0 { continue }
@@ -87,6 +104,8 @@ fn Site.load_trucks(self, edit plan: Plan, allowances: [Delivery]) {
 }
 
 fn load(edit plan: Plan, order: Size, quality: Quality, allowed: Tons) {
+  claim is_same_shift(plan, old plan) and plan.ledger.minutes == (old plan).ledger.minutes
+
   product = Product { grade: plan.ledger.yard.orders[order].grade, quality }
   var wanted = min(allowed, plan.ledger.owed(order))
   while wanted > 0 and runs.emptiest_bay(plan.ledger, product, 0.1) is some(bay) {

@@ -1,6 +1,6 @@
 // What the page asks of the planner. This module runs as Wasm, in a worker.
 import ../document { Week }
-import ../rules/plan { is_whole_week, played }
+import ../rules/plan { is_whole_week }
 import ../rules/yard { Yard }
 import ./remedies { Advice }
 import ./score { rank }
@@ -17,7 +17,7 @@ export fn plan_week(yard: Yard, previous: Week?, effort: Effort) -> Week {
 
   // It's no worse than a plan that the page had, if the yard is the same or only has more days.
   claim if previous is some(had)
-      and played(Frozen.of(had.yard), had.steps) is not none
+      and is_whole_week(had.yard, had.steps)
       and yard.has_just_more_days_than(had.yard) {
     rank(yard, result.steps) <= rank(had.yard, had.steps)
   }

@@ -159,6 +159,10 @@ pub fn random_plan(seed: Int) -> Plan {
     plan.add(random_step(plan.ledger, edit rng)) catch _ { continue }
   }
 
+  while not plan.ledger.can_end_week() {
+    plan.add(random_step(plan.ledger, edit rng)) catch _ { continue }
+  }
+
   for at, edit order in yard.orders {
     if rng.chance(0.8) { order.tons = plan.ledger.deliveries[at].tons() }
   }

@@ -3,7 +3,7 @@
 import ../document { Week }
 import ../report/words
 import ../rules/edits
-import ../rules/plan { Plan, played }
+import ../rules/plan { Plan, is_whole_week }
 import ../rules/stone { Day, Tons, Weight, weight }
 import ../rules/tally
 import ../rules/yard { Bay, Pile, Rubble, Yard, max_hours }
@@ -23,6 +23,7 @@ pub data Advice { label: Text, gain: Tons, screen_changes: Int, week: Week }
 
 // Returns the remedies that fill more of the orders, with the best first.
 pub fn advise(plan: Plan, effort: Effort) -> List<Advice> {
+  proved require is_whole_week(plan.yard(), plan.steps)
   claim every advice in result { keeps_promise(advice, plan) }
 
   var found = List<Advice>()
@@ -48,7 +49,7 @@ pub fn advise(plan: Plan, effort: Effort) -> List<Advice> {
 // Its week passes the ledger, fills as many more tons as it says, and has the changes that it says.
 spec fn keeps_promise(advice: Advice, plan: Plan) -> Bool {
   (yard, steps) = (advice.week.yard, advice.week.steps)
-  played(Frozen.of(yard), steps) is not none
+  is_whole_week(yard, steps)
     and advice.gain > 0
     and advice.gain.units == tally.short(plan.yard(), plan.steps) - tally.short(yard, steps)
     and advice.screen_changes == tally.screen_changes(yard, steps)

@@ -1,6 +1,7 @@
 // Looks for the week's best plan by simulated annealing. It makes one small change to a recipe
 // after another, and keeps those that help, along with some that don't while it's still early.
 import random { Rng }
+import ../rules/allowed { may_end_week }
 import ../rules/plan { Plan }
 import ../rules/yard { Yard }
 import ./follow { Outcome, Site }
@@ -16,10 +17,12 @@ pub data Effort { rounds: Int, tries: Int, seed: Int = 0 }
 data Round { hottest: F64, coldest: F64, tons_a_change: Int }
 
 type Candidate { outcome: Outcome, score: Score }
-  claim @score.is_true_of(@outcome.plan)
+  claim @score.is_true_of(@outcome.plan) and may_end_week(@outcome.plan.ledger)
 
 // `usual` has each day's setup in the plan that's being replaced, and is empty if there was none.
 fn Candidate.of(take outcome: Outcome, usual: [Size?]) -> Candidate {
+  proved require may_end_week(outcome.plan.ledger)
+
   var days_moved = 0
   for day, setup in usual {
     if outcome.recipe.days[day].setup != setup { days_moved += 1 }
@@ -33,8 +36,10 @@ type Search { site: Site, usual: List<Size?>, best: Candidate, rng: Rng }
 
 // The search starts from the `previous` plan, which may have been for a slightly different yard.
 pub fn find_plan(yard: Yard, effort: Effort, previous: read Plan? = none) -> Plan {
+  proved require if previous is some(had) { may_end_week(had.ledger) }
+
   // The plan is for the yard that was asked about, and not for the previous plan's.
-  claim result.yard() == yard
+  claim result.yard() == yard and may_end_week(result.ledger)
 
   // Replanning never gives a worse plan, wherever the previous one came from.
   claim if previous is some(had) and had.yard() == yard {

@@ -213,13 +213,14 @@ test "giving orders more days never gives a worse plan" (seed: u32, is_by_hand: 
   expect standing(yard, again) <= standing(had.yard(), had)
 }
 
-test "a new pin is kept, though the previous steps would pass the ledger without it" {
+test "a new pin is kept, though the previous plan has no run on that day" {
   var yard = Yard { ..small_yard(), orders: [order(1, 40, :clean, :medium)] }
   yard.orders[0].last_day = :monday
   first = find_plan(yard, quick)
   yard.shifts[4].pin = :setup(23)
   yard.orders[0].last_day = :tuesday
-  expect Plan.replay(Frozen.of(yard), first.steps) is not none
+  expect Plan.replay(Frozen.of(yard), first.steps) is none
+  expect not first.steps.has(:fit(2))
   expect find_plan(yard, quick, previous: first).steps.has(:fit(2))
 }
 

@@ -150,9 +150,22 @@ pub fn Ledger.owed(self, order: Size) -> Tons {
 }
 
 fn Ledger.next_day(edit self) {
+  if @skips_pin(@day) { fail Refusal.against_pin }
   @day = @day.next() else fail Refusal.week_is_over
   @minutes = 0
   @has_brick_inside = false
+}
+
+pub fn Ledger.can_end_week(self) -> Bool {
+  claim result == allowed.may_end_week(self)
+
+  Day.all.all(day => day.is_before(@day) or not @skips_pin(day))
+}
+
+fn Ledger.skips_pin(self, day: Day) -> Bool {
+  :setup(id) = @yard.shift(day).pin else return false
+  pinned = @yard.setup_position(id) else return false
+  @setup != pinned and @minutes_to_fit(pinned) <= @yard.shift(day).hours * 60
 }
 
 // An empty machine has no screens, so its first setup counts as a change.

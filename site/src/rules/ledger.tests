@@ -106,3 +106,14 @@ test "the machine keeps to the day's hours and its pin, and to feeds that were m
     expect after(yard, [:fit(0)]) fails Refusal.against_pin
   }
 }
+
+test "a day can't end without its pinned setup, unless it's too short for the change" {
+  var yard = small_yard()
+  (yard.shifts[1].pin, yard.shifts[1].hours) = (:setup(23), 2)
+  expect not after(yard, []).can_end_week()
+  expect after(yard, [:next_day, :next_day]) fails Refusal.against_pin
+  expect after(yard, [:next_day, :fit(2), :next_day]).can_end_week()
+  expect after(yard, [:fit(2)]).can_end_week()
+  yard.screen_change_minutes = 121
+  expect after(yard, [:next_day, :next_day]).can_end_week()
+}
