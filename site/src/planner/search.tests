@@ -213,6 +213,21 @@ test "giving orders more days never gives a worse plan" (seed: u32, is_by_hand: 
   expect standing(yard, again) <= standing(had.yard(), had)
 }
 
+test "more rubble doesn't cost an order its stone" {
+  // The hour is just enough for 70 t in one run, and not in two.
+  var yard = Yard {
+    ..small_yard(),
+    orders: [Order { ..order(1, 28, :clean, :medium), last_day: :monday }],
+  }
+
+  (yard.shifts[0].hours, yard.setups[0].tons_an_hour) = (1, 70)
+  (yard.piles[0].tons, yard.piles[2].arrives) = (5, :monday)
+  first = find_plan(yard, quick)
+  expect first.tons_short() == 0
+  yard.piles[0].tons = 15
+  expect find_plan(yard, quick, previous: first).tons_short() == 0
+}
+
 test "a new pin is kept, though the previous plan has no run on that day" {
   var yard = Yard { ..small_yard(), orders: [order(1, 40, :clean, :medium)] }
   yard.orders[0].last_day = :monday
