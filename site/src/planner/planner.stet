@@ -22,6 +22,13 @@ export fn plan_week(yard: Yard, previous: Week?, effort: Effort) -> Week {
     rank(yard, result.steps) <= rank(had.yard, had.steps)
   }
 
+  // After any change, it's no worse than taking the same steps again, if they still keep the rules.
+  claim if previous is some(had)
+      and is_whole_week(had.yard, had.steps)
+      and is_whole_week(yard, had.steps) {
+    rank(yard, result.steps) <= rank(yard, had.steps)
+  }
+
   start = if previous is some(week) { week.replay() } else { none }
   Week { yard, steps: search.find_plan(yard, effort, previous: start).steps }
 }

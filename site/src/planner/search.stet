@@ -2,7 +2,7 @@
 // after another, and keeps those that help, along with some that don't while it's still early.
 import random { Rng }
 import ../rules/allowed { may_end_week }
-import ../rules/plan { Plan }
+import ../rules/plan { Plan, is_whole_week }
 import ../rules/yard { Yard }
 import ./follow { Outcome, Site }
 import ./moves
@@ -49,6 +49,11 @@ pub fn find_plan(yard: Yard, effort: Effort, previous: read Plan? = none) -> Pla
   // Nor does giving orders more days.
   claim if previous is some(had) and yard.has_just_more_days_than(had.yard()) {
     rank(yard, result.steps) <= rank(had.yard(), had.steps)
+  }
+
+  // Nor does any other change after which the previous steps still keep the rules.
+  claim if previous is some(had) and is_whole_week(yard, had.steps) {
+    rank(yard, result.steps) <= rank(yard, had.steps)
   }
 
   had = previous else return search_from([], yard, effort).outcome.plan
