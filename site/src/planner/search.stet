@@ -1,6 +1,7 @@
 // Looks for the week's best plan by simulated annealing. It makes one small change to a recipe
 // after another, and keeps those that help, along with some that don't while it's still early.
 import random { Rng }
+import ../document { Week }
 import ../rules/allowed { may_end_week }
 import ../rules/plan { Plan, is_whole_week }
 import ../rules/yard { Yard }
@@ -59,17 +60,18 @@ pub fn find_plan(yard: Yard, effort: Effort, previous: read Plan? = none) -> Pla
   had = previous else return search_from([], yard, effort).outcome.plan
   found = search_from(resume.recipes(had, yard), yard, effort)
 
-  // A recipe can't repeat every plan, so what was found still has to beat the previous steps. After
-  // any other change they don't compete, since they might pass the ledger and yet ignore a new pin.
-  if had.yard() == yard {
-    if found.score < Score.of(had, days_moved: 0) { found.outcome.plan } else { had }
-  } else if yard.only_adds_days_to(had.yard()) {
-    same_steps = had.with_more_days(yard)
-    proof score.days_leave_rank_alone(had.yard(), yard, had.steps)
-    if Score.of(same_steps, days_moved: 0) < found.score { same_steps } else { found.outcome.plan }
-  } else {
-    found.outcome.plan
+  proof if yard.has_just_more_days_than(had.yard()) {
+    plan.more_days_keep_the_week(had, yard)
+    score.days_leave_rank_alone(had.yard(), yard, had.steps)
   }
+
+  // A recipe can't repeat every plan, so what was found still has to beat the previous steps.
+  kept = Week { yard, steps: had.steps }.replay() else return found.outcome.plan
+  kept_score = Score.of(kept, days_moved: 0)
+
+  // After a change, a tie goes to what was found, in which no order waits for nothing.
+  is_kept = if had.yard() == yard { kept_score <= found.score } else { kept_score < found.score }
+  if is_kept { kept } else { found.outcome.plan }
 }
 
 fn search_from(starts: [Recipe], yard: Yard, effort: Effort) -> Candidate {

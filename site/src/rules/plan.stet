@@ -65,17 +65,12 @@ pub fn Plan.replay(yard: Frozen<Yard>, steps: [Step]) -> Plan? {
   plan
 }
 
-// Takes the same steps in a yard whose orders have more days, and they do just what they did
-// before.
-pub fn Plan.with_more_days(self, yard: Yard) -> Plan {
-  proved require yard.has_just_more_days_than(@yard())
-  claim result.yard() == yard and are_alike(@ledger, result.ledger)
+// More days for the orders never rule out a step.
+pub proof fn more_days_keep_the_week(plan: Plan, yard: Yard) {
+  require yard.has_just_more_days_than(plan.yard()) and may_end_week(plan.ledger)
+  claim is_whole_week(yard, plan.steps)
 
-  proof steps_end_alike(@ledger.yard, Frozen.of(yard), @steps)
-
-  // So the panic below is never reached.
-  prove played(Frozen.of(yard), @steps) is not none
-  Plan.replay(Frozen.of(yard), @steps) else panic("more days never rule a step out")
+  steps_end_alike(plan.ledger.yard, Frozen.of(yard), plan.steps)
 }
 
 pub fn Plan.yard(self) -> read Yard { @ledger.yard.value }

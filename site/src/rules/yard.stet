@@ -153,8 +153,7 @@ pub fn Yard.has_setup_for(self, order: Order) -> Bool {
   )
 }
 
-// Whether this is the `earlier` yard, apart from any days that its orders have gained. The claims
-// about more days have this as their condition, and not the code below.
+// Whether this is the `earlier` yard, apart from any days that its orders have gained.
 pub spec fn Yard.has_just_more_days_than(self, earlier: Yard) -> Bool {
   Yard { ..self, orders: earlier.orders } == earlier
     and @orders.size == earlier.orders.size
@@ -166,21 +165,6 @@ pub spec fn Yard.has_just_more_days_than(self, earlier: Yard) -> Bool {
         and Int(order.first_day) <= Int(was.first_day)
         and Int(order.last_day) >= Int(was.last_day)
     }
-}
-
-pub fn Yard.only_adds_days_to(self, earlier: Yard) -> Bool {
-  claim result == @has_just_more_days_than(earlier)
-
-  if @orders.size != earlier.orders.size { return false }
-  for at, order in @orders {
-    was = earlier.orders[at]
-    if not order.is_open(was.first_day) or not order.is_open(was.last_day) { return false }
-    if order != Order { ..was, first_day: order.first_day, last_day: order.last_day } {
-      return false
-    }
-  }
-
-  self == Yard { ..earlier, orders: @orders }
 }
 
 // Whether the day's pin lets the machine use this setup.
