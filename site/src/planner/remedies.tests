@@ -50,3 +50,16 @@ test "a poor plan is blamed on the plan, and not on the yard" {
   yard = Yard { ..small_yard(), orders: [order(1, 70, :clean, :small)] }
   expect advise(Plan(Frozen.of(yard)), quick).map(advice => advice.week.yard) == [yard]
 }
+
+test "nothing is advised that fills more tons by taking them from a rush order" {
+  // With longer days there's time for Monday's pin, and the limit then keeps its screens on.
+  rush = Order { ..order(1, 40, :clean, :medium), is_rush: true }
+  var yard = Yard {
+    ..small_yard(),
+    orders: [rush, order(2, 210, :clean, :small)],
+    max_screen_changes: 0,
+  }
+
+  (yard.shifts[0].hours, yard.shifts[0].pin) = (1, :setup(23))
+  expect advice_for(yard) == ["Lift the limit on screen changes: 210 t"]
+}
