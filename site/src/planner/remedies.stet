@@ -26,6 +26,12 @@ pub fn advise(plan: Plan, effort: Effort) -> List<Advice> {
   proved require is_whole_week(plan.yard(), plan.steps)
   claim every advice in result { keeps_promise(advice, plan) }
 
+  // None of it leaves the rush orders shorter.
+  claim every advice in result {
+    tally.rush_short(advice.week.yard, advice.week.steps)
+      <= tally.rush_short(plan.yard(), plan.steps)
+  }
+
   var found = List<Advice>()
   for remedy in candidates(plan) {
     better = search.find_plan(with_remedy(plan, remedy), effort, previous: plan)
