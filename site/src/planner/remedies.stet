@@ -1,6 +1,7 @@
 // When orders go short, finds out why by trying things: each remedy is one change to the yard, and
 // the week is planned again with it.
 import ../document { Week }
+import ../report/standing { Standing }
 import ../report/words
 import ../rules/edits
 import ../rules/plan { Plan, is_whole_week }
@@ -35,6 +36,7 @@ pub fn advise(plan: Plan, effort: Effort) -> List<Advice> {
   var found = List<Advice>()
   for remedy in candidates(plan) {
     better = search.find_plan(with_remedy(plan, remedy), effort, previous: plan)
+    if Standing.of(better).rush_short > Standing.of(plan).rush_short { continue }
     gain = plan.tons_short() - better.tons_short()
 
     // A few tons may only be the luck of the search, so they aren't put down to the remedy.
