@@ -33,6 +33,9 @@ pub fn advise(plan: Plan, effort: Effort) -> List<Advice> {
       <= tally.rush_short(plan.yard(), plan.steps)
   }
 
+  // Nor does it get its gain by cutting an order, or by letting brick into one.
+  claim every advice in result { asks_the_same(advice.week.yard, plan.yard()) }
+
   var found = List<Advice>()
   for remedy in candidates(plan) {
     better = search.find_plan(with_remedy(plan, remedy), effort, previous: plan)
@@ -61,6 +64,14 @@ spec fn keeps_promise(advice: Advice, plan: Plan) -> Bool {
     and advice.gain > 0
     and advice.gain.units == tally.short(plan.yard(), plan.steps) - tally.short(yard, steps)
     and advice.screen_changes == tally.screen_changes(yard, steps)
+}
+
+spec fn asks_the_same(yard: Yard, earlier: Yard) -> Bool {
+  yard.orders.size == earlier.orders.size and every at, order in yard.orders {
+    was = earlier.orders[at]
+    (order.grade, order.needs_clean, order.tons, order.is_rush)
+      == (was.grade, was.needs_clean, was.tons, was.is_rush)
+  }
 }
 
 // Changing nothing comes first, so that no remedy gets the credit for what more searching finds.
