@@ -1,5 +1,7 @@
 import test_tabs { BrowserTab, css, open_tab }
-import ../pages { open_worked_week, rows, wait_for_plan }
+import ../document { Week }
+import ../pages { open_with, open_worked_week, rows, wait_for_plan }
+import ../report/worked_week { worked_plan }
 
 with test_tabs
 
@@ -28,6 +30,18 @@ test "next week starts from what this week leaves" {
   expect rows(tab, "Orders") == [["Customer 32", "Any coarse", "15 t", "Mon to Sat", "Filled"]]
   tab.click("Machine")
   expect tab.value("On the machine now") == "23"
+}
+
+test "a rush order that's short stays one next week, as the question says" {
+  plan = worked_plan()
+  var yard = copy plan.yard()
+  yard.orders[1].is_rush = true
+  tab = open_with(Document { yard, planned: Week { yard, steps: plan.steps } })
+  pick(tab, "Start next week…")
+  expect tab.has_text(css("dialog"), "a rush order is still a rush")
+  tab.click("Start next week")
+  wait_for_plan(tab)
+  expect tab.attribute("Rush Customer 32", "aria-pressed") == "true"
 }
 
 test "next week isn't started from a plan that another tab has changed meanwhile" {
