@@ -16,7 +16,7 @@ action start_next_week() {
   skip if running
 
   week = state.planned
-  detail = "The piles and bays start as this plan leaves them. Filled orders and pins go, and orders that are short stay for what they lack."
+  detail = "The piles and bays start as this plan leaves them. Filled orders and the days' pins go. Orders that are short stay for what they lack, and a rush order is still a rush."
   if not await dialog.confirm("Start next week?", detail: detail, accept: "Start next week") {
     return
   }
