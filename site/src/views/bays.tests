@@ -1,5 +1,7 @@
 import test_tabs { css }
-import ../pages { open_worked_week, rows, wait_for_plan }
+import ../document { Document }
+import ../pages { open_with, open_worked_week, rows, wait_for_plan }
+import ../rules/samples { small_yard, stock }
 
 with test_tabs
 
@@ -31,4 +33,23 @@ test "a new bay is offered a name that isn't taken, and its stock fills an order
   wait_for_plan(tab)
   expect tab.texts(css(".bay .label strong")) == ["Bay 2", "Bay 3", "Bay 4", "Bay 5"]
   expect tab.texts(css(".order .slot"))[0] == "80 t"
+}
+
+test "stone that's entered is clean only in a bay that has clean stone, unless someone says so" {
+  var yard = small_yard()
+  openings = [
+    stock(0, :clean, :small), stock(0, :mixed, :small), stock(1, :clean, :small),
+    stock(1, :mixed, :small),
+  ]
+  for at, edit bay in yard.bays { bay.opening = openings[at] }
+  tab = open_with(Document { yard })
+  tab.click("Piles and bays")
+  for bay in yard.bays {
+    tab.click("Edit {bay.name}")
+    tab.type("Tons in it on Monday", "50")
+    tab.click("Save")
+  }
+
+  expect rows(tab, "Bays").map(row => row[3])
+    == ["Mixed small", "Mixed small", "Clean small", "Mixed small"]
 }
