@@ -60,6 +60,9 @@ view BayForm(bay: Bay?, on.close) {
   var draft = Draft.of(bay).preset((edit new) => if bay is none {
     new.id.set(edits.new_id)
     new.name.set(edits.name_for_bay(state.yard))
+  } else if bay?.opening.tons == 0 {
+    // What the bay last held says nothing of the stone that's entered next.
+    new.opening.product.quality.set(:mixed)
   })
 
   <FormDialog title={if bay is none { "Add a bay" } else { "Edit a bay" }} on.close={on.close()}>
