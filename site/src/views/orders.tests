@@ -1,5 +1,8 @@
 import test_tabs { BrowserTab, css, open_tab }
-import ../pages { open_worked_week, rows, wait_for_plan }
+import ../document { Document }
+import ../pages { open_with, open_worked_week, rows, wait_for_plan }
+import ../rules/samples { order, small_yard }
+import ../rules/yard { Yard }
 
 with test_tabs
 
@@ -75,4 +78,17 @@ test "an open form doesn't undo what another tab has changed meanwhile" {
   tab.click("Save")
   tab.click("Save")  // The first press only points out the other tab's change.
   expect row(tab, 1)[2] == "60 t" and tab.attribute("Rush Customer 31", "aria-pressed") == "true"
+}
+
+test "an order can be added to a file that has the highest id allowed" {
+  tab = open_with(Document {
+    yard: Yard { ..small_yard(), orders: [order((1 << 50) - 1, 40, :clean, :medium)] },
+  })
+
+  tab.click(css("[role=tab]", text: "Orders"))
+  tab.click("Add an order")
+  tab.type("Customer", "Quay Works")
+  tab.type("Tons", "5")
+  tab.click("Save")
+  expect row(tab, 2)[0] == "Quay Works"
 }
