@@ -7,6 +7,9 @@ pub const new_id = 0
 fn unused_id(ids: [Int]) -> Int {
   claim result > new_id and not ids.has(result)
 
+  // However high a file's ids are, this one is low enough to be saved.
+  claim result <= ids.size + 1
+
   max(ids.max() else new_id, new_id) + 1
 }
 
