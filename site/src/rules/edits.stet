@@ -10,7 +10,15 @@ fn unused_id(ids: [Int]) -> Int {
   // However high a file's ids are, this one is low enough to be saved.
   claim result <= ids.size + 1
 
-  max(ids.max() else new_id, new_id) + 1
+  rising = ids.sorted()
+  var lowest = new_id + 1
+  for at, id in rising {
+    invariant every earlier in 0..at { rising[earlier] != lowest }
+
+    if id == lowest { lowest += 1 }
+  }
+
+  lowest
 }
 
 // Each `put` replaces the item that has the same id, or else adds it with an id of its own.
