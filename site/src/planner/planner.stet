@@ -34,6 +34,6 @@ export fn plan_week(yard: Yard, previous: Week?, effort: Effort) -> Week {
 }
 
 export fn advise(week: Week) -> List<Advice> {
-  plan = week.replay() else return []
+  plan = week.replay() else panic("advice is only asked for on the plan that's shown")
   remedies.advise(plan, Effort { rounds: 4, tries: 2500, seed: 1 })
 }

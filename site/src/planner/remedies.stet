@@ -116,7 +116,8 @@ fn with_remedy(plan: Plan, remedy: Remedy) -> Yard {
 
       edits.put_pile(edit yard, pile)
     }
-    :later_day(at) => yard.orders[at].last_day = yard.orders[at].last_day.next() else :saturday
+    :later_day(at) => yard.orders[at].last_day =
+      yard.orders[at].last_day.next() else panic("an order that's due on Saturday isn't moved")
   }
 
   yard

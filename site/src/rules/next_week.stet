@@ -3,7 +3,8 @@ import ./bays
 import ./ledger { Ledger }
 import ./yard { Bay, Order, Pile, Shift, Yard }
 
-// Orders that went short stay, for what they lack, and can be collected from Monday. The days' pins go.
+// Orders that went short stay, for what they lack, and can be collected from Monday. The days' pins
+// go.
 pub fn next_week(end: Ledger) -> Yard {
   // Each bay opens with just what it closed with, so mixed stone stays mixed.
   claim result.bays.size == end.stocks.size
