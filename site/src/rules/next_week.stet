@@ -4,7 +4,7 @@ import ./ledger { Ledger }
 import ./yard { Bay, Order, Pile, Shift, Yard }
 
 // Orders that went short stay, for what they lack, and can be collected from Monday. The days' pins
-// go.
+// go, and no day has been worked.
 pub fn next_week(end: Ledger) -> Yard {
   // Each bay opens with just what it closed with, so mixed stone stays mixed.
   claim result.bays.size == end.stocks.size
@@ -36,7 +36,7 @@ pub fn next_week(end: Ledger) -> Yard {
   claim result.orders.sum(it => it.tons.units)
     == range_list(0, end.yard.orders.size).sum(at => lacking(end, at))
 
-  // The machine starts as it was left, and nothing else changes but the pins.
+  // The machine starts as it was left, and nothing else changes but the pins and the mark.
   claim result.fitted == if end.setup is some(at) { some(end.yard.setups[at].id) } else { none }
   claim every at, shift in result.shifts {
     shift == Shift { hours: end.yard.shifts[at].hours, pin: :free }
@@ -49,6 +49,7 @@ pub fn next_week(end: Ledger) -> Yard {
     orders: result.orders,
     shifts: result.shifts,
     fitted: result.fitted,
+    worked: none,
   }
 
   var yard = copy end.yard.value
@@ -59,6 +60,7 @@ pub fn next_week(end: Ledger) -> Yard {
   yard.orders.retain(order => order.tons > 0)
   for edit shift in yard.shifts { shift.pin = :free }
   yard.fitted = end.setup.map(at => end.yard.setups[at].id)
+  yard.worked = none
   yard
 }
 

@@ -1,6 +1,7 @@
 // All that the yard manager enters: his piles, bays, setups, orders and working week.
 import fields { Fields }
 import json { Json }
+import ./steps { Step }
 import ./stone { Day, Grade, Product, Quality, Tons, Weight }
 import ./yields { Yield }
 
@@ -110,6 +111,9 @@ pub type ChangeLimit = Int where 0 <= it <= 6
 
 pub data Shift { hours: Hours = 8, pin: Pin = :free }
 
+// What the crew has already done: the week's steps, up to the evening of the day `through`.
+pub data Worked { through: Day, steps: List<Step> }
+
 pub data Yard {
   piles: List<Pile> = [],
   bays: List<Bay> = [],
@@ -122,6 +126,8 @@ pub data Yard {
   gap_change_minutes: Minutes = 20,
   // With no limit, the screens are changed as often as the orders need.
   max_screen_changes: ChangeLimit? = none,
+  // The other fields still describe the whole week, from Monday morning.
+  worked: Worked? = none,
 }
 
 pub Feed is Json
@@ -134,6 +140,7 @@ pub Setup is Json
 pub Order is Json
 pub Pin is Json
 pub Shift is Json
+pub Worked is Json
 pub Yard is Json
 
 pub Pile is Fields
@@ -142,6 +149,12 @@ pub Setup is Fields
 pub Order is Fields
 
 pub fn Yard.shift(self, day: Day) -> Shift { @shifts[Int(day)] }
+
+pub fn Yard.days_worked(self) -> Size {
+  if @worked is some(worked) { Int(worked.through) + 1 } else { 0 }
+}
+
+pub fn Yard.is_worked(self, day: Day) -> Bool { Int(day) < @days_worked() }
 
 pub fn Yard.setup_position(self, id: Int) -> Size? { @setups.find_where(setup => setup.id == id) }
 

@@ -1,0 +1,38 @@
+// Marking the days that the crew has worked.
+import ./document { Week }
+import ./rules/plan { Plan }
+import ./rules/steps { Step }
+import ./rules/stone { Day }
+import ./rules/yard { Worked, Yard }
+
+// Returns the plan's week, with `through` and the days before it worked just as the plan has them.
+pub fn mark(plan: Plan, through: Day?) -> Week {
+  // Marking changes no job, and nothing in the yard but the mark.
+  claim jobs_in(result.steps) == jobs_in(plan.steps) and result.steps.starts_with(plan.steps)
+  claim result.yard == Yard { ..plan.yard(), worked: result.yard.worked }
+  claim result.yard.worked?.through == through
+
+  day = through else return Week { yard: Yard { ..plan.yard(), worked: none }, steps: plan.steps }
+
+  // A saved plan may stop before the day.
+  var steps = copy plan.steps
+  while nights_in(steps) < Int(day) { steps.push(:next_day) }
+  worked = Worked { through: day, steps: steps_through(day, steps) }
+  Week { yard: Yard { ..plan.yard(), worked }, steps }
+}
+
+spec fn jobs_in(steps: [Step]) -> [Step] { steps.filter(step => step is not :next_day) }
+
+fn nights_in(steps: [Step]) -> Int { steps.count(step => step is :next_day) }
+
+// Returns the steps up to the evening of a day.
+fn steps_through(day: Day, steps: [Step]) -> [Step] {
+  var nights = 0
+  for at, step in steps {
+    if step is not :next_day { continue }
+    if nights == Int(day) { return steps[..at] }
+    nights += 1
+  }
+
+  steps
+}

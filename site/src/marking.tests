@@ -1,0 +1,26 @@
+import ./report/worked_week { worked_plan }
+import ./rules/samples { load, order, small_yard, stock }
+
+test "a mark records the plan's steps up to that evening, and leaves the plan as it is" {
+  plan = worked_plan()
+  (day, count) = each((Day.monday, 2), (:tuesday, 6), (:thursday, 10), (:saturday, 14))
+  week = mark(plan, day)
+  expect week.yard.worked == Worked { through: day, steps: plan.steps[..count] }
+  expect week.steps == plan.steps
+  expect Day.all.filter(it => week.yard.is_worked(it)) == Day.all[..Int(day) + 1]
+}
+
+test "a plan that stops early has idle days up to the mark" {
+  var yard = Yard { ..small_yard(), orders: [order(31, 40, :clean, :medium)] }
+  yard.bays[0].opening = stock(40, :clean, :medium)
+  plan = Week { yard, steps: [load(0, 0, 40)] }.replay() else panic("the load keeps the rules")
+  week = mark(plan, :wednesday)
+  expect week.steps == [load(0, 0, 40), :next_day, :next_day]
+  expect week.yard.worked == Worked { through: :wednesday, steps: week.steps }
+}
+
+test "taking the mark off leaves the yard as it was before" {
+  plan = worked_plan()
+  marked = mark(plan, :tuesday).replay() else panic("a marked week keeps the rules")
+  expect mark(marked, none) == Week { yard: plan.yard(), steps: plan.steps }
+}
