@@ -1,6 +1,6 @@
 // What the page asks of the planner. This module runs as Wasm, in a worker.
 import ../document { Week }
-import ../rules/plan { is_whole_week }
+import ../rules/plan { is_whole_week, keeps_worked_days }
 import ../rules/yard { Yard }
 import ./remedies { Advice }
 import ./score { rank }
@@ -14,6 +14,9 @@ pub const long_effort = Effort { rounds: 24, tries: 6000 }
 export fn plan_week(yard: Yard, previous: Week?, effort: Effort) -> Week {
   // What goes back to the page is for its yard, passes the ledger and skips no pin.
   claim result.yard == yard and is_whole_week(yard, result.steps)
+
+  // The days that have been worked stay just as they were.
+  claim keeps_worked_days(yard, result.steps)
 
   // It's no worse than a plan that the page had, if the yard is the same or only has more days.
   claim if previous is some(had)

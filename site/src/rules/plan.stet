@@ -30,6 +30,14 @@ pub spec fn is_whole_week(yard: Yard, steps: [Step]) -> Bool {
   played(Frozen.of(yard), steps) is some(end) and may_end_week(end)
 }
 
+// Whether the steps begin with just those that were worked, and add none to the last of their days.
+pub spec fn keeps_worked_days(yard: Yard, steps: [Step]) -> Bool {
+  worked = yard.worked else return true
+  steps.starts_with(worked.steps)
+    and worked.steps.count(step => step is :next_day) == Int(worked.through)
+    and (steps.size == worked.steps.size or steps[worked.steps.size] is :next_day)
+}
+
 pub spec fn leads_to(start: Ledger, step: Step, end: Ledger) -> Bool {
   after(start, step) == some(end)
 }
