@@ -2,7 +2,7 @@
 import json { Json }
 import ./rules/edits { new_id }
 import ./rules/plan { Plan, is_whole_week }
-import ./rules/steps { Step }
+import ./rules/steps { Step, nights_in, steps_through }
 import ./rules/yard { Yard }
 
 // A plan's steps, with the yard that they were made for.
@@ -13,8 +13,15 @@ pub fn Week.replay(self) -> Plan? {
   claim (result is not none) == is_whole_week(@yard, @steps)
   claim if result is some(plan) { plan.yard() == @yard and plan.steps == @steps }
 
+  if not @keeps_worked_days() { return none }
   plan = try Plan.replay(Frozen.of(@yard), @steps)
   if plan.ledger.can_end_week() { plan } else { none }
+}
+
+fn Week.keeps_worked_days(self) -> Bool {
+  worked = @yard.worked else return true
+  nights_in(worked.steps) == Int(worked.through)
+    and steps_through(worked.through, @steps) == worked.steps
 }
 
 // After a change to the yard, `planned` is out of date until the planner has caught up.

@@ -1,7 +1,7 @@
 // Marking the days that the crew has worked.
 import ./document { Week }
 import ./rules/plan { Plan }
-import ./rules/steps { Step }
+import ./rules/steps { Step, nights_in, steps_through }
 import ./rules/stone { Day }
 import ./rules/yard { Worked, Yard }
 
@@ -22,17 +22,3 @@ pub fn mark(plan: Plan, through: Day?) -> Week {
 }
 
 spec fn jobs_in(steps: [Step]) -> [Step] { steps.filter(step => step is not :next_day) }
-
-fn nights_in(steps: [Step]) -> Int { steps.count(step => step is :next_day) }
-
-// Returns the steps up to the evening of a day.
-fn steps_through(day: Day, steps: [Step]) -> [Step] {
-  var nights = 0
-  for at, step in steps {
-    if step is not :next_day { continue }
-    if nights == Int(day) { return steps[..at] }
-    nights += 1
-  }
-
-  steps
-}

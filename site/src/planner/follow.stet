@@ -1,7 +1,7 @@
 // Follows a recipe through the week, and writes down the steps that it takes.
-import ../rules/allowed { may_end_week, skips_pin }
+import ../rules/allowed { skips_pin }
 import ../rules/ledger { Delivery }
-import ../rules/plan { Plan }
+import ../rules/plan { Plan, keeps_worked_days }
 import ../rules/steps { Load, Step }
 import ../rules/stone { Day, Product, Quality, Tons }
 import ../rules/yard { Yard }
@@ -12,7 +12,9 @@ import ./runs
 pub data Outcome { plan: Plan, recipe: Recipe }
 
 // A yard, with what's worth working out once for the thousands of recipes that are tried on it.
-pub type Site { pub readonly yard: Frozen<Yard>, queue: List<Size> }
+// Each of them carries on from `start`.
+pub type Site { pub readonly yard: Frozen<Yard>, pub readonly start: Plan, queue: List<Size> }
+  claim @start.ledger.yard == @yard and @start.is_just_the_worked_days()
 
 // Trucks are loaded for rush orders first, then for those due soonest, and then for the fussiest.
 pub fn Site.new(yard: Frozen<Yard>) -> Site {
@@ -22,14 +24,15 @@ pub fn Site.new(yard: Frozen<Yard>) -> Site {
     (not order.is_rush, Int(order.last_day), not order.needs_clean)
   })
 
-  Site { yard, queue }
+  start = Plan.so_far(yard) else panic("a yard's worked days keep the rules")
+  Site { yard, start, queue }
 }
 
 pub fn Site.follow(self, take recipe: Recipe) -> Outcome {
-  claim result.plan.ledger.yard == @yard and may_end_week(result.plan.ledger)
+  claim result.plan.ledger.yard == @yard and result.plan.is_whole()
 
-  var plan = Plan(@yard)
-  for at, day in Day.all {
+  var plan = copy @start
+  for at in @yard.days_worked()..Day.all.size {
     invariant plan.ledger.yard == @yard and Int(plan.ledger.day) == max(at - 1, 0)
     invariant if at == 0 {
       plan.ledger.minutes == 0
@@ -37,10 +40,13 @@ pub fn Site.follow(self, take recipe: Recipe) -> Outcome {
       not skips_pin(plan.ledger, plan.ledger.day)
     }
 
+    invariant keeps_worked_days(@yard.value, plan.steps)
+
+    day = Day.all[at]
     if day != :monday { take_step(edit plan, :next_day) }
     allowances = recipe.allowances_on(day)
     @load_trucks(edit plan, allowances)
-    edit today = recipe.days[Int(day)]
+    edit today = recipe.days[at - @yard.days_worked()]
     set_up(edit plan, today.setup)
     today.setup = plan.ledger.setup
     for edit batch in today.batches { batch.lots = @crush(edit plan, batch, allowances) }
@@ -68,8 +74,10 @@ fn set_up(edit plan: Plan, wished: Size?) {
   take_step(edit plan, :fit(setup))
 }
 
+// Whether `a` has carried on from `b` within one shift.
 spec fn is_same_shift(a: Plan, b: Plan) -> Bool {
   a.ledger.yard == b.ledger.yard
+    and a.steps.starts_with(b.steps)
     and (a.ledger.day, a.ledger.setup) == (b.ledger.day, b.ledger.setup)
 }
 

@@ -7,8 +7,8 @@ import ../rules/yard { Order, Setup, Stock, Yard }
 import ./follow { Outcome }
 import ./recipe { Batch, DayRecipe, Material, Recipe, Wait }
 
-// Returns the outcome's recipe with one thing changed.
-pub fn vary(outcome: Outcome, edit rng: Rng) -> Recipe {
+// Returns the outcome's recipe with one thing changed. `start` is the part that has been worked.
+pub fn vary(outcome: Outcome, start: Plan, edit rng: Rng) -> Recipe {
   var recipe = outcome.recipe
   yard = outcome.plan.yard()
   match rng.below(112) {
@@ -21,16 +21,22 @@ pub fn vary(outcome: Outcome, edit rng: Rng) -> Recipe {
     73..=84 => change_setups(edit recipe, yard, edit rng)
     85..=92 => move_day(edit recipe, edit rng)
     93..=99 => change_allowance(edit recipe, outcome, edit rng)
-    100..=107 => add_waits(edit recipe, outcome.plan, edit rng)
+    100..=107 => add_waits(edit recipe, outcome.plan, start, edit rng)
     else => ease_waits(edit recipe, outcome.plan, edit rng)
   }
 
   recipe
 }
 
+// Nothing more can be done for an order whose days have all been worked.
+fn still_wanting(plan: Plan) -> List<Size> {
+  yard = plan.yard()
+  plan.short_orders().filter(at => not yard.is_worked(yard.orders[at].last_day))
+}
+
 fn cover_shortfall(edit recipe: Recipe, outcome: Outcome, edit rng: Rng) {
   plan = outcome.plan
-  short = rng.choice(plan.short_orders()) else return resize_batch(edit recipe, edit rng)
+  short = rng.choice(still_wanting(plan)) else return resize_batch(edit recipe, edit rng)
   _ = cover(edit recipe, plan.yard(), short, plan.ledger.owed(short), :monday, edit rng)
 }
 
@@ -44,8 +50,8 @@ fn cover(
   earliest: Day,
   edit rng: Rng,
 ) -> Batch? {
-  order = yard.orders[at]
-  edit day = recipe.days[rng.between(Int(earliest), Int(order.last_day))]
+  (order, worked) = (yard.orders[at], yard.days_worked())
+  edit day = recipe.days[rng.between(max(Int(earliest), worked), Int(order.last_day)) - worked]
   if day.setup is none or rng.chance(0.2) { day.setup = any_position(yard.setups.size, edit rng) }
   setup = yard.setups[try day.setup]
   material = try rng.choice(Material.all.filter(it => percent_for(order, setup, it) > 0))
@@ -115,7 +121,8 @@ fn add_batch(edit recipe: Recipe, yard: Yard, edit rng: Rng) {
   edit day = recipe.days[index]
   setup = yard.setups[day.setup else return]
   material = rng.choice(Material.all.filter(it => setup.yield_of(it.feed) is not none)) else return
-  lots = part_of(1 + yard.shifts[index].hours * setup.tons_an_hour / 10, edit rng)
+  lots =
+    part_of(1 + yard.shifts[yard.days_worked() + index].hours * setup.tons_an_hour / 10, edit rng)
   day.batches.insert(rng.below(day.batches.size + 1), Batch { material, lots })
 }
 
@@ -166,7 +173,7 @@ fn change_allowance(edit recipe: Recipe, outcome: Outcome, edit rng: Rng) {
   ledger = outcome.plan.ledger
   at = rng.below(recipe.allowances.size)
   order = ledger.yard.orders[at]
-  rivals = outcome.plan.short_orders()
+  rivals = still_wanting(outcome.plan)
     .filter(it => it != at and ledger.yard.orders[it].grade == order.grade)
   edit allowance = recipe.allowances[at]
   if rng.chance(0.7) and rng.choice(rivals) is some(rival) {
@@ -183,8 +190,8 @@ fn change_allowance(edit recipe: Recipe, outcome: Outcome, edit rng: Rng) {
 
 // Finds stone for an order that's short, by having others wait. That's either stone of its own
 // size, or coarse stone to crush again for it.
-fn add_waits(edit recipe: Recipe, plan: Plan, edit rng: Rng) {
-  short = rng.choice(plan.short_orders()) else return
+fn add_waits(edit recipe: Recipe, plan: Plan, start: Plan, edit rng: Rng) {
+  short = rng.choice(still_wanting(plan)) else return
   (order, owed) = (plan.yard().orders[short], plan.ledger.owed(short))
 
   // What the week leaves over is just what the others could wait for at no loss.
@@ -198,21 +205,29 @@ fn add_waits(edit recipe: Recipe, plan: Plan, edit rng: Rng) {
   if rng.chance(0.6) {
     quality: Quality = if order.needs_clean or rng.chance(0.5) { :clean } else { :mixed }
     wanted = Stock { product: Product { grade: order.grade, quality }, tons }
-    keep_back(edit recipe, plan, short, wanted, edit rng)
+    keep_back(edit recipe, plan, start, short, wanted, edit rng)
   } else if cover(edit recipe, plan.yard(), short, tons, :monday, edit rng) is some(batch)
       and batch.material.feed == :coarse {
     product = Product { grade: :coarse, quality: batch.material.quality }
     wanted = Stock { product, tons: Tons.units(100 * batch.lots) }
-    keep_back(edit recipe, plan, short, wanted, edit rng)
+    keep_back(edit recipe, plan, start, short, wanted, edit rng)
   }
 }
 
 // Has other orders leave some stone for the `short` one, and usually makes more for them later.
 // That's one move, since the search would seldom let a rush order go short between two.
-fn keep_back(edit recipe: Recipe, plan: Plan, short: Size, wanted: Stock, edit rng: Rng) {
+fn keep_back(
+  edit recipe: Recipe,
+  plan: Plan,
+  start: Plan,
+  short: Size,
+  wanted: Stock,
+  edit rng: Rng,
+) {
   (orders, quality) = (plan.yard().orders, wanted.product.quality)
   due = orders[short].last_day
-  through = if rng.chance(0.5) { due } else { Day.all[rng.between(0, Int(due))] }
+  worked = plan.yard().days_worked()
+  through = if rng.chance(0.5) { due } else { Day.all[rng.between(worked, Int(due))] }
 
   // Trucks come before the day's first run, so even an order that's due may have to let stone by.
   includes_due = rng.chance(0.2)
@@ -230,7 +245,7 @@ fn keep_back(edit recipe: Recipe, plan: Plan, short: Size, wanted: Stock, edit r
   var lacking = wanted.tons
   for at in others {
     taken = had[at].tons_of(quality)
-    left = min(lacking, taken)
+    left = min(lacking, taken - start.ledger.deliveries[at].tons_of(quality))
     lacking -= left
 
     // An order that leaves nothing still waits, or it would take what the others have left.

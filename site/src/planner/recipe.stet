@@ -22,8 +22,9 @@ pub data DayRecipe { setup: Size? = none, batches: List<Batch> = [] }
 // By the end of the day `through`, an order has taken no more than `most` of one quality.
 pub data Wait { order: Size, quality: Quality, through: Day, most: Tons }
 
-// An order's allowance is the most that it may take of each quality in the whole week. Allowances
-// and waits are how stone is kept back for an order that needs it more.
+// `days` has only those that haven't been worked, so no recipe can change the others. An order's
+// allowance is the most that it may take of each quality in the whole week. Allowances and waits
+// are how stone is kept back for an order that needs it more.
 pub data Recipe { days: List<DayRecipe>, allowances: List<Delivery>, waits: List<Wait> = [] }
 
 // Returns the most that each order may have taken by the end of a day.
@@ -44,7 +45,7 @@ pub fn Recipe.allowances_on(self, day: Day) -> List<Delivery> {
 // Crushes nothing, and fills what orders it can from stock.
 pub fn Recipe.idle(yard: Yard) -> Recipe {
   Recipe {
-    days: List.filled(yard.shifts.size, DayRecipe {}),
+    days: List.filled(yard.shifts.size - yard.days_worked(), DayRecipe {}),
     allowances: yard.orders.map(order => Delivery { clean: order.tons, mixed: order.tons }),
   }
 }

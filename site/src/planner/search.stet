@@ -2,7 +2,6 @@
 // after another, and keeps those that help, along with some that don't while it's still early.
 import random { Rng }
 import ../document { Week }
-import ../rules/allowed { may_end_week }
 import ../rules/plan { Plan, is_whole_week }
 import ../rules/yard { Yard }
 import ./follow { Outcome, Site }
@@ -18,11 +17,11 @@ pub data Effort { rounds: Int, tries: Int, seed: Int = 0 }
 data Round { hottest: F64, coldest: F64, tons_a_change: Int }
 
 type Candidate { outcome: Outcome, score: Score }
-  claim @score.is_true_of(@outcome.plan) and may_end_week(@outcome.plan.ledger)
+  claim @score.is_true_of(@outcome.plan) and @outcome.plan.is_whole()
 
 // `usual` has each day's setup in the plan that's being replaced, and is empty if there was none.
 fn Candidate.of(take outcome: Outcome, usual: [Size?]) -> Candidate {
-  proved require may_end_week(outcome.plan.ledger)
+  proved require outcome.plan.is_whole()
 
   var days_moved = 0
   for day, setup in usual {
@@ -37,10 +36,10 @@ type Search { site: Site, usual: List<Size?>, best: Candidate, rng: Rng }
 
 // The search starts from the `previous` plan, which may have been for a slightly different yard.
 pub fn find_plan(yard: Yard, effort: Effort, previous: read Plan? = none) -> Plan {
-  proved require if previous is some(had) { may_end_week(had.ledger) }
+  proved require if previous is some(had) { had.is_whole() }
 
   // The plan is for the yard that was asked about, and not for the previous plan's.
-  claim result.yard() == yard and may_end_week(result.ledger)
+  claim result.yard() == yard and result.is_whole()
 
   // Replanning never gives a worse plan, wherever the previous one came from.
   claim if previous is some(had) and had.yard() == yard {
@@ -80,7 +79,7 @@ fn search_from(starts: [Recipe], yard: Yard, effort: Effort) -> Candidate {
   site = Site(Frozen.of(yard))
   usual = if starts.first() is some(start) { start.days.map(day => day.setup) } else { [] }
   idle = Candidate.of(site.follow(Recipe.idle(yard)), usual)
-  if yard.orders.is_empty() { return idle }
+  if yard.orders.is_empty() or yard.is_worked(:saturday) { return idle }
 
   var search = Search { site, usual, best: idle, rng: random.new(effort.seed) }
   for start in starts { _ = search.try_recipe(start) }
@@ -141,7 +140,7 @@ fn Search.anneal(edit self, take start: Candidate, tries: Int, round: Round) {
 
     // A very long plan counts as several tries, so that an odd yard can't take minutes.
     spent += 1 + current.outcome.plan.steps.size / 100
-    recipe = moves.vary(current.outcome, edit @rng)
+    recipe = moves.vary(current.outcome, @site.start, edit @rng)
     if recipe == current.outcome.recipe { continue }
     next = @try_recipe(recipe)
     loss = next.score.cost(round.tons_a_change) - current.score.cost(round.tons_a_change)

@@ -1,8 +1,10 @@
 import ../example { example_yard }
+import ../marking
 import ./audit
 import ./recipe { Batch, Material }
 import ./random_yards { contested_yard, one_product_yard, random_plan, random_yard, with_more_days }
 import ../rules/samples { order, small_yard, stock }
+import ../rules/steps { Step }
 import ../rules/stone { Day }
 import ../rules/yard { Order, Pile, Setup }
 import ../rules/yields { Yield }
@@ -310,4 +312,78 @@ test "orders that can all be filled on set days are all filled when some would t
   yard = with_more_days(yard, seed)
   (_, _, short, changed) = standing(yard, find_plan(yard, Effort { rounds: 8, tries: 2000 }))
   expect short == 0 and changed <= changes
+}
+
+// Marks a week as worked through some day, and then adds orders for any of its days.
+fn midweek(plan: Plan, through: Day, seed: Int) -> Plan {
+  var week = marking.mark(plan, through)
+  for order in random_yard(seed + 1).orders {
+    week.yard.orders.push(Order { ..order, id: 100 + order.id })
+  }
+
+  week.replay() else panic("new orders rule out no step")
+}
+
+fn steps_by_day(steps: [Step]) -> List<List<Step>> {
+  var days = List.filled(6, List<Step>()), day = 0
+  for step in steps {
+    if step is :next_day { day += 1 } else { days[day].push(step) }
+  }
+
+  days
+}
+
+test "worked days stay as they were, and the whole week passes the audit" (
+  seed: u32,
+  through: Day,
+  is_by_hand: Bool,
+) {
+  first = if is_by_hand {
+    random_plan(seed)
+  } else {
+    find_plan(random_yard(seed), Effort { rounds: 1, tries: 100 })
+  }
+
+  had = midweek(first, through, seed)
+  yard = with_more_days(had.yard(), seed)
+  again = find_plan(yard, Effort { rounds: 1, tries: 100 }, previous: had)
+  afresh = find_plan(yard, Effort { rounds: 1, tries: 100 })
+  for plan in [again, afresh] {
+    expect steps_by_day(plan.steps)[..Int(through) + 1]
+      == steps_by_day(first.steps)[..Int(through) + 1]
+    _ = audit.audit(yard, plan.steps)
+  }
+
+  expect standing(yard, again) <= standing(had.yard(), had)
+}
+
+test "changes already made count towards the limit, and only a pin goes past it" (
+  seed: u32,
+  through: Day,
+) {
+  var yard = copy midweek(random_plan(seed), through, seed).yard()
+  yard.max_screen_changes = seed % 3
+  for at, edit shift in yard.shifts {
+    if at > Int(through) { shift.pin = :free }
+  }
+
+  made = audit.audit(yard, yard.worked?.steps else []).screen_changes
+  plan = find_plan(yard, Effort { rounds: 1, tries: 100 })
+  expect audit.audit(yard, plan.steps).screen_changes <= max(made, seed % 3)
+}
+
+test "a pin on a day that's left is fitted, though the worked days have passed the limit" {
+  var yard = marking.mark(find_plan(alternating_yard(), quick), :thursday).yard
+  (yard.max_screen_changes, yard.shifts[5].pin) = (0, :setup(21))
+  plan = find_plan(yard, quick)
+  expect plan.tons_short() == 0 and plan.ledger.screen_changes == 2
+}
+
+test "midweek, it fills orders that are exactly what some random recipe goes on to deliver" {
+  seed = each(0..40)
+  var yard = copy midweek(random_plan(seed), Day.all[seed % 5], seed).yard()
+  yard.max_screen_changes = none
+  changes = order_what_can_be_made(edit yard, seed)
+  plan = find_plan(yard, Effort { rounds: 8, tries: 2000 })
+  expect plan.tons_short() == 0 and plan.ledger.screen_changes <= changes
 }

@@ -162,7 +162,7 @@ pub fn Ledger.can_end_week(self) -> Bool {
   Day.all.all(day => day.is_before(@day) or not @skips_pin(day))
 }
 
-fn Ledger.skips_pin(self, day: Day) -> Bool {
+pub fn Ledger.skips_pin(self, day: Day) -> Bool {
   :setup(id) = @yard.shift(day).pin else return false
   pinned = @yard.setup_position(id) else return false
   @setup != pinned and @minutes_to_fit(pinned) <= @yard.shift(day).hours * 60

@@ -1,5 +1,5 @@
 // A week's steps, with the yard that they leave behind.
-import ./allowed { may_end_week }
+import ./allowed { may_end_week, skips_pin }
 import ./ledger { Delivery, Ledger }
 import ./steps { Step }
 import ./stone { Day, Tons }
@@ -11,6 +11,7 @@ part plan_proofs
 // The only way to add a step is to get it past the ledger, so any Plan keeps the rules.
 pub type Plan { pub readonly steps: List<Step> = [], pub readonly ledger: Ledger }
   claim played(@ledger.yard, @steps) == some(@ledger)
+  claim Int(@ledger.day) == @steps.count(step => step is :next_day)
   // The ledger's count of screen changes is right, and so is what it says that each order has had.
   claim @ledger.screen_changes == tally.screen_changes(@ledger.yard.value, @steps)
   claim tally.screens_after(@ledger.yard.value, @steps)
@@ -25,9 +26,12 @@ pub spec fn played(yard: Frozen<Yard>, steps: [Step]) -> Ledger? {
   after(try played(yard, steps[..steps.size - 1]), last)
 }
 
-// Whether the ledger accepts all the steps, and the week may end with them.
+// Whether the ledger accepts all the steps, the week may end with them, and they leave the worked
+// days alone.
 pub spec fn is_whole_week(yard: Yard, steps: [Step]) -> Bool {
-  played(Frozen.of(yard), steps) is some(end) and may_end_week(end)
+  played(Frozen.of(yard), steps) is some(end)
+    and may_end_week(end)
+    and keeps_worked_days(yard, steps)
 }
 
 // Whether the steps begin with just those that were worked, and add none to the last of their days.
@@ -73,12 +77,33 @@ pub fn Plan.replay(yard: Frozen<Yard>, steps: [Step]) -> Plan? {
   plan
 }
 
+// Returns the plan as far as it has been worked, or none if those days break a rule.
+pub fn Plan.so_far(yard: Frozen<Yard>) -> Plan? {
+  claim if result is some(plan) { plan.ledger.yard == yard and plan.is_just_the_worked_days() }
+
+  worked = yard.worked else return Plan(yard)
+  plan = try Plan.replay(yard, worked.steps)
+  if plan.ledger.day != worked.through or plan.ledger.skips_pin(worked.through) { return none }
+  plan
+}
+
+pub spec fn Plan.is_just_the_worked_days(self) -> Bool {
+  worked = @ledger.yard.worked else return @ledger.day == :monday and @ledger.minutes == 0
+  @steps == worked.steps
+    and @ledger.day == worked.through
+    and not skips_pin(@ledger, worked.through)
+}
+
 // More days for the orders never rule out a step.
 pub proof fn more_days_keep_the_week(plan: Plan, yard: Yard) {
-  require yard.has_just_more_days_than(plan.yard()) and may_end_week(plan.ledger)
+  require yard.has_just_more_days_than(plan.yard()) and plan.is_whole()
   claim is_whole_week(yard, plan.steps)
 
   steps_end_alike(plan.ledger.yard, Frozen.of(yard), plan.steps)
+}
+
+pub spec fn Plan.is_whole(self) -> Bool {
+  may_end_week(@ledger) and keeps_worked_days(@yard(), @steps)
 }
 
 pub fn Plan.yard(self) -> read Yard { @ledger.yard.value }

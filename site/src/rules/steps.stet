@@ -1,7 +1,7 @@
 // A plan is a list of steps, in the order that they happen. A step names a pile, a bay, a setup or
 // an order by its position in the yard.
 import json { Json }
-import ./stone { Grade, Tons }
+import ./stone { Day, Grade, Tons }
 import ./yields { Lots }
 
 // A bay is a source when its coarse stone is crushed again.
@@ -25,6 +25,25 @@ pub data Run { source: Source, lots: Lots, conveyors: Conveyors }
 pub data Load { order: Size, bay: Size, tons: Tons }
 
 pub type Step = fit(Size) | crush(Run) | load(Load) | next_day
+
+// Returns the steps up to the evening of a day.
+pub fn steps_through(day: Day, steps: [Step]) -> [Step] {
+  claim steps.starts_with(result)
+  claim nights_in(result) == min(Int(day), nights_in(steps))
+  claim result.size == steps.size
+    or (steps[result.size] is :next_day and nights_in(result) == Int(day))
+
+  var nights = 0
+  for at, step in steps {
+    if step is not :next_day { continue }
+    if nights == Int(day) { return steps[..at] }
+    nights += 1
+  }
+
+  steps
+}
+
+pub fn nights_in(steps: [Step]) -> Int { steps.count(step => step is :next_day) }
 
 pub Source is Json
 pub Conveyors is Json

@@ -156,6 +156,9 @@ pub fn Yard.days_worked(self) -> Size {
 
 pub fn Yard.is_worked(self, day: Day) -> Bool { Int(day) < @days_worked() }
 
+// Returns none once the whole week has been worked.
+pub fn Yard.first_day_left(self) -> Day? { Day.all.get(@days_worked()) }
+
 pub fn Yard.setup_position(self, id: Int) -> Size? { @setups.find_where(setup => setup.id == id) }
 
 // Whether any setup has been measured to make what the order takes.
