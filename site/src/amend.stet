@@ -1,0 +1,125 @@
+// Changing the yard without changing the days that have been worked.
+import ./report/events { Event }
+import ./rules/plan { Plan }
+import ./rules/steps { Conveyors, Load, Run, Step }
+import ./rules/stone { Day, Quality, Tons }
+import ./rules/yard { Feed, Shift, Stock, Worked, Yard }
+
+// The first worked day that an edit would have changed.
+pub data Rewrites { day: Day }
+
+// Returns `edited` with the days that were worked in `yard`, if they'd be just as they were.
+pub fn amend(yard: Yard, take edited: Yard) -> Yard {
+  claim if succeeds { diary_of(result) == diary_of(yard) }
+
+  // The edit goes through whole or not at all, and doesn't move the mark.
+  claim if succeeds { result == Yard { ..old edited, worked: result.worked } }
+  claim if succeeds { result.days_worked() == yard.days_worked() }
+  claim if yard.worked is none { succeeds }
+
+  // So the planner's promise about more days reaches the page.
+  claim if succeeds and (old edited).has_just_more_days_than(yard) { result == old edited }
+
+  edited.worked = yard.worked
+  worked = yard.worked else return edited
+  (was, now) = (Ids.of(yard), Ids.of(edited))
+  if was != now {
+    edited.worked = Worked { ..worked, steps: worked.steps.map(step => renumber(step, was, now)) }
+  }
+
+  (before, after) = (diary_of(yard), diary_of(edited))
+  if after != before {
+    fail Rewrites { day: Day.all[before.common_prefix(after).size] }
+  }
+
+  edited
+}
+
+// What a worked day has to keep. It names things by their ids, which an edit never changes.
+data Entry { shift: Shift, jobs: List<Job> }
+
+data Job { start: Int, end: Int, work: Work }
+
+type Work =
+  | change(setup: Int, changes_screens: Bool)
+  | run(setup: Int, feed: Feed, source: Int, tons: Tons, quality: Quality, made: List<(Int, Stock)>)
+  | load(order: Int, bay: Int, stock: Stock)
+
+// Returns an entry for each worked day, and stops at the first that can't be done.
+fn diary_of(yard: Yard) -> List<Entry> {
+  worked = yard.worked else return []
+  var plan = Plan(Frozen.of(yard))
+  for step in worked.steps {
+    plan.add(step) catch _ { break }
+  }
+
+  day = plan.ledger.day
+  is_done = plan.steps.size == worked.steps.size and not plan.ledger.skips_pin(day)
+  all = events.events_of(plan)
+  Day.all.filter(it => it.is_before(day) or (it == day and is_done)).map(it => Entry {
+    shift: yard.shift(it),
+    jobs: all.filter(event => event.day == it).map(event => job_of(event, yard)),
+  })
+}
+
+fn job_of(event: Event, yard: Yard) -> Job {
+  work: Work = match event.work {
+    :change(change) => :change(yard.setups[change.setup].id, change.changes_screens)
+    :crushing(run) => {
+      setup = yard.setups[event.before.setup else panic("a plan's runs all have a setup")]
+      source = match run.source {
+        :pile(at) => yard.piles[at].id
+        :bay(at) => yard.bays[at].id
+      }
+
+      made = run.outputs.map(output => (yard.bays[output.bay].id, output.stock))
+      :run(setup.id, run.feed, source, run.tons, run.quality, made)
+    }
+    :loading(load) => :load(yard.orders[load.order].id, yard.bays[load.bay].id, load.stock)
+  }
+
+  Job { start: event.start, end: event.end, work }
+}
+
+data Ids { piles: List<Int>, bays: List<Int>, setups: List<Int>, orders: List<Int> }
+
+fn Ids.of(yard: Yard) -> Ids {
+  Ids {
+    piles: yard.piles.map(it => it.id),
+    bays: yard.bays.map(it => it.id),
+    setups: yard.setups.map(it => it.id),
+    orders: yard.orders.map(it => it.id),
+  }
+}
+
+// A step names things by their places in the lists, which shift when one is removed.
+fn renumber(step: Step, was: Ids, now: Ids) -> Step {
+  match step {
+    :fit(at) => :fit(place(at, was.setups, now.setups))
+    :crush(run) => :crush(Run {
+      ..run,
+      source: match run.source {
+        :pile(at) => :pile(place(at, was.piles, now.piles))
+        :bay(at) => :bay(place(at, was.bays, now.bays))
+      },
+      conveyors: Conveyors {
+        fines: run.conveyors.fines.map(at => place(at, was.bays, now.bays)),
+        small: run.conveyors.small.map(at => place(at, was.bays, now.bays)),
+        medium: run.conveyors.medium.map(at => place(at, was.bays, now.bays)),
+        coarse: run.conveyors.coarse.map(at => place(at, was.bays, now.bays)),
+      },
+    })
+    :load(load) => :load(Load {
+      ..load,
+      order: place(load.order, was.orders, now.orders),
+      bay: place(load.bay, was.bays, now.bays),
+    })
+    :next_day => :next_day
+  }
+}
+
+// What has gone gets a place past the end of the list, so the ledger refuses any step that needs
+// it.
+fn place(at: Size, was: [Int], now: [Int]) -> Size {
+  now.find_where(id => was.get(at) == id) else now.size
+}
