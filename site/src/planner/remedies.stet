@@ -36,9 +36,14 @@ pub fn advise(plan: Plan, effort: Effort) -> List<Advice> {
   // Nor does it get its gain by cutting an order, or by letting brick into one.
   claim every advice in result { asks_the_same(advice.week.yard, plan.yard()) }
 
+  // It asks only for what can still be done.
+  claim every advice in result { leaves_the_past(advice.week.yard, plan.yard()) }
+  claim if plan.yard().is_worked(:saturday) { result.is_empty() }
+
+  today = plan.yard().first_day_left() else return []
   var found = List<Advice>()
   for remedy in candidates(plan) {
-    better = search.find_plan(with_remedy(plan, remedy), effort, previous: plan)
+    better = search.find_plan(with_remedy(plan, remedy, today), effort, previous: plan)
     if Standing.of(better).rush_short > Standing.of(plan).rush_short { continue }
     gain = plan.tons_short() - better.tons_short()
 
@@ -46,7 +51,7 @@ pub fn advise(plan: Plan, effort: Effort) -> List<Advice> {
     if gain < min(plan.tons_short(), 20) or gain <= 0 { continue }
     if found.any(it => it.week.yard == plan.yard() and it.gain >= gain) { continue }
     found.push(Advice {
-      label: label_of(remedy, better.yard()),
+      label: label_of(remedy, better.yard(), today),
       gain,
       screen_changes: better.ledger.screen_changes,
       week: Week { yard: better.yard(), steps: better.steps },
@@ -74,12 +79,29 @@ spec fn asks_the_same(yard: Yard, earlier: Yard) -> Bool {
   }
 }
 
+// The worked days keep their steps, hours and pins, and what those steps name is as it was. No
+// rubble arrives on one of them, and no order is moved to one.
+spec fn leaves_the_past(yard: Yard, earlier: Yard) -> Bool {
+  yard.worked == earlier.worked
+    and (every day: Day {
+      not earlier.is_worked(day) or yard.shift(day) == earlier.shift(day)
+    })
+    and yard.setups == earlier.setups
+    and yard.bays.starts_with(earlier.bays)
+    and yard.piles.starts_with(earlier.piles)
+    and (every pile in yard.piles[earlier.piles.size..] { not earlier.is_worked(pile.arrives) })
+    and yard.orders.size == earlier.orders.size
+    and every at, order in yard.orders {
+      order == earlier.orders[at] or not earlier.is_worked(order.last_day)
+    }
+}
+
 // Changing nothing comes first, so that no remedy gets the credit for what more searching finds.
 fn candidates(plan: Plan) -> List<Remedy> {
   yard = plan.yard()
   var all: List<Remedy> = [:nothing]
   for day in Day.all {
-    if yard.shift(day).pin != :free { all.push(:unpin(day)) }
+    if not yard.is_worked(day) and yard.shift(day).pin != :free { all.push(:unpin(day)) }
   }
 
   if yard.max_screen_changes is not none { all.push(:lift_limit) }
@@ -93,7 +115,8 @@ fn candidates(plan: Plan) -> List<Remedy> {
   all
 }
 
-fn with_remedy(plan: Plan, remedy: Remedy) -> Yard {
+// `today` is the first day that hasn't been worked.
+fn with_remedy(plan: Plan, remedy: Remedy, today: Day) -> Yard {
   var yard = copy plan.yard()
   match remedy {
     :nothing => {}
@@ -103,8 +126,8 @@ fn with_remedy(plan: Plan, remedy: Remedy) -> Yard {
       capacity = yard.bays.map(bay => bay.capacity).max() else 300
       edits.put_bay(edit yard, Bay { id: edits.new_id, name: edits.name_for_bay(yard), capacity })
     }
-    :longer_days => for edit shift in yard.shifts {
-      if shift.hours > 0 { shift.hours = min(shift.hours + 2, max_hours) }
+    :longer_days => for at, edit shift in yard.shifts {
+      if at >= Int(today) and shift.hours > 0 { shift.hours = min(shift.hours + 2, max_hours) }
     }
     :more_rubble(rubble) => {
       pile = Pile {
@@ -112,12 +135,16 @@ fn with_remedy(plan: Plan, remedy: Remedy) -> Yard {
         name: "Extra {rubble.name}",
         rubble,
         tons: rubble_for(plan.tons_short()),
+        arrives: today,
       }
 
       edits.put_pile(edit yard, pile)
     }
-    :later_day(at) => yard.orders[at].last_day =
-      yard.orders[at].last_day.next() else panic("an order that's due on Saturday isn't moved")
+    :later_day(at) => {
+      next =
+        yard.orders[at].last_day.next() else panic("an order that's due on Saturday isn't moved")
+      yard.orders[at].last_day = if next.is_before(today) { today } else { next }
+    }
   }
 
   yard
@@ -129,15 +156,16 @@ fn rubble_for(short: Tons) -> Weight {
 }
 
 // `yard` already has the remedy.
-fn label_of(remedy: Remedy, yard: Yard) -> Text {
+fn label_of(remedy: Remedy, yard: Yard, today: Day) -> Text {
   match remedy {
     :nothing => "Change nothing, and use a better plan that has turned up"
     :unpin(day) => "Unpin {day.label}"
     :lift_limit => "Lift the limit on screen changes"
     :extra_bay => "Add a bay that holds {weight(yard.bays[yard.bays.size - 1].capacity)}"
-    :longer_days => "Crush for up to two more hours each working day"
+    :longer_days if today == :monday => "Crush for up to two more hours each working day"
+    :longer_days => "Crush for up to two more hours each working day from {today.label}"
     :more_rubble(rubble) =>
-      "Bring in {weight(yard.piles[yard.piles.size - 1].tons)} more {rubble.name} by Monday"
+      "Bring in {weight(yard.piles[yard.piles.size - 1].tons)} more {rubble.name} by {today.label}"
     :later_day(at) => "Give {words.order_name(at, yard)} until {yard.orders[at].last_day.label}"
   }
 }

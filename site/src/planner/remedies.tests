@@ -1,3 +1,4 @@
+import ../marking
 import ../rules/samples { order, small_yard }
 import ../rules/yard { Order }
 
@@ -62,4 +63,45 @@ test "nothing is advised that fills more tons by taking them from a rush order" 
 
   (yard.shifts[0].hours, yard.shifts[0].pin) = (1, :setup(23))
   expect advice_for(yard) == ["Lift the limit on screen changes: 210 t"]
+}
+
+// Nothing was done on the days that are marked.
+fn idle_through(day: Day, yard: Yard) -> Yard { marking.mark(Plan(Frozen.of(yard)), day).yard }
+
+test "midweek, extra rubble arrives on the first day that's left" {
+  var yard = Yard { ..small_yard(), orders: [order(1, 70, :clean, :small)] }
+  yard.piles.retain(pile => pile.rubble == :brick)
+  found = advise(search.find_plan(idle_through(:wednesday, yard), quick), quick)
+  expect found.map(advice => advice.label) == ["Bring in 300 t more concrete by Thursday"]
+  expect found[0].week.yard.piles.last()?.arrives == :thursday
+}
+
+test "midweek, only the days that are left get more hours" {
+  // After the change of screens, Saturday has six hours, which make 252 t.
+  yard = Yard { ..small_yard(), orders: [order(1, 350, :clean, :small)] }
+  found = advise(search.find_plan(idle_through(:friday, yard), quick), quick)
+  expect found.map(advice => "{advice.label}: {weight(advice.gain)}")
+    == ["Crush for up to two more hours each working day from Saturday: 84 t"]
+  expect found[0].week.yard.shifts.map(shift => shift.hours) == [8, 8, 8, 8, 8, 10]
+}
+
+test "a worked day isn't unpinned, and an order's later day is one that's left" {
+  due = each(Day.monday, :tuesday, :wednesday)
+  var yard = Yard {
+    ..small_yard(),
+    orders: [Order { ..order(1, 40, :clean, :medium), last_day: due }],
+  }
+
+  for day in 0..3 { yard.shifts[day].pin = :idle }
+  expect advice_for(idle_through(:wednesday, yard)) == ["Give Customer 1 until Thursday: 40 t"]
+}
+
+test "with Saturday worked, nothing is advised" {
+  yard = Yard {
+    ..small_yard(),
+    orders: [Order { ..order(1, 40, :clean, :medium), last_day: :monday }],
+  }
+
+  expect advice_for(idle_through(:friday, yard)) == ["Give Customer 1 until Saturday: 40 t"]
+  expect advice_for(idle_through(:saturday, yard)).is_empty()
 }
