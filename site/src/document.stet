@@ -26,7 +26,14 @@ fn Week.keeps_worked_days(self) -> Bool {
 
 // After a change to the yard, `planned` is out of date until the planner has caught up.
 pub data Document { yard: Yard, planned: Week? = none }
-  where has_sound_ids(yard) and (planned.map(week => has_sound_ids(week.yard)) else true)
+  where has_sound_ids(yard) and (planned.map(week => has_sound_ids(week.yard)) else true),
+    has_sound_past(yard)
+      and (planned.map(week => has_sound_past(week.yard) and week.keeps_worked_days()) else true)
+
+// The later days of a plan that breaks a rule can be planned afresh, but the worked ones can't.
+fn has_sound_past(yard: Yard) -> Bool {
+  yard.worked is none or Plan.so_far(Frozen.of(yard)) is not none
+}
 
 // A file may have been edited by hand, and the page finds everything by its id.
 fn has_sound_ids(yard: Yard) -> Bool {
