@@ -20,7 +20,7 @@ pub fn amend(yard: Yard, take edited: Yard) -> Yard {
   // So the planner's promise about more days reaches the page.
   claim if succeeds and (old edited).has_just_more_days_than(yard) { result == old edited }
 
-  edited.worked = yard.worked
+  edited.worked = copy yard.worked
   worked = yard.worked else return edited
   (was, now) = (Ids.of(yard), Ids.of(edited))
   if was != now {

@@ -18,6 +18,13 @@ pub fn open_worked_week() -> BrowserTab {
   open_with(Document { yard: plan.yard(), planned: Week { yard: plan.yard(), steps: plan.steps } })
 }
 
+pub fn open_file(tab: BrowserTab, text: Str) {
+  tab.click("More")
+  tab.click("Open a file…")
+  tab.add_file("yard.json", "application/json", text.bytes)
+  tab.drop_files(css(".drop-zone"), ["yard.json"])
+}
+
 pub fn wait_for_plan(tab: BrowserTab) {
   expect becomes_true(5s, () => tab.count(css("main[aria-busy=true]")) == 0)
 }

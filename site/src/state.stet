@@ -3,13 +3,16 @@ import storage
 import worker
 import extra/undo
 import widgets/toasts
+import ./amend { amend }
 import ./document { Document, Week }
 import ./example { example_yard }
+import ./marking
 import ./planner/planner
 import ./planner/search { Effort }
 import ./report/standing { Standing }
 import ./report/timeline { Timeline }
 import ./rules/plan { Plan }
+import ./rules/stone { Day }
 import ./rules/yard { Yard }
 
 live store =
@@ -74,9 +77,23 @@ pub action replan() {
   toasts.show(Standing.of(@plan).news_since(was), kind: :success)
 }
 
-// Takes a yard along with the plan that has been made for it.
+// Takes a yard along with the plan that has been made for it, unless another tab has just moved the
+// mark.
 pub fn adopt(week: Week) {
-  change_document(document => document = Document { yard: week.yard, planned: week })
+  change_document(document => if document.yard.worked == week.yard.worked {
+    document = Document { yard: week.yard, planned: week }
+  })
+}
+
+// Marks the days up to `through` as worked, just as the plan on show has them. If that frees any
+// days, the plan is left out of date, so that they're planned again.
+pub fn mark_worked(through: Day?) {
+  if @is_out_of_date { return }
+  (shown, week) = (copy @store.value, marking.mark(@plan, through))
+  planned_now = if week.yard.days_worked() < @yard.days_worked() { @planned } else { some(week) }
+  change_document(document => if document == shown {
+    document = Document { yard: week.yard, planned: planned_now }
+  })
 }
 
 // Replaces everything, so there's no earlier plan to compare with.
@@ -85,12 +102,25 @@ pub fn start_over(replacement: Document) {
   @before = none
 }
 
-pub fn change(make_change: pure fn(edit Yard)) {
-  change_document(document => make_change(edit document.yard))
+// Returns false if the change would have altered a worked day, and says which.
+pub fn change(make_change: pure fn(edit Yard)) -> ignorable Bool {
+  change_document(document => {
+    var edited = copy document.yard
+    make_change(edit edited)
+    document.yard = amend(document.yard, edited)
+  }) catch refused {
+    toasts.show(
+      "That would change {refused.day.label}, which has been worked, so nothing was changed.",
+      kind: :warning,
+    )
+    return false
+  }
+
+  true
 }
 
 // Makes a change as one step that can be undone.
-fn change_document(make_change: pure fn(edit Document)) {
+fn change_document<E>(make_change: pure fn(edit Document) fails E) fails E {
   previous = copy @store.value
   standing = if @is_out_of_date { @before } else { Standing.of(@plan) }
   @store.change(document => make_change(edit document))

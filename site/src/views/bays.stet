@@ -18,8 +18,8 @@ const columns = [
   data_table.actions_column("Actions"),
 ]
 
-fn save(entered: calls.Edit<Bay?>) {
-  bay = form_state.typed(entered) else return
+fn save(entered: calls.Edit<Bay?>) -> Bool {
+  bay = form_state.typed(entered) else return true
   state.change(yard => edits.put_bay(edit yard, bay))
 }
 
@@ -66,14 +66,7 @@ view BayForm(bay: Bay?, on.close) {
   })
 
   <FormDialog title={if bay is none { "Add a bay" } else { "Edit a bay" }} on.close={on.close()}>
-    <form
-      edits={edit @draft}
-      key={bay?.id}
-      on.submit={
-        save(form)
-        on.close()
-      }
-    >
+    <form edits={edit @draft} key={bay?.id} on.submit={if save(form) { on.close() }}>
       <Field label="Name"><input value={edit @draft.name}/></Field>
       <div class="pair">
         <Field label="Tons it holds">

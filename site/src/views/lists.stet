@@ -62,6 +62,5 @@ pub view GradeOptions() {
 }
 
 pub fn remove(name: Str, take_out: pure fn(edit Yard)) {
-  state.change(take_out)
-  toasts.show("Removed {name}. Undo brings it back.")
+  if state.change(take_out) { toasts.show("Removed {name}. Undo brings it back.") }
 }

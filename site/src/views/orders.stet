@@ -21,8 +21,8 @@ const columns = [
   data_table.actions_column("Actions"),
 ]
 
-fn save(entered: calls.Edit<Order?>) {
-  order = form_state.typed(entered) else return
+fn save(entered: calls.Edit<Order?>) -> Bool {
+  order = form_state.typed(entered) else return true
   state.change(yard => edits.put_order(edit yard, order))
 }
 
@@ -85,14 +85,7 @@ view OrderForm(order: Order?, on.close) {
     title={if order is none { "Add an order" } else { "Edit an order" }}
     on.close={on.close()}
   >
-    <form
-      edits={edit @draft}
-      key={order?.id}
-      on.submit={
-        save(form)
-        on.close()
-      }
-    >
+    <form edits={edit @draft} key={order?.id} on.submit={if save(form) { on.close() }}>
       <Field label="Customer"><input value={edit @draft.customer}/></Field>
       <div class="pair">
         <Field label="Size"><select value={edit @draft.grade}><GradeOptions/></select></Field>

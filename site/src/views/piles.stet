@@ -18,8 +18,8 @@ const columns = [
   data_table.actions_column("Actions"),
 ]
 
-fn save(entered: calls.Edit<Pile?>) {
-  pile = form_state.typed(entered) else return
+fn save(entered: calls.Edit<Pile?>) -> Bool {
+  pile = form_state.typed(entered) else return true
   state.change(yard => edits.put_pile(edit yard, pile))
 }
 
@@ -66,14 +66,7 @@ view PileForm(pile: Pile?, on.close) {
   })
 
   <FormDialog title={if pile is none { "Add a pile" } else { "Edit a pile" }} on.close={on.close()}>
-    <form
-      edits={edit @draft}
-      key={pile?.id}
-      on.submit={
-        save(form)
-        on.close()
-      }
-    >
+    <form edits={edit @draft} key={pile?.id} on.submit={if save(form) { on.close() }}>
       <Field label="Name"><input value={edit @draft.name}/></Field>
       <Field label="Rubble">
         <select value={edit @draft.rubble}>

@@ -16,6 +16,9 @@
 .rush-pin[aria-pressed="true"] { background: var(--machine); color: #2b2722 }
 .rush-pin[aria-pressed="true"] :global(svg) { fill: currentColor }
 
+.worked-through { display: flex; grid-column: 1 / -1; align-items: center; gap: 0.6rem; white-space: nowrap }
+.worked-through select { flex: 1; max-width: 14.5rem }
+
 .replan { display: grid; grid-template-columns: minmax(14.5rem, 1fr); align-content: center; gap: 0.5rem }
 
 @media (width < 64rem) {

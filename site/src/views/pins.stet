@@ -6,6 +6,7 @@ import ../report/events
 import ../rules/stone { Day }
 import ../rules/yard { ChangeLimit, Pin, Setup }
 import ../state
+import ./lists { DayOptions }
 import ./parts { ScreensBadge }
 
 fn pin_day(day: Day, pin: Pin) { state.change(yard => yard.shifts[Int(day)].pin = pin) }
@@ -25,7 +26,12 @@ pub view DayPin(day: Day) {
   live planned = planned_setup(day)
   live pinned = state.yard.setups.first_where(setup => @pin == :setup(setup.id))
 
-  <menus.Menu class="day-pin" class.pinned={@pin != :free} aria-label="Pin {day.label}'s setup">
+  <menus.Menu
+    class="day-pin"
+    class.pinned={@pin != :free}
+    disabled={state.yard.is_worked(day)}
+    aria-label="Pin {day.label}'s setup"
+  >
     view label() {
       if @pin == :idle {
         <span class="name">"No crushing"</span>
@@ -79,8 +85,23 @@ pub view RushPin(id: Int, customer: Str) {
   </button>
 }
 
+pub view WorkedThrough() {
+  <label class="worked-through">
+    "Worked through"
+    <select
+      disabled={state.is_out_of_date}
+      value={state.yard.worked?.through}
+      on.change={state.mark_worked(value)}
+    >
+      <option value="">"No day"</option>
+      <DayOptions/>
+    </select>
+  </label>
+}
+
 pub view ReplanControls() {
   <div class="replan">
+    <WorkedThrough/>
     <select
       aria-label="Limit on screen changes"
       value={state.yard.max_screen_changes}

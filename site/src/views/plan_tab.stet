@@ -3,7 +3,7 @@ import ../state
 import ./balance { CrusherBalance, ProductAccounts }
 import ./board { Board }
 import ./checklist { Checklist }
-import ./pins { ReplanControls }
+import ./pins { ReplanControls, WorkedThrough }
 import ./scene { Scene }
 import ./summary { Summary }
 
@@ -12,6 +12,8 @@ pub view PlanTab() {
 
   if @yard.bays.is_empty() or @yard.setups.is_empty() or @yard.orders.is_empty() {
     <Checklist/>
+    // Removing the last order mustn't leave a mark that can't be moved.
+    if @yard.worked is not none { <WorkedThrough/> }
   } else if state.has_plan {
     <div class="overview"><Summary/><ReplanControls/></div>
     <Scene/>

@@ -8,8 +8,8 @@ import ../rules/yields { Percent, Yield }
 import ../state
 import ./lists { Field, FormButtons, FormDialog }
 
-fn save(entered: calls.Edit<Setup?>) {
-  setup = form_state.typed(entered) else return
+fn save(entered: calls.Edit<Setup?>) -> Bool {
+  setup = form_state.typed(entered) else return true
   state.change(yard => edits.put_setup(edit yard, setup))
 }
 
@@ -25,14 +25,7 @@ pub view SetupForm(setup: Setup?, on.close) {
     title={if setup is none { "Add a setup" } else { "Edit a setup" }}
     on.close={on.close()}
   >
-    <form
-      edits={edit @draft}
-      key={setup?.id}
-      on.submit={
-        save(form)
-        on.close()
-      }
-    >
+    <form edits={edit @draft} key={setup?.id} on.submit={if save(form) { on.close() }}>
       <div class="pair">
         <Field label="Name"><input value={edit @draft.name}/></Field>
         <Field label="Set of screens">

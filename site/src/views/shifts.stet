@@ -27,6 +27,7 @@ pub view Shifts() {
           unit="hours"
           count={state.yard.shift(day).hours}
           most={max_hours}
+          is_fixed={state.yard.is_worked(day)}
           on.set={set_hours(day, value)}
         />
       }
@@ -67,11 +68,18 @@ pub view Changeovers() {
 }
 
 // Saves as soon as it's left. A wrong entry is put back, with the reason.
-view CountField(label: Str, unit: Str, count: Int, most: Int, on.set: Int) {
+view CountField(label: Str, unit: Str, count: Int, most: Int, is_fixed: Bool = false, on.set: Int) {
   fn enter(text: Str) {
     if text.trim().to_int() is some(number) and 0 <= number <= most { return on.set(number) }
     toasts.show("{label} takes a whole number of {unit}, from 0 to {most}.", kind: :warning)
   }
 
-  <label>{label} <input inputmode="numeric" value="{count}" on.change={enter(value)}/></label>
+  <label>
+    {label} <input
+      inputmode="numeric"
+      disabled={is_fixed}
+      value="{count}"
+      on.change={enter(value)}
+    />
+  </label>
 }

@@ -1,6 +1,6 @@
 import test_tabs { BrowserTab, css, open_tab }
 import ../document { Week }
-import ../pages { open_with, open_worked_week, rows, wait_for_plan }
+import ../pages { open_file, open_with, open_worked_week, rows, wait_for_plan }
 import ../report/worked_week { worked_plan }
 
 with test_tabs
@@ -8,12 +8,6 @@ with test_tabs
 fn pick(tab: BrowserTab, item: Str) {
   tab.click("More")
   tab.click(item)
-}
-
-fn open_file(tab: BrowserTab, text: Str) {
-  pick(tab, "Open a file…")
-  tab.add_file("yard.json", "application/json", text.bytes)
-  tab.drop_files(css(".drop-zone"), ["yard.json"])
 }
 
 test "next week starts from what this week leaves" {
