@@ -53,3 +53,10 @@ test "nothing that someone clicks or types makes the page panic" {
   tab = open_worked_week()
   tab.run_random_steps(120)
 }
+
+test "nor does it once some days have been worked" {
+  set_time_limit(120s)
+  tab = open_worked_week()
+  tab.type("Worked through", "Wednesday")
+  tab.run_random_steps(80)
+}

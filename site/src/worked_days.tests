@@ -1,7 +1,7 @@
 // Orders and edits come in after the week has been marked as worked through Wednesday.
 import test_tabs { BrowserTab, becomes_true, css, open_blank_tab, open_tab }
 import ./document { Document }
-import ./pages { open_file, open_with, open_worked_week, rows, wait_for_plan }
+import ./pages { open_file, open_with, open_worked_week, rows, style_number, wait_for_plan }
 import ./rules/brick_monday { ash_yard, birch, cedar }
 import ./rules/stone { Day }
 import ./rules/yard { Order, Yard }
@@ -73,6 +73,27 @@ test "marking changes no job, and each move of the mark is one step for Undo" {
   expect tab.value("Worked through") == "monday"
   tab.click("Undo")
   expect tab.value("Worked through") == "" and tab.is_disabled("Undo")
+}
+
+test "the chart and the run sheet show which days are worked" {
+  tab = open_marked()
+  worked: List<Text> = ["Monday", "Tuesday", "Wednesday"]
+  expect tab.texts(css(".day:has(.worked) strong")) == worked
+  expect style_number(tab, ".past", "width") == "50.00"
+  go(tab, "Run sheet")
+  expect tab.texts(css(".sheet:has(.worked) h3")) == worked
+  expect tab.texts(css(".worked")) == ["Worked", "Worked", "Worked"]
+  tab.click("Undo")
+  expect tab.count(css(".worked")) == 0
+  go(tab, "Plan")
+  expect tab.count(css(".worked, .past")) == 0
+}
+
+test "with Saturday worked, the advice says that there's nothing left to change" {
+  tab = open_worked_week()
+  tab.type("Worked through", "Saturday")
+  expect advice(tab).is_empty()
+  expect tab.has_text(css("dialog"), "The whole week has been worked")
 }
 
 test "days can't be marked while the plan is out of date" {

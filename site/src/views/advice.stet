@@ -9,6 +9,7 @@ import ../state
 pub view AdviceDialog(on.close) {
   var found: List<Advice>? = none
   live short = state.plan.tons_short()
+  live is_over = state.yard.is_worked(:saturday)
 
   task look {
     run while not state.is_out_of_date
@@ -23,7 +24,8 @@ pub view AdviceDialog(on.close) {
   <dialog.Dialog class="wide-form" aria-label="What would help?" on.close={on.close()}>
     <h2>"What would help?"</h2>
     <p class="muted">
-      "The orders are {weight(@short)} short. The week was planned again with each change by itself."
+      "The orders are {weight(@short)} short."
+      if not @is_over { " The week was planned again with each change by itself." }
     </p>
     <Unmakeable/>
     if state.is_out_of_date or @found is none {
@@ -56,6 +58,8 @@ pub view AdviceDialog(on.close) {
           </li>
         }
       </ul>
+    } else if @is_over {
+      <p>"The whole week has been worked, so there's nothing left to change."</p>
     } else {
       <p>
         "No one change to the pins, hours, bays, rubble or days was found to help much. It may take several."

@@ -125,6 +125,12 @@ polygon { fill: var(--stone) }
   pointer-events: none;
 }
 
+.past {
+  height: 100%;
+  border-inline-end: 2px dashed var(--muted-foreground);
+  background: color-mix(in srgb, var(--foreground) 8%, transparent);
+}
+
 .playhead { position: absolute; inset-block: 0; width: 2px; margin-left: -1px; background: var(--machine) }
 
 /* On a narrow screen the tracks scroll under their labels. */

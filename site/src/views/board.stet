@@ -7,7 +7,7 @@ import ../report/words
 import ../rules/stone { Day, Tons, figure, weight }
 import ../rules/yard { Bay, Feed, Order }
 import ../state
-import ./parts { FeedTag, FillBadge, ProductTag, WantedTag }
+import ./parts { FeedTag, FillBadge, ProductTag, WantedTag, WorkedBadge }
 import ./pins { DayPin, RushPin }
 
 pub view Board() {
@@ -24,6 +24,10 @@ pub view Board() {
         <h2><span>"Orders"</span></h2>
         for at, order in @yard.orders { <OrderRow at={at} order={order}/> }
         <div class="over-tracks">
+          if state.yard.days_worked() > 0 {
+            ticks = state.yard.days_worked() * state.timeline.ticks_a_day
+            <div class="past" style.width="{state.timeline.percent(ticks)}%"></div>
+          }
           <div class="playhead" style.left="{state.timeline.percent(playback.tick)}%"></div>
         </div>
       </div>
@@ -62,7 +66,11 @@ view DaysRow() {
     </div>
     <div class="track by-day">
       for day in Day.all {
-        <div class="day"><strong>{day.label}</strong><DayPin day={day}/></div>
+        <div class="day">
+          <strong>{day.label}</strong>
+          <DayPin day={day}/>
+          if state.yard.is_worked(day) { <WorkedBadge/> }
+        </div>
       }
     </div>
     <div class="outcome"></div>

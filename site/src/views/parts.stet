@@ -1,4 +1,5 @@
 // Small pieces that several screens share.
+import icons { Icon }
 import ../rules/stone { Product, Tons, weight }
 import ../rules/yard { Feed, Order, Screens }
 
@@ -32,6 +33,10 @@ pub view ScreensBadge(screens: Screens) {
   <span class="screens" data-screens={screens} data-tip="Screens {screens.label}">
     {screens.label}
   </span>
+}
+
+pub view WorkedBadge() {
+  <span class="badge worked"><Icon name={icons.check}/>"Worked"</span>
 }
 
 pub view FillBadge(owed: Tons) {

@@ -9,6 +9,7 @@
 
 .name { flex: 1; overflow: hidden; text-align: start; text-overflow: ellipsis; white-space: nowrap }
 .day-pin :global(svg) { flex: none; color: var(--muted-foreground); rotate: 40deg }
+.day-pin:disabled { opacity: 0.75 }
 .day-pin.pinned { border-color: var(--foreground); background: var(--foreground); color: var(--card) }
 .day-pin.pinned :global(svg) { color: inherit; fill: currentColor; rotate: 0deg }
 

@@ -6,7 +6,7 @@ import ../report/timeline { clock }
 import ../report/words
 import ../rules/stone { Day, weight }
 import ../state
-import ./parts { ProductTag, ScreensBadge }
+import ./parts { ProductTag, ScreensBadge, WorkedBadge }
 
 pub view RunSheet() {
   <section class="panel">
@@ -33,6 +33,7 @@ view DaySheet(day: Day) {
   <article class="sheet" aria-label={day.label}>
     <header>
       <h3>{day.label}</h3>
+      if state.plan.yard().is_worked(day) { <WorkedBadge/> }
       if @sheet.setup is some(at) {
         setup = state.plan.yard().setups[at]
         <p><ScreensBadge screens={setup.screens}/>"{setup.name}, {setup.gap} mm"</p>
