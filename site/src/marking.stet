@@ -1,6 +1,6 @@
 // Marking the days that the crew has worked.
 import ./document { Week }
-import ./rules/plan { Plan }
+import ./rules/plan { Plan, keeps_worked_days }
 import ./rules/steps { Step, nights_in, steps_through }
 import ./rules/stone { Day }
 import ./rules/yard { Worked, Yard }
@@ -10,7 +10,9 @@ pub fn mark(plan: Plan, through: Day?) -> Week {
   // Marking changes no job, and nothing in the yard but the mark.
   claim jobs_in(result.steps) == jobs_in(plan.steps) and result.steps.starts_with(plan.steps)
   claim result.yard == Yard { ..plan.yard(), worked: result.yard.worked }
-  claim result.yard.worked?.through == through
+
+  // What's recorded is the plan's own steps, for just those days.
+  claim result.yard.worked?.through == through and keeps_worked_days(result.yard, result.steps)
 
   day = through else return Week { yard: Yard { ..plan.yard(), worked: none }, steps: plan.steps }
 

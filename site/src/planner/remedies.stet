@@ -98,6 +98,10 @@ spec fn leaves_the_past(yard: Yard, earlier: Yard) -> Bool {
 
 // Changing nothing comes first, so that no remedy gets the credit for what more searching finds.
 fn candidates(plan: Plan) -> List<Remedy> {
+  claim every remedy in result {
+    if remedy is :unpin(day) { not plan.yard().is_worked(day) }
+  }
+
   yard = plan.yard()
   var all: List<Remedy> = [:nothing]
   for day in Day.all {
@@ -115,8 +119,11 @@ fn candidates(plan: Plan) -> List<Remedy> {
   all
 }
 
-// `today` is the first day that hasn't been worked.
 fn with_remedy(plan: Plan, remedy: Remedy, today: Day) -> Yard {
+  proved require Int(today) == plan.yard().days_worked()
+  proved require if remedy is :unpin(day) { not plan.yard().is_worked(day) }
+  claim leaves_the_past(result, plan.yard()) and asks_the_same(result, plan.yard())
+
   var yard = copy plan.yard()
   match remedy {
     :nothing => {}
@@ -124,7 +131,7 @@ fn with_remedy(plan: Plan, remedy: Remedy, today: Day) -> Yard {
     :lift_limit => yard.max_screen_changes = none
     :extra_bay => {
       capacity = yard.bays.map(bay => bay.capacity).max() else 300
-      edits.put_bay(edit yard, Bay { id: edits.new_id, name: edits.name_for_bay(yard), capacity })
+      edits.add_bay(edit yard, Bay { id: edits.new_id, name: edits.name_for_bay(yard), capacity })
     }
     :longer_days => for at, edit shift in yard.shifts {
       if at >= Int(today) and shift.hours > 0 { shift.hours = min(shift.hours + 2, max_hours) }
@@ -138,7 +145,7 @@ fn with_remedy(plan: Plan, remedy: Remedy, today: Day) -> Yard {
         arrives: today,
       }
 
-      edits.put_pile(edit yard, pile)
+      edits.add_pile(edit yard, pile)
     }
     :later_day(at) => {
       next =

@@ -32,15 +32,23 @@ pub fn put_order(edit yard: Yard, order: Order) {
 pub fn put_pile(edit yard: Yard, pile: Pile) {
   match yard.piles.find_where(it => it.id == pile.id) {
     some(at) => yard.piles[at] = pile
-    none => yard.piles.push(Pile { ..pile, id: unused_id(yard.piles.map(it => it.id)) })
+    none => add_pile(edit yard, pile)
   }
+}
+
+pub fn add_pile(edit yard: Yard, pile: Pile) {
+  yard.piles.push(Pile { ..pile, id: unused_id(yard.piles.map(it => it.id)) })
 }
 
 pub fn put_bay(edit yard: Yard, bay: Bay) {
   match yard.bays.find_where(it => it.id == bay.id) {
     some(at) => yard.bays[at] = bay
-    none => yard.bays.push(Bay { ..bay, id: unused_id(yard.bays.map(it => it.id)) })
+    none => add_bay(edit yard, bay)
   }
+}
+
+pub fn add_bay(edit yard: Yard, bay: Bay) {
+  yard.bays.push(Bay { ..bay, id: unused_id(yard.bays.map(it => it.id)) })
 }
 
 pub fn name_for_bay(yard: Yard) -> Text {

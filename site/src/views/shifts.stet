@@ -41,7 +41,9 @@ pub view Changeovers() {
       <h2>"Changing the setup"</h2>
       <p>"A day has one setup, and a change comes out of that morning's hours."</p>
       if state.yard.worked is not none {
-        <p>"Leave the machine as it was on Monday morning. The plan knows what was fitted since."</p>
+        <p>
+          "Leave the machine as it was on Monday morning. The plan knows what was fitted since."
+        </p>
       }
     </hgroup>
     <div class="fields wide-fields">
