@@ -62,6 +62,10 @@ fn take_step(edit plan: Plan, step: Step) {
 
 // The day's pin overrides the recipe. A change that there's no time for is left out.
 fn set_up(edit plan: Plan, wished: Size?) {
+  proved require plan.ledger.minutes == 0
+  claim not skips_pin(plan.ledger, plan.ledger.day) and plan.steps.starts_with((old plan).steps)
+  claim plan.ledger.yard == (old plan).ledger.yard and plan.ledger.day == (old plan).ledger.day
+
   ledger = plan.ledger
   chosen = match ledger.yard.shift(ledger.day).pin {
     :free => wished
