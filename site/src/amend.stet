@@ -1,7 +1,7 @@
 // Changing the yard without changing the days that have been worked.
 import ./report/events { Event }
 import ./rules/plan { Plan }
-import ./rules/steps { Conveyors, Load, Run, Step }
+import ./rules/steps { Conveyors, Count, Load, Run, Step }
 import ./rules/stone { Day, Quality, Tons }
 import ./rules/yard { Feed, Shift, Stock, Worked, Yard }
 
@@ -44,6 +44,7 @@ type Work =
   | change(setup: Int, changes_screens: Bool)
   | run(setup: Int, feed: Feed, source: Int, tons: Tons, quality: Quality, made: List<(Int, Stock)>)
   | load(order: Int, bay: Int, stock: Stock)
+  | count(bay: Int, found: Stock?)
 
 // Returns an entry for each worked day, and stops at the first that can't be done.
 fn diary_of(yard: Yard) -> List<Entry> {
@@ -76,6 +77,10 @@ fn job_of(event: Event, yard: Yard) -> Job {
       :run(setup.id, run.feed, source, run.tons, run.quality, made)
     }
     :loading(load) => :load(yard.orders[load.order].id, yard.bays[load.bay].id, load.stock)
+
+    // What the bay was expected to hold may change, since a count is a weight and not a difference.
+    :counting(count) =>
+      :count(yard.bays[count.bay].id, if count.found.tons > 0 { count.found } else { none })
   }
 
   Job { start: event.start, end: event.end, work }
@@ -114,6 +119,7 @@ fn renumber(step: Step, was: Ids, now: Ids) -> Step {
       order: place(load.order, was.orders, now.orders),
       bay: place(load.bay, was.bays, now.bays),
     })
+    :count(count) => :count(Count { ..count, bay: place(count.bay, was.bays, now.bays) })
     :next_day => :next_day
   }
 }

@@ -1,6 +1,7 @@
 import json
 import ./marking { mark }
 import ./report/worked_week { worked_plan }
+import ./rules/samples { crush, load }
 import ./rules/stone { Day }
 
 fn saved(through: Day?) -> Text {
@@ -41,4 +42,32 @@ test "a file whose last worked day skips its pin is refused" {
 test "a file that breaks a rule only on a later day opens, without its plan" {
   text = saved(:tuesday).replace(`"lots":6`, `"lots":60`)
   expect json.try_decode<Document>(text) is some(document) and document.planned?.replay() is none
+}
+
+test "a marked week that was saved before anything could be entered opens with its plan and mark" {
+  empty = `"capacity":200.0,"opening":{"product":{"grade":"medium","quality":"mixed"},"tons":0.0}}`
+  steps = `{"crush":{"source":{"pile":0},"lots":12,"conveyors":{"medium":1,"coarse":0}}},`
+    + `{"load":{"order":0,"bay":1,"tons":60.0}},"next_day"`
+  yard = `{"piles":[{"id":2,"name":"Wall","rubble":"brick","tons":120.0,"arrives":"monday"}],`
+    + `"bays":[{"id":11,"name":"Bay 1",`
+    + empty
+    + `,{"id":12,"name":"Bay 2",`
+    + empty
+    + `],`
+    + `"setups":[{"id":21,"name":"Jaw","screens":"a","gap":50,"tons_an_hour":100,`
+    + `"brick":{"fines":0,"small":0,"medium":50,"coarse":40}}],`
+    + `"orders":[{"id":31,"customer":"Ash","grade":"medium","needs_clean":false,"tons":60.0,`
+    + `"first_day":"monday","last_day":"monday","is_rush":false}],`
+    + `"shifts":[`
+    + List.filled(6, `{"hours":8,"pin":"free"}`).join(",")
+    + `],`
+    + `"fitted":21,"screen_change_minutes":120,"gap_change_minutes":20,`
+    + `"worked":{"through":"tuesday","steps":[`
+    + steps
+    + `]}}`
+  text = "\{\"yard\":{yard},\"planned\":\{\"yard\":{yard},\"steps\":[{steps},\"next_day\"]}}"
+  document = json.try_decode<Document>(text) else panic("an older save can be read")
+  expect document.yard.worked?.through == :tuesday
+  expect document.planned?.replay()?.steps
+    == [crush(:pile(0), 12, 1, 0), load(0, 1, 60), :next_day, :next_day]
 }

@@ -1,5 +1,5 @@
 // Checks a plan against the brief, with a plain model that shares no code with the ledger.
-import ../rules/steps { Load, Run, Step }
+import ../rules/steps { Count, Load, Run, Step }
 import ../rules/stone { Grade }
 import ../rules/yard { Setup, Stock, Yard }
 
@@ -13,6 +13,7 @@ pub data Model {
   bays: List<List<Layer>>,
   delivered: List<Int>,
   rejects: Int = 0,
+  counted: Int = 0,
   day: Int = 0,
   minutes: Int = 0,
   setup: Int?,
@@ -36,10 +37,11 @@ pub fn audit(yard: Yard, steps: [Step]) -> Model {
       :fit(at) => model.fit(yard.setups[at])
       :crush(run) => model.crush(run)
       :load(load) => model.load(load)
+      :count(count) => model.count(count)
       :next_day => (model.day, model.minutes, model.ran_brick_today) = (model.day + 1, 0, false)
     }
 
-    expect model.total() == total
+    expect model.total() == total + model.counted
     expect model.minutes <= yard.shifts[model.day].hours * 60
     for at, layers in model.bays {
       expect layers.sum(layer => layer.tenths) <= yard.bays[at].capacity.units
@@ -123,4 +125,14 @@ fn Model.load(edit self, load: Load) {
   expect layer.grade == order.grade and not (order.needs_clean and layer.has_brick)
   expect Int(order.first_day) <= @day <= Int(order.last_day)
   expect @delivered[load.order] <= order.tons.units
+}
+
+// A count keeps the stone's size and any brick. What's found in an empty bay may have brick in it.
+fn Model.count(edit self, count: Count) {
+  expect @yard.worked is some(worked) and @day <= Int(worked.through)
+  top = copy @bays[count.bay].first()
+    else Layer { grade: count.product.grade, has_brick: true, tenths: 0 }
+  @counted += count.tons.units - @bays[count.bay].sum(layer => layer.tenths)
+  found = Layer { ..top, has_brick: top.has_brick or count.found_brick, tenths: count.tons.units }
+  @bays[count.bay] = if count.tons == 0 { [] } else { [found] }
 }

@@ -75,7 +75,7 @@ fn effort(plan: Plan) -> Int {
     :crush(run) => 20 + run.lots * effort_of_lot(run.source, plan.yard())
     :fit(_) => 40
     :load(_) => 1
-    :next_day => 0
+    :count(_) | :next_day => 0
   })
 }
 

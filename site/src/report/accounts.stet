@@ -42,7 +42,7 @@ fn account(timeline: Timeline, product: Product) -> Account {
         }
       }
       :loading(load) => collected += load.stock.tons_of(product)
-      :change(_) => {}
+      :change(_) | :counting(_) => {}
     }
   }
 

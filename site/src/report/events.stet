@@ -23,7 +23,10 @@ pub data Crushing {
 
 pub data Loading { order: Size, bay: Size, stock: Stock }
 
-pub type Work = change(Change) | crushing(Crushing) | loading(Loading)
+// `expected` is what the bay would have held without the count.
+pub data Counting { bay: Size, expected: Stock, found: Stock }
+
+pub type Work = change(Change) | crushing(Crushing) | loading(Loading) | counting(Counting)
 
 // `start` and `end` are minutes into the day's shift. Loading takes none of the machine's time.
 pub data Event { day: Day, start: Int, end: Int, work: Work, before: Ledger, after: Ledger }
@@ -70,6 +73,11 @@ fn work_of(step: Step, before: Ledger, after: Ledger) -> Work? {
       stock = Stock { product: before.stocks[load.bay].product, tons: load.tons }
       :loading(Loading { order: load.order, bay: load.bay, stock })
     }
+    :count(count) => :counting(Counting {
+      bay: count.bay,
+      expected: before.stocks[count.bay],
+      found: after.stocks[count.bay],
+    })
     :next_day => none
   }
 }

@@ -29,6 +29,10 @@ pub spec fn tells_step(work: Work, step: Step, before: Ledger, after: Ledger) ->
     :load(load) => work is :loading(loading)
       and (loading.order, loading.bay, loading.stock.tons) == (load.order, load.bay, load.tons)
       and before.stocks.get(load.bay)?.product == loading.stock.product
+    :count(count) => work is :counting(counting)
+      and (counting.bay, counting.found.tons) == (count.bay, count.tons)
+      and before.stocks.get(count.bay) == counting.expected
+      and after.stocks.get(count.bay) == counting.found
     :next_day => false
   }
 }

@@ -2,7 +2,7 @@
 import unicode
 import ../rules/steps { Source }
 import ../rules/stone { weight }
-import ../rules/yard { Yard }
+import ../rules/yard { Stock, Yard }
 import ./events { Work }
 
 pub fn describe(work: Work, yard: Yard) -> Text {
@@ -21,11 +21,15 @@ pub fn describe(work: Work, yard: Yard) -> Text {
       "Crush {weight(run.tons)} of coarse again, from {source_name(run.source, yard)}"
     :crushing(run) =>
       "Crush {weight(run.tons)} of {run.feed.name} from {source_name(run.source, yard)}"
-    :loading(load) => {
-      stone = "{weight(load.stock.tons)} of {load.stock.product.label().lower_ascii()}"
-      "Load {stone} from {bay_name(load.bay, yard)} for {order_name(load.order, yard)}"
-    }
+    :loading(load) =>
+      "Load {stone(load.stock)} from {bay_name(load.bay, yard)} for {order_name(load.order, yard)}"
+    :counting(count) if count.found.tons == 0 => "Counted {bay_name(count.bay, yard)} as empty"
+    :counting(count) => "Counted {stone(count.found)} in {bay_name(count.bay, yard)}"
   }
+}
+
+pub fn stone(stock: Stock) -> Text {
+  "{weight(stock.tons)} of {stock.product.label().lower_ascii()}"
 }
 
 fn source_name(source: Source, yard: Yard) -> Text {

@@ -2,7 +2,7 @@
 // Nothing here calls the code that it judges, so that a slip there would show.
 import ./bays
 import ./ledger { Ledger }
-import ./steps { Load, Run, Step }
+import ./steps { Count, Load, Run, Step }
 import ./stone { Day, Grade, Product, Quality }
 import ./yard { Setup }
 
@@ -17,6 +17,7 @@ pub spec fn is_allowed(ledger: Ledger, step: Step) -> Bool {
       and is_there(ledger, run)
       and has_bays_for(ledger, run)
     :load(load) => may_load(ledger, load)
+    :count(count) => may_count(ledger, count)
     :next_day => ledger.day != :saturday and not skips_pin(ledger, ledger.day)
   }
 }
@@ -47,7 +48,7 @@ pub spec fn minutes_for(ledger: Ledger, step: Step) -> Int {
       fitted = fitted_setup(ledger) else return 0
       (run.lots * 10 * 60).ceil_div(fitted.tons_an_hour)
     }
-    :load(_) | :next_day => 0
+    :load(_) | :count(_) | :next_day => 0
   }
 }
 
@@ -85,4 +86,16 @@ spec fn may_load(ledger: Ledger, load: Load) -> Bool {
     and (stock.product.quality == :clean or not order.needs_clean)
     and 0 < load.tons.units <= stock.tons.units
     and had.clean.units + had.mixed.units + load.tons.units <= order.tons.units
+}
+
+spec fn may_count(ledger: Ledger, count: Count) -> Bool {
+  worked = ledger.yard.worked else return false
+  bay = ledger.yard.bays.get(count.bay) else return false
+  held = ledger.stocks[count.bay]
+  is_clean = held.tons > 0 and held.product.quality == :clean and not count.found_brick
+  is_its_product = (held.tons == 0 or count.product.grade == held.product.grade)
+    and (count.product.quality == :clean) == is_clean
+  Int(ledger.day) <= Int(worked.through)
+    and count.tons <= bay.capacity
+    and (count.tons == 0 or is_its_product)
 }

@@ -3,7 +3,7 @@
 // no proof of its own.
 import ./allowed { is_allowed, minutes_for }
 import ./bays
-import ./steps { Load, Refusal, Run, Source, Step }
+import ./steps { Count, Load, Refusal, Run, Source, Step }
 import ./stone { Day, Grade, Product, Quality, Tons }
 import ./yard { Bay, Feed, Pile, Setup, Stock, Yard }
 import ./yields { Lots, Yield, tons_in }
@@ -30,6 +30,8 @@ pub type Ledger {
   pub readonly deliveries: List<Delivery>,
   pub readonly rejects: Tons = 0,
   pub readonly screen_changes: Int = 0,
+  // What the counts have added. Each takes away what its bay held, and adds what was found there.
+  pub readonly counted: List<Stock> = [],
 }
   claim @piles.size == @yard.piles.size and @deliveries.size == @yard.orders.size
   claim if @setup is some(at) { at < @yard.setups.size }
@@ -49,15 +51,21 @@ pub type Ledger {
       and @deliveries[i].clean + @deliveries[i].mixed <= @yard.orders[i].tons
       and (@deliveries[i].mixed == 0 or not @yard.orders[i].needs_clean)
   }
-  // Every ton that the week began with is in a pile, in a bay, delivered or rejected.
+  // Every ton that the week began with is in a pile, in a bay, delivered or rejected, apart from
+  // what the counts have gained or lost.
   claim rubble_in(@piles)
       + bays.total_in(@stocks)
       + @deliveries.sum(it => it.clean.units + it.mixed.units)
       + @rejects.units
-    == rubble_in(@yard.piles) + bays.total_in(@yard.bays.map(bay => bay.opening))
-  // Brick never turns into clean stone: there's never more that's clean than the week began with.
+    == rubble_in(@yard.piles)
+      + bays.total_in(@yard.bays.map(bay => bay.opening))
+      + bays.total_in(@counted)
+  // Brick never turns into clean stone: there's never more that's clean than the week began with
+  // and the counts of clean bays have added.
   claim concrete_in(@piles) + bays.clean_in(@stocks) + @deliveries.sum(it => it.clean.units)
-    <= concrete_in(@yard.piles) + bays.clean_in(@yard.bays.map(bay => bay.opening))
+    <= concrete_in(@yard.piles)
+      + bays.clean_in(@yard.bays.map(bay => bay.opening))
+      + bays.clean_in(@counted)
 
 pub spec fn rubble_in(piles: [Pile]) -> Int { piles.sum(pile => pile.tons.units) }
 
@@ -71,6 +79,7 @@ pub fn Ledger.new(yard: Frozen<Yard>) -> Ledger {
   claim result.piles == yard.piles and result.stocks == yard.bays.map(bay => bay.opening)
   claim every delivery in result.deliveries { delivery.clean == 0 and delivery.mixed == 0 }
   claim result.rejects == 0 and result.screen_changes == 0 and not result.has_brick_inside
+  claim result.counted.is_empty()
   claim match result.setup {
     some(at) => yard.fitted == yard.setups[at].id
     none => every setup in yard.setups { yard.fitted != setup.id }
@@ -97,10 +106,19 @@ pub fn Ledger.apply(edit self, step: Step) {
   // Only the night's sweeping gets brick out of the machine.
   claim if old @has_brick_inside and step is not :next_day { @has_brick_inside }
 
-  // A bay has to be emptied before it holds another product.
+  // A bay has to be emptied before it holds another product, unless a count finds brick in it.
   claim every i in 0..@stocks.size {
-    (old @stocks)[i].tons == 0 or @stocks[i].product == (old @stocks)[i].product
+    was = (old @stocks)[i]
+    was.tons == 0
+      or @stocks[i].product == was.product
+      or (step is :count(count)
+        and count.bay == i
+        and count.found_brick
+        and @stocks[i].product == Product { ..was.product, quality: :mixed })
   }
+
+  // Only a count adds or loses stone, and only on a day that has been worked.
+  claim @counted == old @counted or (step is :count(_) and @yard.is_worked(@day))
 
   // No step changes what was entered.
   claim @yard == old @yard
@@ -129,16 +147,25 @@ pub fn Ledger.apply(edit self, step: Step) {
       and every i in 0..@piles.size { run.source == :pile(i) or @piles[i] == (old @piles)[i] }
   }
 
+  // A count touches only its own bay.
+  claim if step is :count(count) {
+    @piles == old @piles
+      and @deliveries == old @deliveries
+      and @rejects == old @rejects
+      and every i in 0..@stocks.size { i == count.bay or @stocks[i] == (old @stocks)[i] }
+  }
+
   // The day, the setup and the brick in the machine each change only by their own steps.
   claim Int(@day) == Int(old @day) + (if succeeds and step is :next_day { 1 } else { 0 })
   claim @setup == if succeeds and step is :fit(setup) { some(setup) } else { old @setup }
-  claim if step is :fit(_) | :load(_) { @has_brick_inside == old @has_brick_inside }
+  claim if step is :fit(_) | :load(_) | :count(_) { @has_brick_inside == old @has_brick_inside }
   claim if succeeds and step is :next_day { not @has_brick_inside }
 
   match step {
     :fit(setup) => @fit(setup)
     :crush(run) => @crush(run)
     :load(load) => @load(load)
+    :count(count) => @count(count)
     :next_day => @next_day()
   }
 }
@@ -345,4 +372,44 @@ fn Ledger.load(edit self, load: Load) {
   }
 
   @stocks[load.bay].tons -= load.tons
+}
+
+fn Ledger.count(edit self, count: Count) {
+  claim if fails { identical(self, old self) }
+
+  // The bay then holds the weight that was counted, whatever it held before.
+  claim if succeeds { @stocks[count.bay].tons == count.tons }
+
+  // Each product is booked with just what the bay gained or lost of it.
+  claim if succeeds {
+    (was, now) = ((old @stocks)[count.bay], @stocks[count.bay])
+    every product: Product {
+      @counted.sum(it => it.tons_of(product).units)
+        == (old @counted).sum(it => it.tons_of(product).units)
+          + now.tons_of(product).units
+          - was.tons_of(product).units
+    }
+  }
+
+  // Stone is only counted as clean in a bay that had clean stone of that size.
+  claim if succeeds and count.tons > 0 and @stocks[count.bay].product.quality == :clean {
+    (old @stocks)[count.bay].tons > 0
+      and (old @stocks)[count.bay].product == @stocks[count.bay].product
+  }
+
+  held = copy @stocks.get(count.bay) else fail Refusal.no_such_thing
+  if not @yard.is_worked(@day) { fail Refusal.not_worked }
+  if count.tons > @yard.bays[count.bay].capacity { fail Refusal.overflow }
+  if count.tons > 0 and count.product != held.counted_as(count.product.grade, count.found_brick) {
+    fail Refusal.other_product
+  }
+
+  found = Stock {
+    product: if count.tons > 0 { count.product } else { held.product },
+    tons: count.tons,
+  }
+
+  @counted.push(Stock { ..held, tons: -held.tons })
+  @counted.push(found)
+  @stocks[count.bay] = found
 }

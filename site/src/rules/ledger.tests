@@ -1,5 +1,5 @@
-import ./samples { crush, load, order, small_yard, stock }
-import ./yard { Order, Pin }
+import ./samples { counted, crush, load, order, small_yard, stock }
+import ./yard { Order, Pin, Worked }
 
 fn after(yard: Yard, steps: [Step]) -> Ledger {
   var ledger = Ledger(Frozen.of(yard))
@@ -116,4 +116,46 @@ test "a day can't end without its pinned setup, unless it's too short for the ch
   expect after(yard, [:fit(2)]).can_end_week()
   yard.screen_change_minutes = 121
   expect after(yard, [:next_day, :next_day]).can_end_week()
+}
+
+// Bay 1 has 40 t of clean medium, Bay 2 has 30 t of mixed coarse, and Monday has been worked.
+fn after_counts(counts: [Count]) -> Ledger {
+  var yard = Yard { ..small_yard(), worked: Worked { through: :monday, steps: [] } }
+  (yard.bays[0].opening, yard.bays[1].opening) =
+    (stock(40, :clean, :medium), stock(30, :mixed, :coarse))
+  after(yard, counts.map(count => Step.count(count)))
+}
+
+test "a count sets a bay's weight, from nothing to what it holds, and books the difference" {
+  tons = each(stone.Weight(0), 12.5, 40, 100)
+  ledger = after_counts([counted(0, tons, :clean, :medium)])
+  expect ledger.stocks[0] == stock(tons, :clean, :medium)
+  expect ledger.counted.sum(it => it.tons) == tons - 40
+  expect after_counts([counted(0, 100.1, :clean, :medium)]) fails Refusal.overflow
+}
+
+test "a count never changes the stone's size, or makes it clean" {
+  expect after_counts([counted(0, 40, :clean, :small)]) fails Refusal.other_product
+  expect after_counts([counted(1, 30, :clean, :coarse)]) fails Refusal.other_product
+  expect after_counts([counted(2, 5, :clean, :medium)]) fails Refusal.other_product
+  expect after_counts([
+    counted(0, 0, :clean, :medium), counted(0, 5, :clean, :medium),
+  ]) fails Refusal.other_product
+  expect after_counts([counted(2, 5, :mixed, :small)]).stocks[2] == stock(5, :mixed, :small)
+}
+
+test "clean stone is counted as mixed just when brick is found in it" {
+  ledger = after_counts([counted(0, 35, :mixed, :medium, found_brick: true)])
+  expect ledger.stocks[0] == stock(35, :mixed, :medium)
+  expect ledger.counted == [stock(-40, :clean, :medium), stock(35, :mixed, :medium)]
+  expect after_counts([counted(0, 35, :mixed, :medium)]) fails Refusal.other_product
+  expect after_counts([
+    counted(0, 35, :clean, :medium, found_brick: true),
+  ]) fails Refusal.other_product
+}
+
+test "a plan can't count a bay on a day that hasn't been worked" {
+  step = Step.count(counted(0, 5, :mixed, :small))
+  expect after(small_yard(), [step]) fails Refusal.not_worked
+  expect after(after_counts([]).yard.value, [:next_day, step]) fails Refusal.not_worked
 }

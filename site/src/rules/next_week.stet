@@ -14,15 +14,16 @@ pub fn next_week(end: Ledger) -> Yard {
   claim result.piles
     == end.piles.filter(it => it.tons > 0).map(it => Pile { ..it, arrives: :monday })
 
-  // Every ton that the week began with is carried over, unless it was collected or rejected.
+  // Every ton that the week began with or gained by its counts is carried over, unless it was
+  // collected or rejected.
   claim tons_in_yard(result)
       + end.deliveries.sum(it => it.clean.units + it.mixed.units)
       + end.rejects.units
-    == tons_in_yard(end.yard.value)
+    == tons_in_yard(end.yard.value) + bays.total_in(end.counted)
 
   // Nothing is carried over as clean that wasn't.
   claim clean_in_yard(result) + end.deliveries.sum(it => it.clean.units)
-    <= clean_in_yard(end.yard.value)
+    <= clean_in_yard(end.yard.value) + bays.clean_in(end.counted)
 
   // Each order that's short stays, and no other. One for clean concrete still needs that.
   claim every at in 0..end.yard.orders.size {

@@ -7,6 +7,7 @@ spec fn are_alike(a: Ledger, b: Ledger) -> Bool {
     and a.piles == b.piles
     and a.stocks == b.stocks
     and a.deliveries == b.deliveries
+    and a.counted == b.counted
     and (a.rejects, a.screen_changes) == (b.rejects, b.screen_changes)
 }
 

@@ -1,5 +1,5 @@
 // A small yard with round numbers, for tests whose answers are worked out by hand.
-import ./steps { Conveyors, Load, Run, Source, Step }
+import ./steps { Conveyors, Count, Load, Run, Source, Step }
 import ./stone { Day, Grade, Product, Quality, Tons, Weight }
 import ./yard { Bay, Order, Pile, Setup, Stock, Yard }
 import ./yields { Lots, Yield }
@@ -68,3 +68,13 @@ pub fn crush(source: Source, lots: Lots, medium: Size, coarse: Size) -> Step {
 }
 
 pub fn load(order: Size, bay: Size, tons: Tons) -> Step { :load(Load { order, bay, tons }) }
+
+pub fn counted(
+  bay: Size,
+  tons: Weight,
+  quality: Quality,
+  grade: Grade,
+  found_brick: Bool = false,
+) -> Count {
+  Count { bay, tons, product: Product { grade, quality }, found_brick }
+}

@@ -1,7 +1,7 @@
 // A plan is a list of steps, in the order that they happen. A step names a pile, a bay, a setup or
 // an order by its position in the yard.
 import json { Json }
-import ./stone { Day, Grade, Tons }
+import ./stone { Day, Grade, Product, Tons, Weight }
 import ./yields { Lots }
 
 // A bay is a source when its coarse stone is crushed again.
@@ -24,7 +24,11 @@ pub data Run { source: Source, lots: Lots, conveyors: Conveyors }
 // Stone that's taken from a bay and driven away for an order.
 pub data Load { order: Size, bay: Size, tons: Tons }
 
-pub type Step = fit(Size) | crush(Run) | load(Load) | next_day
+// What a bay was found to hold on the evening of a worked day. `found_brick` says that brick had
+// got into its clean stone. At zero tons the product means nothing.
+pub data Count { bay: Size, tons: Weight, product: Product, found_brick: Bool = false }
+
+pub type Step = fit(Size) | crush(Run) | load(Load) | next_day | count(Count)
 
 // Returns the steps up to the evening of a day.
 pub fn steps_through(day: Day, steps: [Step]) -> [Step] {
@@ -49,6 +53,7 @@ pub Source is Json
 pub Conveyors is Json
 pub Run is Json
 pub Load is Json
+pub Count is Json
 pub Step is Json
 
 // Why a step can't be taken.
@@ -66,3 +71,4 @@ pub type Refusal =
   | order_not_open
   | wrong_product
   | more_than_ordered
+  | not_worked

@@ -34,6 +34,12 @@ pub fn Stock.tons_of(self, product: Product) -> Tons {
 
 pub fn Stock.can_take(self, product: Product) -> Bool { @tons == 0 or @product == product }
 
+// What a count of this stock is a count of. `named` is the size of any stone found in an empty bay.
+pub fn Stock.counted_as(self, named: Grade, found_brick: Bool) -> Product {
+  if @tons == 0 { return Product { grade: named, quality: :mixed } }
+  if found_brick { Product { ..@product, quality: :mixed } } else { @product }
+}
+
 pub data Bay { key id: Int, name: Name, capacity: Weight, opening: Stock = no_stock }
   where 0 <= opening.tons <= capacity, "The stock has to be from 0 to what the bay holds."
 

@@ -58,6 +58,7 @@ view Job(job: Event) {
     :change(_) => icons.wrench
     :crushing(_) => icons.cog
     :loading(_) => icons.truck
+    :counting(_) => icons.scale
   }
 
   <li class.run={job.work is :crushing(_)}>
