@@ -9,13 +9,15 @@ pub fn tons_fed(runs: [Crushing], feed: Feed) -> Tons {
   runs.filter(run => run.feed == feed).sum(run => run.tons)
 }
 
-// One product's week. What it opens with and what's made equal the other three together.
+// One product's week. What it opens with, what's made and what the counts gained equal the other
+// three together.
 pub data Account {
   product: Product,
   opening: Tons,
   made: Tons,
   crushed_again: Tons,
   collected: Tons,
+  counted: Tons,
   left: Tons,
 }
 
@@ -28,7 +30,7 @@ pub fn of_products(timeline: Timeline) -> List<Account> {
     quality,
   })))
 
-  all.filter(it => it.opening > 0 or it.made > 0)
+  all.filter(it => it.opening > 0 or it.made > 0 or it.counted != 0)
 }
 
 fn account(timeline: Timeline, product: Product) -> Account {
@@ -52,6 +54,7 @@ fn account(timeline: Timeline, product: Product) -> Account {
     made,
     crushed_again,
     collected,
+    counted: timeline.plan.ledger.counted.sum(stock => stock.tons_of(product)),
     left: timeline.plan.ledger.stocks.sum(stock => stock.tons_of(product)),
   }
 }

@@ -30,9 +30,13 @@ pub fn Timeline.tick(self, day: Day, minute: Int) -> Int {
   Int(day) * @ticks_a_day + margin + minute
 }
 
-pub fn Timeline.start_of(self, event: Event) -> Int { @tick(event.day, event.start) }
+// The bays are counted when the shift is over, however early its jobs were done.
+pub fn Timeline.start_of(self, event: Event) -> Int {
+  evening = @plan.yard().shift(event.day).hours * 60
+  @tick(event.day, if event.work is :counting(_) { evening } else { event.start })
+}
 
-pub fn Timeline.end_of(self, event: Event) -> Int { @tick(event.day, event.end) }
+pub fn Timeline.end_of(self, event: Event) -> Int { @start_of(event) + event.end - event.start }
 
 // Returns how far along the week a tick is, from 0 to 100.
 pub fn Timeline.percent(self, tick: Int) -> F64 { 100.0 * F64(tick) / F64(@last_tick() + 1) }
@@ -112,8 +116,13 @@ pub fn Timeline.spells(self, bay: Size) -> List<Spell> {
 
   for event in @events {
     (before, after) = (event.before.stocks[bay], event.after.stocks[bay])
-    if before.tons == after.tons { continue }
+    if before == after { continue }
     if spells.last()?.product != after.product {
+      // Brick that's found in clean stone ends a spell without emptying the bay.
+      if before.tons > 0 {
+        spells[spells.size - 1].levels.push(Level { tick: @start_of(event), tons: before.tons })
+      }
+
       spells.push(Spell { product: after.product, levels: [] })
     }
 

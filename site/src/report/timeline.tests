@@ -1,5 +1,5 @@
 import ../rules/samples { stock }
-import ./worked_week { worked_plan }
+import ./worked_week { counted_plan, worked_plan }
 
 test "halfway through a run, half of it has been crushed" {
   timeline = Timeline.of(worked_plan())
@@ -25,4 +25,14 @@ test "a bay's chart has a spell for each product that it holds" {
   points = spells.map(spell => spell.levels.map(it => "{it.tick}:{it.tons.units / 10}").join(" "))
   expect points
     == ["30:0 130:40 130:40 130:10 590:10 640:50 640:50 640:0", "1130:0 1190:30 3240:30"]
+}
+
+test "a count shows from the end of the shift, and brick in a bay begins another spell" {
+  timeline = Timeline.of(counted_plan())
+  expect timeline.snapshot(509).stocks.map(it => it.tons) == [10, 50, 0, 0]
+  expect timeline.snapshot(510).stocks.map(it => it.tons) == [7, 50, 0, 12]
+  spells = timeline.spells(1)
+  expect spells.map(spell => spell.product.label()) == ["Clean coarse", "Mixed coarse"]
+  points = spells.map(spell => spell.levels.map(it => "{it.tick}:{it.tons.units / 10}").join(" "))
+  expect points == ["30:0 130:50 510:50", "510:50 510:50 3240:50"]
 }

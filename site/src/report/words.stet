@@ -3,7 +3,7 @@ import unicode
 import ../rules/steps { Source }
 import ../rules/stone { weight }
 import ../rules/yard { Stock, Yard }
-import ./events { Work }
+import ./events { Counting, Work }
 
 pub fn describe(work: Work, yard: Yard) -> Text {
   match work {
@@ -30,6 +30,18 @@ pub fn describe(work: Work, yard: Yard) -> Text {
 
 pub fn stone(stock: Stock) -> Text {
   "{weight(stock.tons)} of {stock.product.label().lower_ascii()}"
+}
+
+// Stone that brick has got into is lost as one product and gained as another.
+pub fn gain_or_loss(count: Counting) -> Text {
+  (expected, found) = (count.expected, count.found)
+  if expected.tons > 0 and expected.product != found.product {
+    return "Brick got in: a loss of {stone(expected)}, and a gain of {stone(found)}"
+  }
+
+  if found.tons == expected.tons { return "No gain or loss" }
+  difference = Stock { ..found, tons: (found.tons - expected.tons).abs() }
+  "{if found.tons > expected.tons { "A gain" } else { "A loss" }} of {stone(difference)}"
 }
 
 fn source_name(source: Source, yard: Yard) -> Text {

@@ -42,3 +42,23 @@ test "jobs for different piles, bays or orders never read alike" (names: [Spelli
 
   expect Set.of(jobs.map(job => as_read(job, yard))).size == jobs.size
 }
+
+test "a count is told with its gain or loss" {
+  held = stock(40, :clean, :medium)
+  (found, sentence, difference) = each(
+    (held, "Counted 40 t of clean medium in Bay 1", "No gain or loss"),
+    (
+      stock(40.5, :clean, :medium),
+      "Counted 40.5 t of clean medium in Bay 1",
+      "A gain of 0.5 t of clean medium",
+    ),
+    (stock(0, :clean, :medium), "Counted Bay 1 as empty", "A loss of 40 t of clean medium"),
+    (
+      stock(35, :mixed, :medium),
+      "Counted 35 t of mixed medium in Bay 1",
+      "Brick got in: a loss of 40 t of clean medium, and a gain of 35 t of mixed medium",
+    ),
+  )
+  count = Counting { bay: 0, expected: held, found }
+  expect describe(:counting(count), small_yard()) == sentence and gain_or_loss(count) == difference
+}

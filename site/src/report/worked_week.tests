@@ -1,7 +1,8 @@
 // A short plan whose figures are easy to work out by hand.
 import ../rules/plan { Plan }
-import ../rules/samples { crush, load, order, small_yard }
-import ../rules/yard { Yard }
+import ../rules/samples { counted, crush, load, order, small_yard }
+import ../rules/steps { Step }
+import ../rules/yard { Worked, Yard }
 
 // Monday:    100 t of concrete makes 40 t of medium in bay 1 and 50 t of coarse in bay 2, and 30 t
 //            of the medium is collected.
@@ -24,4 +25,17 @@ pub fn worked_plan() -> Plan {
     :fit(2), load(1, 2, 10), :next_day,
   ]
   Plan.replay(Frozen.of(yard), steps) else panic("the worked plan keeps the rules")
+}
+
+// That plan's Monday leaves 10 t of clean medium in bay 1 and 50 t of clean coarse in bay 2. They're
+// counted as 7 t, and as 50 t with brick in it, and 12 t of small turns up in bay 4.
+pub fn counted_plan() -> Plan {
+  counts = [
+    counted(0, 7, :clean, :medium),
+    counted(1, 50, :mixed, :coarse, found_brick: true),
+    counted(3, 12, :mixed, :small),
+  ]
+  steps = worked_plan().steps[..2] + counts.map(count => Step.count(count))
+  yard = Yard { ..worked_plan().yard(), worked: Worked { through: :monday, steps } }
+  Plan.so_far(Frozen.of(yard)) else panic("the counts keep the rules")
 }

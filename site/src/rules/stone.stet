@@ -54,6 +54,12 @@ pub fn figure(tons: Tons) -> Text {
 
 pub fn weight(tons: Tons) -> Text { "{figure(tons)} t" }
 
+// Writes a gain or a loss, as in "+12" or "−3.5".
+pub fn signed(tons: Tons) -> Text {
+  if tons > 0 { "+{figure(tons)}" } else if tons < 0 { "−{figure(-tons)}" } else { "0" }
+}
+
+expect [Tons(12), -0.5, 0].map(signed) == ["+12", "−0.5", "0"]
 expect weight(1250) == "1,250 t"
 expect weight(0.5) == "0.5 t"
 expect Day.friday.next() == :saturday and Day.saturday.next() is none

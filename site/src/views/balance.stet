@@ -2,7 +2,7 @@
 import extra/data_table
 import ../report/accounts
 import ../report/events
-import ../rules/stone { Tons, figure, weight }
+import ../rules/stone { Tons, figure, signed, weight }
 import ../rules/yard { Feed }
 import ../state
 import ./parts { FeedTag, ProductTag }
@@ -13,6 +13,7 @@ const columns = [
   data_table.column("made", "Made"),
   data_table.column("crushed_again", "Crushed again"),
   data_table.column("collected", "Collected"),
+  data_table.column("counted", "Counted"),
   data_table.column("left", "Left"),
 ]
 
@@ -87,6 +88,7 @@ pub view ProductAccounts() {
           "made" => <Figure tons={account.made}/>
           "crushed_again" => <Figure tons={account.crushed_again}/>
           "collected" => <Figure tons={account.collected}/>
+          "counted" => <span class.muted={account.counted == 0}>{signed(account.counted)}</span>
           else => <strong><Figure tons={account.left}/></strong>
         }
       }

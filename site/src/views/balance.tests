@@ -16,10 +16,10 @@ test "the tons fed in and the tons that came out are both listed, and agree" {
 
 test "each product's week is accounted for" {
   expect rows(open_worked_week(), "Products") == [
-    ["Clean medium", "0", "80", "0", "80", "0"],
-    ["Clean coarse", "0", "60", "50", "0", "10"],
-    ["Mixed medium", "0", "30", "0", "0", "30"],
-    ["Mixed coarse", "0", "18", "0", "10", "8"],
+    ["Clean medium", "0", "80", "0", "80", "0", "0"],
+    ["Clean coarse", "0", "60", "50", "0", "0", "10"],
+    ["Mixed medium", "0", "30", "0", "0", "0", "30"],
+    ["Mixed coarse", "0", "18", "0", "10", "0", "8"],
   ]
 }
 

@@ -63,12 +63,21 @@ view Job(job: Event) {
 
   <li class.run={job.work is :crushing(_)}>
     <time>
-      if job.end > job.start { "{clock(job.start)}–{clock(job.end)}" } else { {clock(job.start)} }
+      if job.work is :counting(_) {
+        "Evening"
+      } else if job.end > job.start {
+        "{clock(job.start)}–{clock(job.end)}"
+      } else {
+        {clock(job.start)}
+      }
     </time>
     <Icon name={@icon}/>
     <div>
       <p>{words.describe(job.work, state.plan.yard())}</p>
       if job.work is :crushing(run) { <Outputs run={run}/> }
+      if job.work is :counting(count) {
+        <div class="outputs"><span>{words.gain_or_loss(count)}</span></div>
+      }
     </div>
   </li>
 }
