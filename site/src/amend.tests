@@ -1,4 +1,5 @@
 import random { Rng }
+import ./entries { ash_worked, worked }
 import ./marking { mark }
 import ./planner/random_yards { random_plan, random_yard, with_more_days }
 import ./planner/search { Effort }
@@ -8,15 +9,6 @@ import ./rules/edits
 import ./rules/samples { crush, load, stock }
 import ./rules/yard { Bay, Order, Pile, Setup }
 import ./rules/yields { Yield }
-
-fn worked(yard: Yard, steps: [Step], through: Day) -> Yard {
-  mark(Plan.replay(Frozen.of(yard), steps) else panic("the steps keep the rules"), through).yard
-}
-
-// Monday's medium went to Bay 2, and its coarse to Bay 4.
-fn ash_worked() -> Yard {
-  worked(ash_yard(), [crush(:pile(1), 12, 1, 3), load(0, 1, 60)], :wednesday)
-}
 
 // Returns the day that an edit is refused for.
 fn refusal(yard: Yard, make_change: fn(edit Yard)) -> Day? {

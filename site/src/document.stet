@@ -1,5 +1,6 @@
 // What's saved in the browser.
 import json { Json }
+import ./happened { has_sound_entries }
 import ./rules/edits { new_id }
 import ./rules/plan { Plan, is_whole_week }
 import ./rules/steps { Step, nights_in, steps_through }
@@ -32,7 +33,7 @@ pub data Document { yard: Yard, planned: Week? = none }
 
 // The later days of a plan that breaks a rule can be planned afresh, but the worked ones can't.
 fn has_sound_past(yard: Yard) -> Bool {
-  yard.worked is none or Plan.so_far(Frozen.of(yard)) is not none
+  yard.worked is none or (Plan.so_far(Frozen.of(yard)) is not none and has_sound_entries(yard))
 }
 
 // A file may have been edited by hand, and the page finds everything by its id.

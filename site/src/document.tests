@@ -1,8 +1,10 @@
 import json
+import ./entries { ash_worked, with_entries, with_tons }
 import ./marking { mark }
 import ./report/worked_week { worked_plan }
-import ./rules/samples { crush, load }
+import ./rules/samples { counted, crush, load }
 import ./rules/stone { Day }
+import ./rules/yard { Worked }
 
 fn saved(through: Day?) -> Text {
   week = mark(worked_plan(), through)
@@ -70,4 +72,47 @@ test "a marked week that was saved before anything could be entered opens with i
   expect document.yard.worked?.through == :tuesday
   expect document.planned?.replay()?.steps
     == [crush(:pile(0), 12, 1, 0), load(0, 1, 60), :next_day, :next_day]
+}
+
+// Monday's run was 100 t and its load wasn't done, and the coarse was counted on Wednesday.
+fn entered_yard() -> Yard {
+  with_entries(with_tons(ash_worked(), :monday, [100, 0]), :wednesday, told => told.counts = [
+    counted(3, 45, :mixed, :coarse),
+  ])
+}
+
+fn is_refused_with(damage: fn(edit Worked)) -> Bool {
+  var yard = entered_yard()
+  if edit yard.worked is some(worked) { damage(edit worked) }
+  is_refused("\{\"yard\":{json.encode(yard)}}")
+}
+
+test "entries are saved, and a file whose entries break a rule is refused" {
+  text = json.encode(Document { yard: entered_yard() })
+  expect json.try_decode<Document>(text)?.yard == entered_yard()
+  (from, to) = each(
+    (`"tons":45.0`, `"tons":201.0`),
+    (`"tons":45.0`, `"tons":-1.0`),
+    (`"grade":"coarse","quality":"mixed"`, `"grade":"coarse","quality":"clean"`),
+    (`"grade":"coarse","quality":"mixed"`, `"grade":"small","quality":"mixed"`),
+    (`"lots":10`, `"lots":13`),
+    (`"setup":0`, `"setup":1`),
+    (`"order":0`, `"order":1`),
+    (`"planned":60.0`, `"planned":0.0`),
+    (`"day":"wednesday"`, `"day":"thursday"`),
+  )
+  expect text.contains(from) and is_refused(text.replace(from, to))
+}
+
+test "a file is refused if its entries and its worked steps disagree, or are out of order" {
+  again = counted(3, 40, :mixed, :coarse)
+  expect not is_refused_with(_ => {})
+  expect is_refused_with(worked => worked.entered.truncate(1))
+  expect is_refused_with(worked => worked.entered.reverse())
+  expect is_refused_with(worked => worked.entered.push(copy worked.entered[1]))
+  expect is_refused_with(worked => worked.steps[0] = crush(:pile(1), 9, 1, 3))
+  expect is_refused_with(worked => {
+    worked.steps.push(:count(again))
+    worked.entered[1].counts.push(again)
+  })
 }

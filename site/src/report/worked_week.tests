@@ -27,8 +27,8 @@ pub fn worked_plan() -> Plan {
   Plan.replay(Frozen.of(yard), steps) else panic("the worked plan keeps the rules")
 }
 
-// That plan's Monday leaves 10 t of clean medium in bay 1 and 50 t of clean coarse in bay 2. They're
-// counted as 7 t, and as 50 t with brick in it, and 12 t of small turns up in bay 4.
+// That plan's Monday leaves 10 t of clean medium in bay 1 and 50 t of clean coarse in bay 2.
+// They're counted as 7 t, and as 50 t with brick in it, and 12 t of small turns up in bay 4.
 pub fn counted_plan() -> Plan {
   counts = [
     counted(0, 7, :clean, :medium),

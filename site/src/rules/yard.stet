@@ -3,6 +3,7 @@ import fields { Fields }
 import json { Json }
 import ./steps { Step }
 import ./stone { Day, Grade, Product, Quality, Tons, Weight }
+import ./worked_day { WorkedDay }
 import ./yields { Yield }
 
 pub type Name = Text where not it.is_blank(), "Enter a name."
@@ -118,7 +119,9 @@ pub type ChangeLimit = Int where 0 <= it <= 6
 pub data Shift { hours: Hours = 8, pin: Pin = :free }
 
 // What the crew has already done: the week's steps, up to the evening of the day `through`.
-pub data Worked { through: Day, steps: List<Step> }
+// `entered` has those of the days that didn't just go as planned, in order, and `steps` agrees with
+// it.
+pub data Worked { through: Day, steps: List<Step>, entered: List<WorkedDay> = [] }
 
 pub data Yard {
   piles: List<Pile> = [],
