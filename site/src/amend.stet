@@ -1,8 +1,10 @@
 // Changing the yard without changing the days that have been worked.
+import ./happened
 import ./report/events { Event }
 import ./rules/plan { Plan }
 import ./rules/steps { Conveyors, Count, Load, Run, Step }
-import ./rules/stone { Day, Quality, Tons }
+import ./rules/stone { Day, Grade, Quality, Tons }
+import ./rules/worked_day { WorkedChange, WorkedDay, WorkedLoad, WorkedRun }
 import ./rules/yard { Feed, Shift, Stock, Worked, Yard }
 
 // The first worked day that an edit would have changed.
@@ -24,7 +26,11 @@ pub fn amend(yard: Yard, take edited: Yard) -> Yard {
   worked = yard.worked else return edited
   (was, now) = (Ids.of(yard), Ids.of(edited))
   if was != now {
-    edited.worked = Worked { ..worked, steps: worked.steps.map(step => renumber(step, was, now)) }
+    edited.worked = Worked {
+      through: worked.through,
+      steps: worked.steps.map(step => renumber(step, was, now)),
+      entered: renumber_entries(worked.entered, was, edited),
+    }
   }
 
   (before, after) = (diary_of(yard), diary_of(edited))
@@ -101,27 +107,74 @@ fn Ids.of(yard: Yard) -> Ids {
 fn renumber(step: Step, was: Ids, now: Ids) -> Step {
   match step {
     :fit(at) => :fit(place(at, was.setups, now.setups))
-    :crush(run) => :crush(Run {
-      ..run,
-      source: match run.source {
-        :pile(at) => :pile(place(at, was.piles, now.piles))
-        :bay(at) => :bay(place(at, was.bays, now.bays))
-      },
-      conveyors: Conveyors {
-        fines: run.conveyors.fines.map(at => place(at, was.bays, now.bays)),
-        small: run.conveyors.small.map(at => place(at, was.bays, now.bays)),
-        medium: run.conveyors.medium.map(at => place(at, was.bays, now.bays)),
-        coarse: run.conveyors.coarse.map(at => place(at, was.bays, now.bays)),
-      },
-    })
+    :crush(run) => :crush(renumber_run(run, was, now))
     :load(load) => :load(Load {
       ..load,
       order: place(load.order, was.orders, now.orders),
       bay: place(load.bay, was.bays, now.bays),
     })
-    :count(count) => :count(Count { ..count, bay: place(count.bay, was.bays, now.bays) })
+    :count(count) => :count(renumber_count(count, was, now))
     :next_day => :next_day
   }
+}
+
+fn renumber_run(run: Run, was: Ids, now: Ids) -> Run {
+  Run {
+    ..run,
+    source: match run.source {
+      :pile(at) => :pile(place(at, was.piles, now.piles))
+      :bay(at) => :bay(place(at, was.bays, now.bays))
+    },
+    conveyors: Conveyors {
+      fines: run.conveyors.fines.map(at => place(at, was.bays, now.bays)),
+      small: run.conveyors.small.map(at => place(at, was.bays, now.bays)),
+      medium: run.conveyors.medium.map(at => place(at, was.bays, now.bays)),
+      coarse: run.conveyors.coarse.map(at => place(at, was.bays, now.bays)),
+    },
+  }
+}
+
+fn renumber_count(count: Count, was: Ids, now: Ids) -> Count {
+  Count { ..count, bay: place(count.bay, was.bays, now.bays) }
+}
+
+// A job that wasn't done goes along with its order, pile, bay or setup.
+fn renumber_entries(entered: [WorkedDay], was: Ids, edited: Yard) -> List<WorkedDay> {
+  now = Ids.of(edited)
+  days = entered.map(day => WorkedDay {
+    day: day.day,
+    jobs: day.jobs
+      .map(job => renumber_job(job, was, now))
+      .filter(job => job.step() is not none or has_its_things(job, edited)),
+    counts: day.counts.map(count => renumber_count(count, was, now)),
+  })
+
+  days.filter(day => day.has_entries())
+}
+
+fn renumber_job(job: worked_day.Job, was: Ids, now: Ids) -> worked_day.Job {
+  match job {
+    :change(change) =>
+      :change(WorkedChange { ..change, setup: place(change.setup, was.setups, now.setups) })
+    :run(run) => :run(WorkedRun {
+      ..run,
+      planned: renumber_run(run.planned, was, now),
+      setup: place(run.setup, was.setups, now.setups),
+    })
+    :load(load) => :load(WorkedLoad {
+      ..load,
+      order: place(load.order, was.orders, now.orders),
+      bay: place(load.bay, was.bays, now.bays),
+    })
+  }
+}
+
+fn has_its_things(job: worked_day.Job, yard: Yard) -> Bool {
+  has_lost_a_bay = job is :run(run)
+    and Grade.all.any(
+      grade => run.planned.conveyors.bay_for(grade) is some(at) and at >= yard.bays.size
+    )
+  happened.is_in_yard(job, yard) and not has_lost_a_bay
 }
 
 // What has gone gets a place past the end of the list, so the ledger refuses any step that needs

@@ -1,12 +1,12 @@
 import random { Rng }
-import ./entries { ash_worked, worked }
+import ./entries { ash_worked, with_entries, with_tons, worked }
 import ./marking { mark }
 import ./planner/random_yards { random_plan, random_yard, with_more_days }
 import ./planner/search { Effort }
 import ./report/worked_week { worked_plan }
 import ./rules/brick_monday { ash_yard }
 import ./rules/edits
-import ./rules/samples { crush, load, stock }
+import ./rules/samples { counted, crush, load, stock }
 import ./rules/yard { Bay, Order, Pile, Setup }
 import ./rules/yields { Yield }
 
@@ -107,6 +107,50 @@ test "a worked day that had no time for its pin isn't given the time, and keeps 
   marked = worked(yard, [], each(Day.tuesday, :friday))
   expect refusal(marked, it => it.screen_change_minutes = 60) == :tuesday
   expect refusal(marked, it => edits.remove_setup(edit it, 22)) == :tuesday
+}
+
+test "an edit has to respect the corrected tons, and not the planned ones" {
+  yard = with_tons(ash_worked(), :monday, [80, 40])
+  expect refusal(yard, it => (it.piles[1].tons, it.orders[0].tons) = (80, 40)) is none
+  expect refusal(yard, it => it.piles[1].tons = 79.9) == :monday
+  expect refusal(yard, it => it.orders[0].tons = 39.9) == :monday
+}
+
+test "an edit may change what a count gains or loses, but not its weight or its product" {
+  var yard = ash_worked()
+  yard.bays[2].opening = stock(20, :mixed, :small)
+  yard = with_entries(yard, :tuesday, told => told.counts = [counted(2, 12, :mixed, :small)])
+  expect refusal(yard, it => it.bays[2].opening.tons = each(0, 5, 30)) is none
+  expect refusal(yard, it => it.bays[2].opening.product.quality = :clean) == :tuesday
+  expect refusal(yard, it => it.bays[2].opening.product.grade = :fines) == :tuesday
+  expect refusal(yard, it => it.bays[2] = Bay { id: 13, name: "Bay 3", capacity: 11.9 }) == :tuesday
+  expect refusal(yard, it => _ = it.bays.remove(2)) == :tuesday
+  emptied = with_entries(yard, :tuesday, told => told.counts[0].tons = 0)
+  expect refusal(emptied, it => it.bays[2].opening.product.grade = :fines) is none
+}
+
+// Returns how many jobs are left on Monday after an edit, which has to go through.
+fn jobs_left(yard: Yard, make_change: fn(edit Yard)) -> Int {
+  var edited = copy yard
+  make_change(edit edited)
+  amended = amend(yard, edited) catch _ { panic("a job that wasn't done blocks no edit") }
+  expect happened.has_sound_entries(amended)
+  happened.worked_days(amended)[0].jobs.size
+}
+
+test "a job that wasn't done blocks no edit, and goes with its order, pile, bay or setup" {
+  missed = with_tons(ash_worked(), :monday, [0, 0])
+  expect jobs_left(missed, it => (it.piles[1].rubble, it.orders[0].needs_clean) = (:concrete, true))
+    == 2
+  expect jobs_left(missed, it => _ = it.bays.remove(0)) == 2
+  expect jobs_left(missed, it => it.orders.clear()) == 1
+  expect jobs_left(missed, it => _ = it.piles.remove(1)) == 1
+  expect jobs_left(missed, it => _ = it.bays.remove(3)) == 1
+  expect jobs_left(missed, it => _ = it.bays.remove(1)) == 0
+  expect jobs_left(missed, it => edits.remove_setup(edit it, 21)) == 1
+  struck = with_tons(worked(ash_yard(), [:fit(1)], :monday), :monday, [0])
+  expect jobs_left(struck, it => edits.remove_setup(edit it, 21)) == 1
+  expect jobs_left(struck, it => edits.remove_setup(edit it, 22)) == 0
 }
 
 // Gives one thing the values of one from another yard, or removes it.

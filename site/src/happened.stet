@@ -131,7 +131,7 @@ fn is_well_formed(day: WorkedDay, yard: Yard) -> Bool {
 }
 
 // The ledger never sees a job that wasn't done, but the page still names its things.
-fn is_in_yard(job: Job, yard: Yard) -> Bool {
+pub fn is_in_yard(job: Job, yard: Yard) -> Bool {
   match job {
     :change(change) => change.setup < yard.setups.size
     :run(run) => run.setup < yard.setups.size and match run.planned.source {

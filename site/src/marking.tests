@@ -1,5 +1,6 @@
+import ./entries { ash_worked, with_entries, with_tons }
 import ./report/worked_week { worked_plan }
-import ./rules/samples { load, order, small_yard, stock }
+import ./rules/samples { counted, load, order, small_yard, stock }
 
 test "a mark records the plan's steps up to that evening, and leaves the plan as it is" {
   plan = worked_plan()
@@ -23,4 +24,14 @@ test "taking the mark off leaves the yard as it was before" {
   plan = worked_plan()
   marked = mark(plan, :tuesday).replay() else panic("a marked week keeps the rules")
   expect mark(marked, none) == Week { yard: plan.yard(), steps: plan.steps }
+}
+
+test "the days that stay marked keep their entries, and those that are freed lose them" {
+  corrected = with_tons(ash_worked(), :monday, [100, 50])
+  yard =
+    with_entries(corrected, :wednesday, told => told.counts = [counted(3, 45, :mixed, :coarse)])
+  plan = Plan.so_far(Frozen.of(yard)) else panic("the entries keep the rules")
+  expect mark(plan, :friday).yard.entered() == yard.entered()
+  expect mark(plan, :tuesday).yard.entered() == corrected.entered()
+  expect mark(plan, :tuesday).yard.worked?.steps == plan.steps[..3]
 }

@@ -165,6 +165,10 @@ pub fn Yard.days_worked(self) -> Size {
 
 pub fn Yard.is_worked(self, day: Day) -> Bool { Int(day) < @days_worked() }
 
+pub fn Yard.entered(self) -> [WorkedDay] {
+  if @worked is some(worked) { worked.entered } else { [] }
+}
+
 // Returns none once the whole week has been worked.
 pub fn Yard.first_day_left(self) -> Day? { Day.all.get(@days_worked()) }
 
