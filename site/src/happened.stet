@@ -85,6 +85,14 @@ pub fn play(yard: Yard, days: [WorkedDay]) -> Ledger {
   ledger
 }
 
+pub fn morning_of(yard: Yard, day: Day) -> Ledger {
+  {
+    var ledger = play(yard, worked_days(yard)[..Int(day)])
+    if day != :monday { ledger.apply(:next_day) }
+    ledger
+  } catch _ { panic("a yard's worked days keep the rules") }
+}
+
 pub fn do_job(edit ledger: Ledger, day: WorkedDay, at: Size) {
   (job, subject) = (day.jobs[at], Subject.job(at))
   step = job.step() else {

@@ -2,6 +2,7 @@
 import unicode
 import ../rules/steps { Source }
 import ../rules/stone { weight }
+import ../rules/worked_day { Job }
 import ../rules/yard { Stock, Yard }
 import ./events { Counting, Work }
 
@@ -42,6 +43,26 @@ pub fn gain_or_loss(count: Counting) -> Text {
   if found.tons == expected.tons { return "No gain or loss" }
   difference = Stock { ..found, tons: (found.tons - expected.tons).abs() }
   "{if found.tons > expected.tons { "A gain" } else { "A loss" }} of {stone(difference)}"
+}
+
+// Names one of a worked day's jobs without its tons, as in "run from Wall". Any that would share a
+// name are numbered.
+pub fn job_name(jobs: [Job], at: Size, yard: Yard) -> Text {
+  names = jobs.map(job => name_parts(job, yard))
+  (kind, rest) = names[at]
+  if names.count(name => name == names[at]) == 1 { return "{kind} {rest}" }
+  "{kind} {names[..at].count(name => name == names[at]) + 1} {rest}"
+}
+
+fn name_parts(job: Job, yard: Yard) -> (Text, Text) {
+  match job {
+    :change(change) => ("change", "to {yard.setups[change.setup].name}")
+    :run(run) => ("run", "from {source_name(run.planned.source, yard)}")
+    :load(load) => (
+      if job.is_added() { "added load" } else { "load" },
+      "for {order_name(load.order, yard)} from {bay_name(load.bay, yard)}",
+    )
+  }
 }
 
 fn source_name(source: Source, yard: Yard) -> Text {

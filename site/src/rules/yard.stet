@@ -35,6 +35,8 @@ pub fn Stock.tons_of(self, product: Product) -> Tons {
 
 pub fn Stock.can_take(self, product: Product) -> Bool { @tons == 0 or @product == product }
 
+pub fn Stock.is_clean(self) -> Bool { @tons > 0 and @product.quality == :clean }
+
 // What a count of this stock is a count of. `named` is the size of any stone found in an empty bay.
 pub fn Stock.counted_as(self, named: Grade, found_brick: Bool) -> Product {
   if @tons == 0 { return Product { grade: named, quality: :mixed } }

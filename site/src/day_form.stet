@@ -1,0 +1,195 @@
+// What's typed into a worked day's form, and the yard that saving it gives.
+import ./happened { Impossible, do_job }
+import ./report/refusals
+import ./report/words
+import ./rules/ledger { Ledger }
+import ./rules/steps { Count }
+import ./rules/stone { Day, Grade, Product, Tons, Weight, figure, weight }
+import ./rules/worked_day { Job, WorkedChange, WorkedDay, WorkedLoad, WorkedRun }
+import ./rules/yard { Stock, Yard, no_stock }
+import ./rules/yields { Lots, lots_in }
+
+// A change of setup has only `is_struck_out`, and the other jobs only `tons`.
+pub data JobFields { job: Job, tons: Text = "", is_struck_out: Bool = false }
+
+// `saved` is the entry that the form was opened with. That keeps its product, which a new one takes
+// from its bay.
+pub data LoadFields {
+  key id: Int,
+  order: Size? = none,
+  bay: Size? = none,
+  tons: Text = "",
+  saved: WorkedLoad? = none,
+}
+
+pub data CountFields {
+  tons: Text = "",
+  grade: Grade? = none,
+  found_brick: Bool = false,
+  saved: Count? = none,
+}
+
+// `counts` has an item for each bay, whose tons are blank if it wasn't counted.
+pub data DayForm {
+  morning: Ledger,
+  planned: List<JobFields>,
+  added: List<LoadFields>,
+  counts: List<CountFields>,
+}
+
+// Why the form can't be saved, as the start of a sentence.
+pub data Refused { reason: Text }
+
+pub fn DayForm.of(yard: Yard, day: Day) -> DayForm {
+  saved = copy happened.worked_days(yard)[Int(day)]
+  var form = DayForm {
+    morning: happened.morning_of(yard, day),
+    planned: [],
+    added: [],
+    counts: List.filled(yard.bays.size, CountFields {}),
+  }
+
+  for id, job in saved.jobs {
+    match job {
+      :change(change) => form.planned.push(JobFields { job, is_struck_out: not change.is_done })
+      :run(run) => form.planned.push(JobFields { job, tons: "{10 * Int(run.lots else 0)}" })
+      :load(load) if job.is_added() => form.added.push(LoadFields {
+        id,
+        order: load.order,
+        bay: load.bay,
+        tons: typed(load.tons),
+        saved: load,
+      })
+      :load(load) => form.planned.push(JobFields { job, tons: typed(load.tons) })
+    }
+  }
+
+  for count in saved.counts {
+    form.counts[count.bay] = if count.tons == 0 {
+      CountFields { tons: "0" }
+    } else {
+      CountFields {
+        tons: typed(count.tons),
+        grade: count.product.grade,
+        found_brick: count.found_brick,
+        saved: count,
+      }
+    }
+  }
+
+  form
+}
+
+fn typed(tons: Tons) -> Text { figure(tons).replace(",", "") }
+
+fn read_weight(text: Str) -> Weight? { Weight.of(try Tons.read(text.trim())) }
+
+pub fn DayForm.yard(self) -> read Yard { @morning.yard.value }
+
+pub fn DayForm.add_load(edit self) {
+  @added.push(LoadFields { id: (@added.last()?.id else 0) + 1 })
+}
+
+// Returns what the bays would hold after the jobs as they're typed, or none if those can't be done.
+pub fn DayForm.evening(self) -> List<Stock>? {
+  var ledger = copy @morning
+  _ = @do_jobs(edit ledger) catch _ { return none }
+  ledger.stocks
+}
+
+pub fn DayForm.save(self) -> Yard {
+  var ledger = copy @morning
+  {
+    var told = @do_jobs(edit ledger)
+    for bay, held in ledger.stocks { told.counts.push(@read_count(bay, held) else continue) }
+    happened.enter(@yard(), told)
+  } catch Impossible(it) {
+    fail Refused { reason: refusals.explain(it, @yard()) }
+  }
+}
+
+// Each job is tried as soon as it's read, so that the first thing wrong is the one that's named.
+fn DayForm.do_jobs(self, edit ledger: Ledger) -> WorkedDay {
+  var told = WorkedDay { day: @morning.day, jobs: @planned.map(it => it.job) }
+  for at, fields in @planned {
+    told.jobs[at] = read_job(fields) else {
+      unit = if fields.job is :run(_) { "in lots of 10 t" } else { "to 0.1 t" }
+      @refuse(words.job_name(told.jobs, at, @yard()), "needs its tons, from 0 and {unit}")
+    }
+
+    do_job(edit ledger, told, at)
+  }
+
+  for at, fields in @added {
+    (some(order), some(bay), some(tons)) = (
+      fields.order,
+      fields.bay,
+      read_weight(fields.tons),
+    ) else {
+      @refuse("added load {at + 1}", "needs an order, a bay and its tons, to 0.1 t")
+    }
+
+    if tons == 0 { continue }
+    product = if fields.saved is some(saved) and (saved.order, saved.bay) == (order, bay) {
+      saved.product
+    } else {
+      ledger.stocks[bay].product
+    }
+
+    told.jobs.push(:load(WorkedLoad { order, bay, product, planned: 0, tons }))
+    do_job(edit ledger, told, told.jobs.size - 1)
+  }
+
+  told
+}
+
+fn read_job(fields: JobFields) -> Job? {
+  match fields.job {
+    :change(change) => :change(WorkedChange { ..change, is_done: not fields.is_struck_out })
+    :run(run) => {
+      tons = try read_weight(fields.tons)
+      if tons.units % 100 != 0 { return none }
+      :run(WorkedRun { ..run, lots: Lots.of(lots_in(tons)) })
+    }
+    :load(load) => :load(WorkedLoad { ..load, tons: try read_weight(fields.tons) })
+  }
+}
+
+// `held` is what's in the bay before it's counted. Returns none if it wasn't.
+fn DayForm.read_count(self, bay: Size, held: Stock) -> Count? {
+  (fields, name) = (@counts[bay], refusals.count_name(bay, @yard()))
+
+  // Brick that was ticked without a weight mustn't be passed over.
+  is_new_brick = fields.found_brick and fields.saved?.found_brick != true and held.is_clean()
+  if fields.tons.is_blank() and not is_new_brick { return none }
+  tons = read_weight(fields.tons) else {
+    @refuse(name, "needs its tons, from 0 to {weight(@yard().bays[bay].capacity)} and to 0.1 t")
+  }
+
+  if tons == 0 { return Count { bay, tons, product: no_stock.product } }
+  product = fields.product(held) else @refuse(name, "needs the size of the stone")
+  Count { bay, tons, product, found_brick: fields.found_brick }
+}
+
+// Returns what the count is of, or none if the bay was empty and no size has been named.
+pub fn CountFields.product(self, held: Stock) -> Product? {
+  saved = @saved else return held.counted_as(
+    if held.tons == 0 { try @grade } else { held.product.grade },
+    @found_brick,
+  )
+
+  grade = try @grade
+  is_as_saved = @found_brick == saved.found_brick
+  Product {
+    grade,
+    quality: if is_as_saved {
+      saved.product.quality
+    } else {
+      held.counted_as(grade, @found_brick).quality
+    },
+  }
+}
+
+fn DayForm.refuse(self, name: Str, problem: Str) -> never {
+  fail Refused { reason: "{@morning.day.label}'s {name} {problem}" }
+}
