@@ -15,6 +15,7 @@ import ./views/plan_tab { PlanTab }
 import ./views/run_sheet { RunSheet }
 import ./views/setups { Setups }
 import ./views/shifts { Changeovers, Shifts }
+import ./views/what_happened { WhatHappened }
 import ./views/yard_menu { YardMenu }
 
 const config = site.Config { base: "./", wasm: ["site/src/planner/planner"] }
@@ -76,6 +77,7 @@ view Page() {
         }
       </tabs.Panel>
     </main>
+    <WhatHappened/>
     <dialog.ConfirmDialog/>
     <tooltips.Tooltips/>
     <toasts.ToastList/>

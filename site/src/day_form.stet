@@ -114,7 +114,7 @@ fn DayForm.do_jobs(self, edit ledger: Ledger) -> WorkedDay {
   for at, fields in @planned {
     told.jobs[at] = read_job(fields) else {
       unit = if fields.job is :run(_) { "in lots of 10 t" } else { "to 0.1 t" }
-      @refuse(words.job_name(told.jobs, at, @yard()), "needs its tons, from 0 and {unit}")
+      @refuse(words.job_names(told.jobs, @yard())[at], "needs its tons, from 0 and {unit}")
     }
 
     do_job(edit ledger, told, at)

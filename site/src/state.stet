@@ -94,6 +94,17 @@ pub fn mark_worked(through: Day?) {
   change_document(document => if document == shown {
     document = Document { yard: week.yard, planned: planned_now }
   })
+
+  dropped = shown.yard.entered().filter(it => not @yard.is_worked(it.day)).map(it => it.day.label)
+  if dropped.is_empty() { return }
+  toasts.show("The entries for {dropped.join(", ")} were dropped. Undo brings them back.", kind: :warning)
+}
+
+// Takes the yard that a worked day's form gives. The form names things by their places in the yard
+// that it `opened` with, so this returns false if that has since been changed.
+pub fn enter(opened: Yard, entered: Yard) -> Bool {
+  change_document(document => if document.yard == opened { document.yard = entered })
+  @yard == entered
 }
 
 // Replaces everything, so there's no earlier plan to compare with.

@@ -8,15 +8,15 @@ import ./rules/yard { Order, Yard }
 
 with test_tabs
 
-fn go(tab: BrowserTab, name: Str) { tab.click(css("[role=tab]", text: name)) }
+pub fn go(tab: BrowserTab, name: Str) { tab.click(css("[role=tab]", text: name)) }
 
-fn open_marked(yard: Yard = ash_yard()) -> BrowserTab {
+pub fn open_marked(yard: Yard = ash_yard()) -> BrowserTab {
   tab = open_with(Document { yard })
   tab.type("Worked through", "Wednesday")
   tab
 }
 
-fn add(tab: BrowserTab, order: Order) {
+pub fn add(tab: BrowserTab, order: Order) {
   go(tab, "Orders")
   tab.click("Add an order")
   tab.type("Customer", order.customer)
@@ -31,17 +31,17 @@ fn add(tab: BrowserTab, order: Order) {
 }
 
 // Returns the orders filled, the screen changes, the rubble crushed and what's left in the bays.
-fn figures(tab: BrowserTab) -> List<Text> {
+pub fn figures(tab: BrowserTab) -> List<Text> {
   go(tab, "Plan")
   tab.texts(css(".figures dd:first-of-type"))
 }
 
-fn outcomes(tab: BrowserTab) -> List<Text> {
+pub fn outcomes(tab: BrowserTab) -> List<Text> {
   go(tab, "Plan")
   tab.texts(css(".order .outcome"))
 }
 
-fn sheet(tab: BrowserTab, day: Day) -> List<Text> {
+pub fn sheet(tab: BrowserTab, day: Day) -> List<Text> {
   go(tab, "Run sheet")
   tab.texts(css("[aria-label={day.label}] li :is(time, p, .outputs > span)"))
 }
@@ -49,9 +49,9 @@ fn sheet(tab: BrowserTab, day: Day) -> List<Text> {
 fn past(tab: BrowserTab) -> List<List<Text>> { Day.all[..3].map(day => sheet(tab, day)) }
 
 // Returns the bays that a day's first run tips into, for medium and then for coarse.
-fn bays_of(jobs: [Text]) -> List<Text> { jobs[2..4].map(line => line.cut_text(" to ").1 else "") }
+pub fn bays_of(jobs: [Text]) -> List<Text> { jobs[2..4].map(line => line.cut_text(" to ").1 else "") }
 
-fn advice(tab: BrowserTab) -> List<Text> {
+pub fn advice(tab: BrowserTab) -> List<Text> {
   go(tab, "Plan")
   tab.click("What would help?")
   expect becomes_true(5s, () => not tab.is_visible("Trying changes…"))
@@ -196,7 +196,7 @@ test "Tuesday's change of screens counts towards the limit, even one that it has
   expect tab.value("Limit on screen changes") == "0"
 }
 
-fn retype(tab: BrowserTab, name: Str, fields: [(Str, Str)]) {
+pub fn retype(tab: BrowserTab, name: Str, fields: [(Str, Str)]) {
   tab.click("Edit {name}")
   for (label, text) in fields { tab.type(label, text) }
   tab.click("Save")

@@ -7,7 +7,7 @@ import ./words
 pub fn explain(impossible: Impossible, yard: Yard) -> Text {
   day = impossible.day
   name = match impossible.subject {
-    :job(at) => words.job_name(day.jobs, at, yard)
+    :job(at) => words.job_names(day.jobs, yard)[at]
     :count(bay) => count_name(bay, yard)
     :pin => return "{day.day.label}'s pinned setup wouldn't have been fitted"
   }

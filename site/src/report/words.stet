@@ -45,14 +45,18 @@ pub fn gain_or_loss(count: Counting) -> Text {
   "{if found.tons > expected.tons { "A gain" } else { "A loss" }} of {stone(difference)}"
 }
 
-// Names one of a worked day's jobs without its tons, as in "run from Wall". Any that would share a
-// name are numbered.
-pub fn job_name(jobs: [Job], at: Size, yard: Yard) -> Text {
+// Names a worked day's jobs without their tons, as in "run from Wall". Any that would share a name
+// are numbered.
+pub fn job_names(jobs: [Job], yard: Yard) -> List<Text> {
   names = jobs.map(job => name_parts(job, yard))
-  (kind, rest) = names[at]
-  if names.count(name => name == names[at]) == 1 { return "{kind} {rest}" }
-  "{kind} {names[..at].count(name => name == names[at]) + 1} {rest}"
+  List.filled_by(names.size, at => {
+    (kind, rest) = names[at]
+    if names.count(name => name == names[at]) == 1 { return "{kind} {rest}" }
+    "{kind} {names[..at].count(name => name == names[at]) + 1} {rest}"
+  })
 }
+
+pub fn capitalized(phrase: Str) -> Text { phrase[..1].upper_ascii() + phrase[1..] }
 
 fn name_parts(job: Job, yard: Yard) -> (Text, Text) {
   match job {

@@ -1,8 +1,8 @@
 // A worked day's jobs, each as it was planned and as it was done, and that evening's counts.
 import json { Json }
 import ./steps { Count, Load, Run, Step }
-import ./stone { Day, Product, Quality, Weight }
-import ./yields { Lots }
+import ./stone { Day, Product, Quality, Tons, Weight }
+import ./yields { Lots, tons_in }
 
 pub data WorkedChange { setup: Size, is_done: Bool = true }
 
@@ -39,6 +39,15 @@ pub fn Job.is_as_planned(self) -> Bool {
     :change(change) => change.is_done
     :run(run) => run.lots == run.planned.lots
     :load(load) => load.tons == load.planned
+  }
+}
+
+// Returns none for a change of setup.
+pub fn Job.planned_tons(self) -> Tons? {
+  match self {
+    :change(_) => none
+    :run(run) => tons_in(run.planned.lots)
+    :load(load) => load.planned
   }
 }
 

@@ -9,6 +9,7 @@ import ../rules/yard { Bay, Feed, Order }
 import ../state
 import ./parts { FeedTag, FillBadge, ProductTag, WantedTag, WorkedBadge }
 import ./pins { DayPin, RushPin }
+import ./what_happened { WhatHappenedButton }
 
 pub view Board() {
   live yard = state.plan.yard()
@@ -69,7 +70,10 @@ view DaysRow() {
         <div class="day">
           <strong>{day.label}</strong>
           <DayPin day={day}/>
-          if state.yard.is_worked(day) { <WorkedBadge/> }
+          if state.yard.is_worked(day) {
+            <WorkedBadge/>
+            <WhatHappenedButton day={day}/>
+          }
         </div>
       }
     </div>

@@ -7,6 +7,7 @@ import ../report/words
 import ../rules/stone { Day, weight }
 import ../state
 import ./parts { ProductTag, ScreensBadge, WorkedBadge }
+import ./what_happened { WhatHappenedButton }
 
 pub view RunSheet() {
   <section class="panel">
@@ -38,6 +39,7 @@ view DaySheet(day: Day) {
         setup = state.plan.yard().setups[at]
         <p><ScreensBadge screens={setup.screens}/>"{setup.name}, {setup.gap} mm"</p>
       }
+      if state.plan.yard().is_worked(day) { <div><WhatHappenedButton day={day}/></div> }
     </header>
     <ol>
       for index, job in @sheet.jobs key index { <Job job={job}/> }
