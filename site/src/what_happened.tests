@@ -1,7 +1,6 @@
 // The manager enters what really happened, once the week is marked as worked through Wednesday.
 import test_tabs { BrowserTab, becomes_true, css, open_tab }
-import ./document { Document }
-import ./pages { open_file, open_with, rows, wait_for_plan }
+import ./pages { open_file, rows, wait_for_plan }
 import ./rules/brick_monday { ash_yard, birch, cedar }
 import ./rules/stone { Day }
 import ./rules/yard { Order, Yard }
@@ -79,6 +78,15 @@ test "a breakdown is refused until its load is corrected too, and Ash is owed th
   expect figures(tab) == ["0 of 1", "0", "80 t", "32 t"] and outcomes(tab) == ["20 t short"]
   expect tab.texts(css("#made li:last-child > *")) == ["Rejects", "8 t"]
   expect tab.attribute(css(".block"), "aria-label") == "07:00–07:48 Crush 80 t of brick from Wall"
+  expect sheet(tab, :monday)[..7] == [
+    "07:00–07:48",
+    "Crush 80 t of brick from Wall Planned 120 t",
+    "Mixed medium 40 t to Bay 4",
+    "Mixed coarse 32 t to Bay 1",
+    "Rejects 8 t",
+    "07:48",
+    "Load 40 t of mixed medium from Bay 4 for Ash Planned 60 t",
+  ]
 
   // Both corrections are one step.
   tab.click("Undo")
@@ -112,6 +120,9 @@ test "the stone for a truck that didn't come goes to Birch, and Ash can be remov
   tab = open_marked()
   enter(tab, :monday, [(ash_load, "0")])
   expect figures(tab) == ["0 of 1", "0", "120 t", "108 t"] and outcomes(tab) == ["60 t short"]
+  monday = sheet(tab, :monday)
+  expect monday[1] == "Crush 120 t of brick from Wall"
+  expect monday[5..7] == ["Not done", "{ash_load} Planned 60 t"]
   add(tab, Order { ..any_coarse_on(:thursday), grade: :medium, tons: 60 })
   expect figures(tab) == ["1 of 2", "0", "120 t", "48 t"]
   expect sheet(tab, :thursday) == ["07:00", "Load 60 t of mixed medium from Bay 4 for Birch"]
@@ -148,6 +159,8 @@ test "a truck that wasn't planned is added, holds its order, and can be taken ba
   save(tab)
   expect figures(tab) == ["1 of 2", "0", "120 t", "17.5 t"]
     and outcomes(tab) == ["Filled", "9.5 t short"]
+  expect sheet(tab, :tuesday)
+    == ["07:00", "Load 30.5 t of mixed coarse from Bay 1 for Birch Not planned"]
   make_birch_clean(tab)
   expect tab.is_visible("That would change Tuesday, which has been worked, so nothing was changed.")
   tab.click("Cancel")
@@ -178,6 +191,174 @@ test "an added load has to keep the rules" {
     tab,
     "Tuesday's added load for Birch from Bay 1 would be of stone that the order doesn't take",
   )
+}
+
+test "a light bay is made up by another run, until the count is taken back" {
+  tab = open_marked()
+  add(tab, any_coarse_on(:thursday))
+  expect figures(tab) == ["2 of 2", "0", "120 t", "8 t"]
+  enter(tab, :wednesday, [(coarse_bay, "25")])
+  expect figures(tab) == ["2 of 2", "0", "160 t", "21 t"] and counted(tab) == ["Mixed coarse −23"]
+  expect tab.texts(css(".side h3 span")) == ["160 t", "160 t"]
+  expect sheet(tab, :wednesday)
+    == ["Evening", "Counted 25 t of mixed coarse in Bay 1", "A loss of 23 t of mixed coarse"]
+  expect sheet(tab, :thursday).has("Crush 40 t of concrete from Slab")
+  open_form(tab, :wednesday)
+  tab.click("Take back the count of Bay 1")
+  save(tab)
+  expect figures(tab) == ["2 of 2", "0", "120 t", "8 t"] and counted(tab).is_empty()
+}
+
+test "brick in the clean medium sends Dale to another bay, and leaves Birch's load alone" {
+  tab = open_marked()
+  add(tab, birch())
+  add(tab, Order {
+    ..birch(),
+    customer: "Dale",
+    grade: :medium,
+    tons: 50,
+    first_day: :friday,
+    last_day: :friday,
+  })
+
+  thursday = sheet(tab, :thursday)
+  expect thursday[1] == "Crush 100 t of concrete from Slab"
+  medium = bays_of(thursday)[0]
+  go(tab, "Plan")
+  tab.type("Worked through", "Thursday")
+  open_form(tab, :thursday)
+  expect tab.count(css("dialog .count :is(select, [type=checkbox])")) == 3
+  expect tab.count(css("dialog .count:has([aria-label='{coarse_bay}']) :is(select, input)")) == 1
+  tab.type("Tons counted in {medium}", "50")
+  tab.click("Brick got into {medium}")
+  save(tab)
+  expect figures(tab) == ["3 of 3", "0", "320 t", "138 t"]
+  expect counted(tab) == ["Clean medium −50", "Mixed medium +50"]
+  expect sheet(tab, :thursday)
+    == thursday + [
+      "Evening",
+      "Counted 50 t of mixed medium in {medium}",
+      "Brick got in: a loss of 50 t of clean medium, and a gain of 50 t of mixed medium",
+    ]
+  friday = sheet(tab, :friday)
+  expect friday[1] == "Crush 100 t of concrete from Slab" and bays_of(friday)[0] != medium
+  expect friday.last() == "Load 50 t of clean medium from {bays_of(friday)[0]} for Dale"
+}
+
+fn open_counted() -> BrowserTab {
+  tab = open_marked()
+  enter(tab, :wednesday, [
+    (coarse_bay, "45"),
+    ("Tons counted in Bay 2", "12"),
+    ("Size in Bay 2", "Small"),
+  ])
+  expect counted(tab) == ["Mixed small +12", "Mixed coarse −3"]
+  enter(tab, :monday, [(wall_run, "100"), (ash_load, "50")])
+  tab
+}
+
+fn expect_counts_stand(tab: BrowserTab) {
+  expect figures(tab) == ["0 of 1", "0", "100 t", "57 t"] and outcomes(tab) == ["10 t short"]
+  expect counted(tab) == ["Mixed small +12", "Mixed coarse +5"]
+  open_form(tab, :monday)
+  expect tab.value(wall_run) == "100" and tab.value(ash_load) == "50"
+  expect tab.texts(css(".job small")) == ["Planned 120 t", "Planned 60 t"]
+  tab.click("Cancel")
+}
+
+test "counts stand when Monday is corrected, and hold their bays" {
+  tab = open_counted()
+  expect_counts_stand(tab)
+  tab.type("Time in the week", "1620")
+  expect tab.texts(css(".storage .tons"))[..2] == ["45 of 200 t", "12 of 200 t"]
+  open_form(tab, :wednesday)
+  tab.type(coarse_bay, "201")
+  expect_refused(tab, "Wednesday's count of Bay 1 is more than the bay holds")
+  tab.click("Cancel")
+  go(tab, "Piles and bays")
+  notice = "That would change Wednesday, which has been worked, so nothing was changed."
+  tab.click("Remove Bay 2")
+  expect tab.is_visible(notice) and becomes_true(10s, () => not tab.is_visible(notice))
+  retype(tab, "Bay 2", [("Tons it holds", "10")])
+  expect tab.is_visible(notice)
+}
+
+fn with_cedar() -> Yard { Yard { ..ash_yard(), orders: ash_yard().orders + [cedar()] } }
+
+test "a change that wasn't made is struck out with its run and its load" {
+  tab = open_marked(yard: with_cedar())
+  add(tab, birch())
+  expect figures(tab)[1] == "2"
+  open_form(tab, :tuesday)
+  tab.click("Strike out: Change to Cone")
+  expect_refused(tab, "Tuesday's run from Slab would be on another setup")
+  fill_in(tab, [("Run from Slab", "0"), ("Load for Cedar from Bay 2", "0")])
+  save(tab)
+  expect figures(tab) == ["2 of 3", "0", "220 t", "98 t"]
+  expect outcomes(tab) == ["Filled", "90 t short", "Filled"]
+  expect tab.texts(css(".day-pin .name")) == List.filled(6, "Jaw")
+  expect sheet(tab, :tuesday) == [
+    "Not done", "Change to Cone",
+    "Not done", "Run from Slab Planned 100 t",
+    "Not done", "Load for Cedar from Bay 2 Planned 90 t",
+  ]
+}
+
+test "a change that was pinned can't be struck out" {
+  var yard = with_cedar()
+  yard.shifts[1].pin = :setup(22)
+  tab = open_marked(yard: yard)
+  open_form(tab, :tuesday)
+  expect tab.is_disabled("Strike out: Change to Cone")
+}
+
+test "entries last through Replan, a reload and a file" {
+  set_time_limit(120s)
+  tab = open_counted()
+  tab.click("Replan")
+  expect becomes_true(5s, () => not tab.is_visible("Replanning…"))
+  expect_counts_stand(tab)
+  tab.reload()
+  expect_counts_stand(tab)
+  tab.click("More")
+  tab.click("Save to a file")
+  saved = tab.downloads()[0].text()
+  tab.type("Worked through", "No day")
+  wait_for_plan(tab)
+  expect figures(tab) == ["1 of 1", "0", "120 t", "48 t"]
+  open_file(tab, saved.replace(`"tons":45.0`, `"tons":201.0`))
+  expect tab.has_text(css("dialog [role=alert]"), "nothing was changed")
+  tab.click("Cancel")
+  open_file(tab, saved)
+  expect_counts_stand(tab)
+}
+
+test "moving the mark back drops the freed days' entries, and next week starts from the counts" {
+  tab = open_counted()
+  notice = "The entries for Wednesday were dropped. Undo brings them back."
+  for day in ["Friday", "Wednesday"] {
+    tab.type("Worked through", day)
+    wait_for_plan(tab)
+  }
+
+  expect not tab.has_text(css("body"), "were dropped")
+  tab.type("Worked through", "Monday")
+  expect tab.is_visible(notice)
+  wait_for_plan(tab)
+  expect figures(tab) == ["0 of 1", "0", "100 t", "40 t"] and counted(tab).is_empty()
+  tab.click("Undo")
+  expect_counts_stand(tab)
+  tab.click("More")
+  tab.click("Start next week…")
+  tab.click("Start next week")
+  wait_for_plan(tab)
+  expect tab.value("Worked through") == ""
+  go(tab, "Piles and bays")
+  expect rows(tab, "Piles").map(row => row[2]) == ["200 t", "20 t"]
+  expect rows(tab, "Bays").map(row => row[2..].join(" "))
+    == ["45 t Mixed coarse", "12 t Mixed small", "0 t Empty", "0 t Empty"]
+  go(tab, "Orders")
+  expect rows(tab, "Orders")[0][..3] == ["Ash", "Any medium", "10 t"]
 }
 
 test "a form that was opened before another tab changed the yard isn't saved" {

@@ -1,11 +1,12 @@
 // What the crew is told to do on one day.
 import ../rules/plan { played }
 import ../rules/steps { Step }
-import ../rules/stone { Day }
+import ../rules/stone { Day, Tons }
 import ../rules/yard { Yard }
 import ./events { Event }
 import ./timeline { Timeline }
 import ./told
+import ./words
 
 part sheet_proofs
 
@@ -34,6 +35,32 @@ pub fn Sheet.of(timeline: Timeline, day: Day) -> Sheet {
     jobs,
   }
 }
+
+// `planned` is there only if it differs from what was done, and is 0 for a load that was added. A
+// change of setup has no tons.
+pub type Line = done(job: Event, planned: Tons?) | not_done(name: Text, planned: Tons?)
+
+// Returns the sheet's jobs, with what had been planned on a day that went otherwise.
+pub fn Sheet.lines(self, yard: Yard, day: Day) -> List<Line> {
+  // No job is left out, and none is told as done that wasn't.
+  claim result.filter_map(line => done_in(line)) == @jobs
+
+  entered = yard.entered().first_where(it => it.day == day)?.jobs else []
+  names = words.job_names(entered, yard)
+  var lines = List<Line>(), done = 0
+  for at, job in entered {
+    if job.step() is none {
+      lines.push(:not_done(words.capitalized(names[at]), job.planned_tons()))
+    } else {
+      lines.push(:done(@jobs[done], if job.is_as_planned() { none } else { job.planned_tons() }))
+      done += 1
+    }
+  }
+
+  lines + @jobs[done..].map(job => Line.done(job, none))
+}
+
+spec fn done_in(line: Line) -> Event? { if line is :done(job, _) { job } else { none } }
 
 spec fn feeds_brick_on(day: Day, yard: Frozen<Yard>, steps: [Step]) -> Bool {
   last = steps.last() else return false

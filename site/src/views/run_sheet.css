@@ -16,12 +16,13 @@ li { display: flex; gap: 0.6rem; margin: 0; font-size: 0.92rem }
 li :global(svg) { flex: none; margin-top: 0.2rem; color: var(--muted-foreground) }
 time { flex: none; width: 6rem; color: var(--muted-foreground) }
 .run p { font-weight: 600 }
+.not-done p { color: var(--muted-foreground) }
 
 .outputs { display: flex; flex-wrap: wrap; gap: 0 1.25rem; color: var(--muted-foreground); font-size: 0.85rem }
 
 @media screen and (width < 48rem) {
   .sheet { grid-template-columns: minmax(0, 1fr) }
-  time { width: 2.9rem }
+  time { width: 3.4rem }
 }
 
 @media print {

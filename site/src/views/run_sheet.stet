@@ -4,7 +4,7 @@ import ../report/events { Crushing, Event }
 import ../report/sheet { Sheet }
 import ../report/timeline { clock }
 import ../report/words
-import ../rules/stone { Day, weight }
+import ../rules/stone { Day, Tons, weight }
 import ../state
 import ./parts { ProductTag, ScreensBadge, WorkedBadge }
 import ./what_happened { WhatHappenedButton }
@@ -30,6 +30,7 @@ pub view RunSheet() {
 
 view DaySheet(day: Day) {
   live sheet = Sheet.of(state.timeline, day)
+  live lines = @sheet.lines(state.plan.yard(), day)
 
   <article class="sheet" aria-label={day.label}>
     <header>
@@ -42,7 +43,12 @@ view DaySheet(day: Day) {
       if state.plan.yard().is_worked(day) { <div><WhatHappenedButton day={day}/></div> }
     </header>
     <ol>
-      for index, job in @sheet.jobs key index { <Job job={job}/> }
+      for index, line in @lines key index {
+        match line {
+          :done(job, planned) => <Job job={job} planned={planned}/>
+          :not_done(name, planned) => <NotDone name={name} planned={planned}/>
+        }
+      }
       if @sheet.ends_with_sweep {
         <li>
           <time>"Last"</time>
@@ -50,12 +56,12 @@ view DaySheet(day: Day) {
           <p>"Sweep the brick out of the machine"</p>
         </li>
       }
-      if @sheet.jobs.is_empty() { <li class="muted">"Nothing to do"</li> }
+      if @lines.is_empty() { <li class="muted">"Nothing to do"</li> }
     </ol>
   </article>
 }
 
-view Job(job: Event) {
+view Job(job: Event, planned: Tons?) {
   live icon = match job.work {
     :change(_) => icons.wrench
     :crushing(_) => icons.cog
@@ -75,13 +81,28 @@ view Job(job: Event) {
     </time>
     <Icon name={@icon}/>
     <div>
-      <p>{words.describe(job.work, state.plan.yard())}</p>
+      <p>{words.describe(job.work, state.plan.yard())} <Planned tons={planned}/></p>
       if job.work is :crushing(run) { <Outputs run={run}/> }
       if job.work is :counting(count) {
         <div class="outputs"><span>{words.gain_or_loss(count)}</span></div>
       }
     </div>
   </li>
+}
+
+view NotDone(name: Str, planned: Tons?) {
+  <li class="not-done">
+    <time>"Not done"</time>
+    <Icon name={icons.ban}/>
+    <p><s>{name}</s> <Planned tons={planned}/></p>
+  </li>
+}
+
+view Planned(tons: Tons?) {
+  if tons is some(planned) {
+    " "
+    <span class="badge warning">if planned == 0 { "Not planned" } else { "Planned {weight(planned)}" }</span>
+  }
 }
 
 view Outputs(run: Crushing) {
