@@ -82,9 +82,10 @@ small { color: var(--muted-foreground); font-size: 0.78rem }
 .bay svg { position: absolute; inset: 2px 0 0; width: 100%; height: calc(100% - 2px) }
 polygon { fill: var(--stone) }
 
-.spell { position: absolute; inset-block: 0; container-type: inline-size }
+.spell, .spell-name { position: absolute; inset-block: 0 }
+.spell-name { container-type: inline-size; pointer-events: none }
 
-.spell span {
+.spell-name span {
   position: absolute;
   top: 0.2rem;
   left: 0.25rem;
@@ -95,10 +96,11 @@ polygon { fill: var(--stone) }
   white-space: nowrap;
 }
 
-/* A label that doesn't fit is left to the tooltip. */
+/* A product's name takes two lines if it has to. A label that doesn't fit is left to the tooltip. */
 @container (width < 1rem) { .block span { display: none } }
 @container (width < 1.7rem) { .block span { font-size: 0.62rem } }
-@container (width < 5.2rem) { .spell span { display: none } }
+@container (width < 5.2rem) { .spell-name span { left: 0.1rem; width: min-content; padding: 0 0.1rem; line-height: 1.15; white-space: normal } }
+@container (width < 2.6rem) { .spell-name span { display: none } }
 
 .slot {
   display: flex;

@@ -150,7 +150,12 @@ view BayRow(at: Size, bay: Bay) {
           />
         }
       </svg>
-      for index, spell in @spells key index { <SpellLabel spell={spell}/> }
+      for index, spell in @spells key index {
+        <SpellLabel
+          spell={spell}
+          until={@spells.get(index + 1)?.start() else state.timeline.last_tick() + 1}
+        />
+      }
     </div>
     <div class="outcome">
       if @closing.tons > 0 {
@@ -169,12 +174,19 @@ fn outline(spell: Spell, capacity: Tons) -> Text {
   "{spell.start()},100 {points.join(" ")} {spell.end()},100"
 }
 
-view SpellLabel(spell: Spell) {
+// A short spell's name runs on `until` the bay's next product, or it would be taken for the one
+// before.
+view SpellLabel(spell: Spell, until: Int) {
   <div
     class="spell"
     data-tip="{spell.product.label()}, up to {weight(spell.peak())}"
     style.left="{state.timeline.percent(spell.start())}%"
     style.width="{state.timeline.percent(spell.end() - spell.start())}%"
+  ></div>
+  <div
+    class="spell-name"
+    style.left="{state.timeline.percent(spell.start())}%"
+    style.width="{state.timeline.percent(until - spell.start())}%"
   >
     <span>{spell.product.label()}</span>
   </div>

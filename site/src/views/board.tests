@@ -1,7 +1,7 @@
-import test_tabs { css }
-import ../pages { open_with, open_worked_week, style_number }
-import ../document { Document }
-import ../rules/samples { order, small_yard }
+import test_tabs { css, open_tab }
+import ../pages { open_with, open_worked_week, style_number, wait_for_plan }
+import ../document { Document, Week }
+import ../rules/samples { load, order, small_yard, stock }
 import ../rules/yard { Order, Yard }
 
 with test_tabs
@@ -33,7 +33,7 @@ test "the crusher's row has each run and change, where it falls in the week" {
 
 test "each bay's level is drawn against its capacity" {
   tab = open_worked_week()
-  expect tab.texts(css(".bay .spell"))
+  expect tab.texts(css(".bay .spell-name"))
     == ["Clean medium", "Mixed medium", "Clean coarse", "Mixed coarse"]
   expect tab.attribute(css("polygon[data-quality=clean][data-grade=coarse]"), "points")
     == "30,100 30,100 130,50 590,50 640,90 3240,90 3240,100"
@@ -58,4 +58,29 @@ test "an order's band covers its own days" {
   tab = open_with(Document { yard: Yard { ..small_yard(), orders: [midweek] } })
   is_open = List.filled_by(6, day => tab.count(css(".slot.open:nth-child({day + 1})")) == 1)
   expect is_open == [false, true, true, true, false, false]
+}
+
+test "every product in the example's bays is named, even Bay 5's few hours of clean fines" {
+  tab = open_tab("/")
+  wait_for_plan(tab)
+  for width in [390, 1280, 1600] {
+    tab.resize(width, 900)
+    expect tab.texts(css(".bay:nth-child(7) :is(.label strong, .spell-name span)"))
+      == ["Bay 5", "Clean medium", "Clean fines"]
+    expect tab.texts(css(".spell-name span")).size == tab.count(css(".bay polygon"))
+  }
+}
+
+test "\"What would help?\" keeps clear of a wide figure" {
+  var yard = small_yard()
+  yard.bays[0].opening = stock(24, :clean, :medium)
+  yard.orders = List.filled_by(80, at => order(31 + at, 1, :clean, :medium))
+  steps = List.filled_by(24, at => load(at, 0, 1))
+  tab = open_with(Document { yard, planned: Week { yard, steps } })
+  for width in [390, 800, 1100, 1280] {
+    tab.resize(width, 900)
+    expect tab.texts(css("#orders-filled dd"))[0] == "24 of 80"
+    figure = tab.bounding_box(css("#orders-filled dd:first-of-type"))
+    expect tab.bounding_box("What would help?").y > figure.y + figure.height
+  }
 }

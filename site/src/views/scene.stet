@@ -133,6 +133,7 @@ view Machine() {
         screens={@setup?.screens}
         is_running={@run is not none}
         is_being_changed={playback.snapshot.work is some(:change(_))}
+        has_rejects={playback.snapshot.rejects > 0}
       />
       <text class="name" x="95" y="17">{fit_name(@setup?.name else "No setup", 170)}</text>
       if @setup is some(fitted) {

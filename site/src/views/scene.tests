@@ -49,3 +49,10 @@ test "the week plays from its start to its end, and can be paused" {
   wait(32s)
   expect tab.texts(css(".caption strong")) == ["Saturday 15:29"] and tab.is_visible("Play the week")
 }
+
+test "the skip has a heap only once there are rejects" {
+  tab = open_worked_week()
+  expect tab.texts(css(".machine .tons")) == ["5 t"] and tab.count(css(".scrap")) == 1
+  tab.type("Time in the week", "0")
+  expect tab.texts(css(".machine .tons")) == ["0 t"] and tab.count(css(".scrap")) == 0
+}

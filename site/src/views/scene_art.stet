@@ -43,7 +43,7 @@ view Stones(id: HtmlName, scale: F64) {
   </pattern>
 }
 
-pub view Crusher(screens: Screens?, is_running: Bool, is_being_changed: Bool) {
+pub view Crusher(screens: Screens?, is_running: Bool, is_being_changed: Bool, has_rejects: Bool) {
   <g class="crusher-art" class.running={is_running}>
     <rect class="dark" x="22" y="-22" width="146" height="22" rx="11"/>
     for wheel in 0..6 {
@@ -71,7 +71,7 @@ pub view Crusher(screens: Screens?, is_running: Bool, is_being_changed: Bool) {
       <text x="144" y="-45">{screens?.label else "–"}</text>
     </g>
     <path class="chute" d="M166,-36 L208,-46"/>
-    <path class="scrap" d="M200,-26 l8,-9 6,4 8,-8 7,7 8,-3 6,9 Z"/>
+    if has_rejects { <path class="scrap" d="M200,-26 l8,-9 6,4 8,-8 7,7 8,-3 6,9 Z"/> }
     <path class="skip" d="M192,-27 H252 L243,0 H201 Z"/>
   </g>
 }

@@ -6,7 +6,6 @@
 }
 
 .figures > div {
-  position: relative;
   padding: 0.6rem 1rem;
   border: 1px solid var(--border);
   border-radius: var(--radius);
@@ -26,10 +25,9 @@ dd:first-of-type {
 .figures > .bad { border-color: var(--destructive); background: var(--destructive-soft) }
 .bad dd { color: var(--destructive) }
 
-.help { position: absolute; top: 0.6rem; right: 0.6rem }
+.help { margin-top: 0.3rem }
 .help button { background: var(--destructive-fill); color: white }
 
 @media (width < 48rem) {
-  .help { position: static; margin-top: 0.3rem }
   .figures { grid-template-columns: 1fr 1fr; gap: 0.5rem }
 }
