@@ -72,10 +72,10 @@ html, body { background: var(--sidebar); font-variant-numeric: tabular-nums }
 .panel hgroup p { margin: 0.15rem 0 0; color: var(--muted-foreground); font-size: 0.88rem }
 
 .side-by-side { display: grid; grid-template-columns: repeat(auto-fit, minmax(min(36rem, 100%), 1fr)); align-items: start; gap: 0.75rem }
-.side-by-side.level { align-items: stretch }
+.side-by-side.level { grid-template-columns: minmax(0, 1fr); align-items: stretch }
 
 @media (width >= 76rem) {
-  .side-by-side.level { grid-template-columns: minmax(0, 5fr) minmax(0, 6fr) }
+  .side-by-side.level { grid-template-columns: minmax(0, 3fr) minmax(0, 5fr) }
 }
 
 .row-buttons { display: flex; justify-content: end }

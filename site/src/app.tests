@@ -41,9 +41,12 @@ test "every tab fits a phone" {
 
 test "no figure is cut off from the tables that stand side by side" {
   tab = open_tab("/")
-  tab.resize(1280, 800)
   wait_for_plan(tab)
-  expect not tab.overflows_horizontally(css("div:has(> table[aria-label=Products])"))
+  for width in [1180, 1220, 1280] {
+    tab.resize(width, 800)
+    expect not tab.overflows_horizontally(css("div:has(> table[aria-label=Products])"))
+  }
+
   tab.click("Piles and bays")
   expect not tab.overflows_horizontally(css("div:has(> table[aria-label=Bays])"))
 }
@@ -59,4 +62,15 @@ test "nor does it once some days have been worked" {
   tab = open_worked_week()
   tab.type("Worked through", "Wednesday")
   tab.run_random_steps(80)
+}
+
+test "nor does a worked day's form" {
+  set_time_limit(120s)
+  tab = open_worked_week()
+  tab.type("Worked through", "Wednesday")
+  tab.click("What happened on Tuesday")
+  tab.click("Add a load")
+  tab.resize(390, 800)
+  expect not tab.overflows_horizontally(css("dialog"))
+  tab.run_random_steps(60)
 }

@@ -127,7 +127,7 @@ pub fn Timeline.spells(self, bay: Size) -> List<Spell> {
     }
 
     edit levels = spells[spells.size - 1].levels
-    levels.push(Level { tick: @start_of(event), tons: before.tons })
+    levels.push(Level { tick: @start_of(event), tons: before.tons_of(after.product) })
     levels.push(Level { tick: @end_of(event), tons: after.tons })
   }
 

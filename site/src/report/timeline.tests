@@ -34,5 +34,5 @@ test "a count shows from the end of the shift, and brick in a bay begins another
   spells = timeline.spells(1)
   expect spells.map(spell => spell.product.label()) == ["Clean coarse", "Mixed coarse"]
   points = spells.map(spell => spell.levels.map(it => "{it.tick}:{it.tons.units / 10}").join(" "))
-  expect points == ["30:0 130:50 510:50", "510:50 510:50 3240:50"]
+  expect points == ["30:0 130:50 510:50", "510:0 510:50 3240:50"]
 }
