@@ -1,6 +1,7 @@
 // Entering what really happened on a worked day.
+import ./rules/days { steps_on, with_day }
 import ./rules/ledger { Ledger }
-import ./rules/steps { Refusal, Step, steps_through }
+import ./rules/steps { Refusal, Step, nights_in }
 import ./rules/stone { Day, Weight }
 import ./rules/worked_day { Job, WorkedChange, WorkedDay, WorkedLoad, WorkedRun }
 import ./rules/yard { Worked, Yard }
@@ -16,16 +17,26 @@ pub data Impossible { day: WorkedDay, subject: Subject, problem: Problem }
 // Returns the yard with one worked day as it's `told`, if it and the later ones could then have
 // happened.
 pub fn enter(yard: Yard, told: WorkedDay) -> Yard {
-  require yard.is_worked(told.day)
+  require yard.worked is some(had) and Int(told.day) <= nights_in(had.steps)
+
+  // It changes nothing in the yard but the worked days, and doesn't move the mark.
+  claim if succeeds { result == Yard { ..yard, worked: result.worked } }
+  claim if succeeds { result.days_worked() == yard.days_worked() }
+
+  // The day has just what was told, and every other day keeps its jobs' tons and its counts.
+  claim if succeeds and yard.worked is some(was) and result.worked is some(now) {
+    every day: Day {
+      steps_on(Int(day), now.steps)
+        == if day == told.day { told.steps()[..] } else { steps_on(Int(day), was.steps) }
+    }
+  }
 
   worked = yard.worked else panic("a day has been worked")
   var days = worked_days(yard)
   days[Int(told.day)] = told
   _ = play(yard, days)
 
-  evening = steps_through(told.day, worked.steps)
-  morning = evening.find_last_where(step => step is :next_day).map(at => at + 1) else 0
-  steps = worked.steps[..morning] + told.steps() + worked.steps[evening.size..]
+  steps = with_day(told.day, told.steps(), worked.steps)
   entered = days.filter(day => day.has_entries())
   Yard { ..yard, worked: Worked { ..worked, steps, entered } }
 }
@@ -90,7 +101,9 @@ pub fn morning_of(yard: Yard, day: Day) -> Ledger {
     var ledger = play(yard, worked_days(yard)[..Int(day)])
     if day != :monday { ledger.apply(:next_day) }
     ledger
-  } catch _ { panic("a yard's worked days keep the rules") }
+  } catch _ {
+    panic("a yard's worked days keep the rules")
+  }
 }
 
 pub fn do_job(edit ledger: Ledger, day: WorkedDay, at: Size) {

@@ -97,7 +97,10 @@ pub fn mark_worked(through: Day?) {
 
   dropped = shown.yard.entered().filter(it => not @yard.is_worked(it.day)).map(it => it.day.label)
   if dropped.is_empty() { return }
-  toasts.show("The entries for {dropped.join(", ")} were dropped. Undo brings them back.", kind: :warning)
+  toasts.show(
+    "The entries for {dropped.join(", ")} were dropped. Undo brings them back.",
+    kind: :warning,
+  )
 }
 
 // Takes the yard that a worked day's form gives. The form names things by their places in the yard

@@ -49,7 +49,9 @@ pub fn sheet(tab: BrowserTab, day: Day) -> List<Text> {
 fn past(tab: BrowserTab) -> List<List<Text>> { Day.all[..3].map(day => sheet(tab, day)) }
 
 // Returns the bays that a day's first run tips into, for medium and then for coarse.
-pub fn bays_of(jobs: [Text]) -> List<Text> { jobs[2..4].map(line => line.cut_text(" to ").1 else "") }
+pub fn bays_of(jobs: [Text]) -> List<Text> {
+  jobs[2..4].map(line => line.cut_text(" to ").1 else "")
+}
 
 pub fn advice(tab: BrowserTab) -> List<Text> {
   go(tab, "Plan")

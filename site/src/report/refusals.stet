@@ -28,16 +28,16 @@ pub fn explain(impossible: Impossible, yard: Yard) -> Text {
 pub fn count_name(bay: Size, yard: Yard) -> Text { "count of {words.bay_name(bay, yard)}" }
 
 table broken_rule(refusal: Refusal) -> Str {
-  :no_such_thing                => "would have no bay for one of its sizes"
-  :week_is_over or :not_worked  => "isn't on a worked day"
-  :day_has_begun                => "would come after the machine's day had begun"
-  :against_pin                  => "would go against the day's pin"
-  :no_setup or :not_measured    => "would have no measured yield"
-  :out_of_time                  => "wouldn't fit in the day's hours"
-  :not_there                    => "would take more than was there"
-  :other_product                => "would put two products in one bay"
-  :overflow                     => "would overflow a bay"
-  :order_not_open               => "isn't on one of the order's days"
-  :wrong_product                => "would be of stone that the order doesn't take"
-  :more_than_ordered            => "would be more than was ordered"
+  :no_such_thing               => "would have no bay for one of its sizes"
+  :week_is_over or :not_worked => "isn't on a worked day"
+  :day_has_begun               => "would come after the machine's day had begun"
+  :against_pin                 => "would go against the day's pin"
+  :no_setup or :not_measured   => "would have no measured yield"
+  :out_of_time                 => "wouldn't fit in the day's hours"
+  :not_there                   => "would take more than was there"
+  :other_product               => "would put two products in one bay"
+  :overflow                    => "would overflow a bay"
+  :order_not_open              => "isn't on one of the order's days"
+  :wrong_product               => "would be of stone that the order doesn't take"
+  :more_than_ordered           => "would be more than was ordered"
 }

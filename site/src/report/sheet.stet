@@ -60,7 +60,9 @@ pub fn Sheet.lines(self, yard: Yard, day: Day) -> List<Line> {
   lines + @jobs[done..].map(job => Line.done(job, none))
 }
 
-spec fn done_in(line: Line) -> Event? { if line is :done(job, _) { job } else { none } }
+spec fn done_in(line: Line) -> Event? {
+  if line is :done(job, _) { job } else { none }
+}
 
 spec fn feeds_brick_on(day: Day, yard: Frozen<Yard>, steps: [Step]) -> Bool {
   last = steps.last() else return false

@@ -101,7 +101,9 @@ view NotDone(name: Str, planned: Tons?) {
 view Planned(tons: Tons?) {
   if tons is some(planned) {
     " "
-    <span class="badge warning">if planned == 0 { "Not planned" } else { "Planned {weight(planned)}" }</span>
+    <span class="badge warning">
+      if planned == 0 { "Not planned" } else { "Planned {weight(planned)}" }
+    </span>
   }
 }
 

@@ -71,7 +71,9 @@ pub view Crusher(screens: Screens?, is_running: Bool, is_being_changed: Bool, ha
       <text x="144" y="-45">{screens?.label else "–"}</text>
     </g>
     <path class="chute" d="M166,-36 L208,-46"/>
-    if has_rejects { <path class="scrap" d="M200,-26 l8,-9 6,4 8,-8 7,7 8,-3 6,9 Z"/> }
+    if has_rejects {
+      <path class="scrap" d="M200,-26 l8,-9 6,4 8,-8 7,7 8,-3 6,9 Z"/>
+    }
     <path class="skip" d="M192,-27 H252 L243,0 H201 Z"/>
   </g>
 }

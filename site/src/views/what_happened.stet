@@ -17,7 +17,9 @@ pub view WhatHappenedButton(day: Day) {
 
 // The page draws this once, so that it outlasts a replan, which redraws the buttons that open it.
 pub view WhatHappened() {
-  if @open_day is some(day) { <DayDialog key={day} day={day} on.close={@open_day = none}/> }
+  if @open_day is some(day) {
+    <DayDialog key={day} day={day} on.close={@open_day = none}/>
+  }
 }
 
 view DayDialog(day: Day, on.close) {
@@ -37,7 +39,8 @@ view DayDialog(day: Day, on.close) {
     }
 
     if state.enter(@yard, entered) { return on.close() }
-    @problem = "The yard has changed since this form was opened, so nothing was saved. Open it again."
+    @problem =
+      "The yard has changed since this form was opened, so nothing was saved. Open it again."
   }
 
   <FormDialog class="wide-form" title="What happened on {day.label}" on.close={on.close()}>
@@ -56,9 +59,19 @@ view DayDialog(day: Day, on.close) {
         }
         if @names.is_empty() { <p class="muted">"Nothing was planned."</p> }
         for at, added in @entries.added {
-          <LoadRow number={at + 1} yard={@yard} fields={edit @entries.added[at]} on.remove={@entries.added.retain(it => it.id != added.id)}/>
+          <LoadRow
+            number={at + 1}
+            yard={@yard}
+            fields={edit @entries.added[at]}
+            on.remove={@entries.added.retain(it => it.id != added.id)}
+          />
         }
-        <button type="button" class="small add" disabled={@yard.orders.is_empty() or @yard.bays.is_empty()} on.click={@entries.add_load()}>
+        <button
+          type="button"
+          class="small add"
+          disabled={@yard.orders.is_empty() or @yard.bays.is_empty()}
+          on.click={@entries.add_load()}
+        >
           <Icon name={icons.plus}/>"Add a load"
         </button>
       </section>
@@ -91,7 +104,12 @@ view JobRow(name: Str, is_pinned: Bool, edit fields: JobFields) {
     </div>
     if @fields.job is :change(_) {
       <label>
-        <input type="checkbox" aria-label="Strike out: {name}" disabled={is_pinned} checked={edit @fields.is_struck_out}/>
+        <input
+          type="checkbox"
+          aria-label="Strike out: {name}"
+          disabled={is_pinned}
+          checked={edit @fields.is_struck_out}
+        />
         "Strike out"
       </label>
     } else {
@@ -122,7 +140,9 @@ view CountRow(name: Str, held: Stock, edit fields: CountFields) {
       {name}
       <small>
         if held.tons > 0 { "Expected {words.stone(held)}" } else { "Expected to be empty" }
-        if not @fields.tons.is_blank() and @fields.product(held) is some(product) and (held.tons == 0 or product != held.product) {
+        if not @fields.tons.is_blank()
+            and @fields.product(held) is some(product)
+            and (held.tons == 0 or product != held.product) {
           ", counted as {product.label().lower_ascii()}"
         }
       </small>
@@ -134,7 +154,11 @@ view CountRow(name: Str, held: Stock, edit fields: CountFields) {
       </select>
     } else if held.is_clean() {
       <label>
-        <input type="checkbox" aria-label="Brick got into {name}" checked={edit @fields.found_brick}/>
+        <input
+          type="checkbox"
+          aria-label="Brick got into {name}"
+          checked={edit @fields.found_brick}
+        />
         "Brick got in"
       </label>
     }
@@ -146,11 +170,19 @@ view CountRow(name: Str, held: Stock, edit fields: CountFields) {
 }
 
 view TonsInput(name: Str, edit tons: Text) {
-  <div class="input tons"><input inputmode="decimal" aria-label={name} value={edit @tons}/><span>"t"</span></div>
+  <div class="input tons">
+    <input inputmode="decimal" aria-label={name} value={edit @tons}/><span>"t"</span>
+  </div>
 }
 
 view TakeBack(name: Str, on.press) {
-  <button type="button" class="icon small ghost take-back" aria-label="Take back {name}" data-tip="Take back" on.click={on.press()}>
+  <button
+    type="button"
+    class="icon small ghost take-back"
+    aria-label="Take back {name}"
+    data-tip="Take back"
+    on.click={on.press()}
+  >
     <Icon name={icons.x}/>
   </button>
 }
