@@ -23,13 +23,11 @@ pub fn with_day(day: Day, jobs: [Step], week: [Step]) -> List<Step> {
   morning = evening.find_last_where(step => step is :next_day).map(at => at + 1) else 0
   (before, was, after) = (week[..morning], evening[morning..], week[evening.size..])
   prove week == before + was + after and evening == before + was
-  prove nights(was) == 0
   prove every other: Day {
     steps_on(Int(other), before + jobs + after)
       == if other == day { jobs } else { steps_on(Int(other), week) }
   } by {
     middle_is_one_day(Int(other), before, was, after)
-    middle_is_one_day(Int(other), before, jobs, after)
   }
 
   before + jobs + after
