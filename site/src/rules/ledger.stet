@@ -377,8 +377,9 @@ fn Ledger.load(edit self, load: Load) {
 fn Ledger.count(edit self, count: Count) {
   claim if fails { identical(self, old self) }
 
-  // The bay then holds the weight that was counted, whatever it held before.
+  // The bay then holds just what was counted, whatever it held before.
   claim if succeeds { @stocks[count.bay].tons == count.tons }
+  claim if succeeds and count.tons > 0 { @stocks[count.bay].product == count.product }
 
   // Each product is booked with just what the bay gained or lost of it.
   claim if succeeds {
