@@ -1,18 +1,23 @@
 // Carries the yard over from the end of one week to the start of the next.
 import ./bays
+import ./clearing { clear_bays }
 import ./ledger { Ledger }
+import ./stone { Weight }
 import ./yard { Bay, Order, Pile, Shift, Yard }
 
 // Orders that went short stay, for what they lack, and can be collected from Monday. The days' pins
-// go, and no day has been worked.
-pub fn next_week(end: Ledger) -> Yard {
-  // Each bay opens with just what it closed with, so mixed stone stays mixed.
+// go, and no day has been worked. Bays with less than `clear_under` are cleared, if they can be.
+pub fn next_week(end: Ledger, clear_under: Weight = 0) -> Yard {
+  // Each bay opens with just what it closed with, unless it's cleared, so mixed stone stays mixed.
+  spec left = clear_bays(end, clear_under)
   claim result.bays.size == end.stocks.size
-  claim every at, bay in result.bays { bay == Bay { ..end.yard.bays[at], opening: end.stocks[at] } }
+  claim every at, bay in result.bays {
+    bay == Bay { ..end.yard.bays[at], opening: left.stocks[at] }
+  }
 
   // Each pile that has anything left stays, with its weight and its kind of rubble.
   claim result.piles
-    == end.piles.filter(it => it.tons > 0).map(it => Pile { ..it, arrives: :monday })
+    == left.piles.filter(it => it.tons > 0).map(it => Pile { ..it, arrives: :monday })
 
   // Every ton that the week began with or gained by its counts is carried over, unless it was
   // collected or rejected.
@@ -53,10 +58,11 @@ pub fn next_week(end: Ledger) -> Yard {
     worked: none,
   }
 
+  cleared = clear_bays(end, clear_under)
   var yard = copy end.yard.value
   yard.piles =
-    end.piles.filter(pile => pile.tons > 0).map(pile => Pile { ..pile, arrives: :monday })
-  for at, edit bay in yard.bays { bay.opening = end.stocks[at] }
+    cleared.piles.filter(pile => pile.tons > 0).map(pile => Pile { ..pile, arrives: :monday })
+  for at, edit bay in yard.bays { bay.opening = cleared.stocks[at] }
   for at, edit order in yard.orders { (order.tons, order.first_day) = (end.owed(at), :monday) }
   yard.orders.retain(order => order.tons > 0)
   for edit shift in yard.shifts { shift.pin = :free }
