@@ -363,3 +363,15 @@ test "the mark can still be moved once the last order has gone" {
   go(tab, "Machine")
   expect not tab.is_disabled("Monday")
 }
+
+test "a week with no orders can be marked, so that its bays can be counted" {
+  tab = open_marked(yard: Yard { ..ash_yard(), orders: [] })
+  go(tab, "Run sheet")
+  tab.click("What happened on Wednesday")
+  tab.type("Size in Bay 1", "Small")
+  tab.type("Tons counted in Bay 1", "5")
+  tab.click("Save")
+  wait_for_plan(tab)
+  expect tab.has_text(css("[aria-label=Wednesday]"), "Counted 5 t of mixed small in Bay 1")
+  expect not open_with(Document { yard: Yard {} }).is_visible("Worked through")
+}

@@ -12,8 +12,9 @@ pub view PlanTab() {
 
   if @yard.bays.is_empty() or @yard.setups.is_empty() or @yard.orders.is_empty() {
     <Checklist/>
-    // Removing the last order mustn't leave a mark that can't be moved.
-    if @yard.worked is not none { <WorkedThrough/> }
+    // Bays can be counted in a week with no orders, and removing the last bay mustn't leave a mark
+    // that can't be moved.
+    if not @yard.bays.is_empty() or @yard.worked is not none { <WorkedThrough/> }
   } else if state.has_plan {
     <div class="overview"><Summary/><ReplanControls/></div>
     <Scene/>
