@@ -1,5 +1,6 @@
 // Puts a plan's work into sentences.
 import unicode
+import ../rules/clearing { Leftover }
 import ../rules/steps { Source }
 import ../rules/stone { weight }
 import ../rules/worked_day { Job }
@@ -43,6 +44,19 @@ pub fn gain_or_loss(count: Counting) -> Text {
   if found.tons == expected.tons { return "No gain or loss" }
   difference = Stock { ..found, tons: (found.tons - expected.tons).abs() }
   "{if found.tons > expected.tons { "A gain" } else { "A loss" }} of {stone(difference)}"
+}
+
+// Says where a bay's last few tons will go, or why they stay.
+pub fn fate(leftover: Leftover, yard: Yard) -> Text {
+  outcome = match leftover.fate {
+    :onto(pile) => "goes on {source_name(:pile(pile), yard)}"
+    :for_order => "stays for an order that's carried over"
+    :no_pile => "stays, since there's no pile to put it on"
+    :no_brick_pile => "stays, since there's no brick pile, and mixed stone can't go on concrete"
+    :no_room => "stays, since no pile that could take it has room"
+  }
+
+  "{bay_name(leftover.bay, yard)}: {stone(leftover.stock)} {outcome}."
 }
 
 // Names a worked day's jobs without their tons, as in "run from Wall". Any that would share a name

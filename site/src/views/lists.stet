@@ -46,10 +46,10 @@ pub view Field(label: Str, children: view()) {
   <div><label>{label} children()</label></div>
 }
 
-pub view FormButtons(on.cancel) {
+pub view FormButtons(accept: Str = "Save", on.cancel) {
   <footer>
     <button type="button" on.click={on.cancel()}>"Cancel"</button>
-    <button class="primary">"Save"</button>
+    <button class="primary">{accept}</button>
   </footer>
 }
 

@@ -5,28 +5,11 @@ import json
 import uploads
 import widgets/dialog
 import widgets/menus
-import widgets/toasts
 import ../document { Document }
 import ../example { example_yard }
-import ../rules/next_week
 import ../rules/yard { Yard }
 import ../state
-
-action start_next_week() {
-  skip if running
-
-  week = state.planned
-  detail = "The piles and bays start as this plan leaves them. Filled orders and the days' pins go. Orders that are short stay for what they lack, and a rush order is still a rush."
-  if not await dialog.confirm("Start next week?", detail: detail, accept: "Start next week") {
-    return
-  }
-
-  if state.is_out_of_date or state.planned != week {
-    return toasts.show("The plan changed meanwhile, so the week wasn't started.", kind: :warning)
-  }
-
-  state.start_over(Document { yard: next_week.next_week(state.plan.ledger) })
-}
+import ./start_week { StartWeekDialog }
 
 action replace_yard(question: Text, yard: Yard) {
   skip if running
@@ -84,11 +67,12 @@ view OpenDialog(on.close) {
 }
 
 pub view YardMenu() {
+  var is_starting_week = false
   var is_opening = false
 
   <menus.Menu class="icon ghost" aria-label="More">
     view label() { <Icon name={icons.ellipsis}/> }
-    <menus.MenuItem disabled={state.is_out_of_date} on.click={start_next_week()}>
+    <menus.MenuItem disabled={state.is_out_of_date} on.click={@is_starting_week = true}>
       "Start next week…"
     </menus.MenuItem>
     <menus.MenuItem on.click={save_file()}>"Save to a file"</menus.MenuItem>
@@ -100,5 +84,6 @@ pub view YardMenu() {
       "Load the example…"
     </menus.MenuItem>
   </menus.Menu>
+  if @is_starting_week { <StartWeekDialog on.close={@is_starting_week = false}/> }
   if @is_opening { <OpenDialog on.close={@is_opening = false}/> }
 }
