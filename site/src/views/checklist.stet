@@ -2,6 +2,7 @@
 import icons { Icon }
 import ../navigation { Tab }
 import ../state
+import ./pins { WorkedThrough }
 
 pub view Checklist() {
   <section class="panel checklist">
@@ -35,6 +36,9 @@ pub view Checklist() {
         button="Enter orders"
       />
     </ul>
+    // Bays can be counted in a week with no orders, and removing the last bay mustn't leave a mark
+    // that can't be moved.
+    if not state.yard.bays.is_empty() or state.yard.worked is not none { <WorkedThrough/> }
   </section>
 }
 

@@ -3,7 +3,7 @@ import ../state
 import ./balance { CrusherBalance, ProductAccounts }
 import ./board { Board }
 import ./checklist { Checklist }
-import ./pins { ReplanControls, WorkedThrough }
+import ./pins { ReplanControls }
 import ./scene { Scene }
 import ./summary { Summary }
 
@@ -12,9 +12,6 @@ pub view PlanTab() {
 
   if @yard.bays.is_empty() or @yard.setups.is_empty() or @yard.orders.is_empty() {
     <Checklist/>
-    // Bays can be counted in a week with no orders, and removing the last bay mustn't leave a mark
-    // that can't be moved.
-    if not @yard.bays.is_empty() or @yard.worked is not none { <WorkedThrough/> }
   } else if state.has_plan {
     <div class="overview"><Summary/><ReplanControls/></div>
     <Scene/>
