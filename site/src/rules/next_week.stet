@@ -30,6 +30,13 @@ pub fn next_week(end: Ledger, clear_under: Weight = 0) -> Yard {
   claim clean_in_yard(result) + end.deliveries.sum(it => it.clean.units)
     <= clean_in_yard(end.yard.value) + bays.clean_in(end.counted)
 
+  // No order that's carried over loses stone that it could have been loaded with.
+  claim every at, stock in end.stocks {
+    every order in result.orders {
+      not order.accepts(stock.product) or result.bays[at].opening == stock
+    }
+  }
+
   // Each order that's short stays, and no other. One for clean concrete still needs that.
   claim every at in 0..end.yard.orders.size {
     lacking(end, at) == 0 or any order in result.orders { is_rest_of(order, end, at) }
@@ -68,6 +75,9 @@ pub fn next_week(end: Ledger, clear_under: Weight = 0) -> Yard {
   for edit shift in yard.shifts { shift.pin = :free }
   yard.fitted = end.setup.map(at => end.yard.setups[at].id)
   yard.worked = none
+  prove yard.bays.map(bay => bay.opening) == cleared.stocks
+  prove ledger.rubble_in(yard.piles) == ledger.rubble_in(cleared.piles)
+  prove ledger.concrete_in(yard.piles) == ledger.concrete_in(cleared.piles)
   yard
 }
 
