@@ -76,5 +76,8 @@ test "brick needs a weight, and can be taken back" {
   expect found.entered()[0].counts == [counted(0, 50, :mixed, :medium, found_brick: true)]
   expect saved(found, :monday, it => it.counts[0].found_brick = false).entered()[0].counts
     == [counted(0, 50, :clean, :medium)]
-  expect saved(found, :monday, it => it.counts[0].tons = "") == yard
+  expect reason(found, :monday, it => it.counts[0].tons = "")
+    == "Monday's count of Bay 1 needs its tons, from 0 to 200 t and to 0.1 t"
+  expect saved(found, :monday, it => (it.counts[0].tons, it.counts[0].found_brick) = ("", false))
+    == yard
 }

@@ -1,9 +1,11 @@
 // The manager enters what really happened, once the week is marked as worked through Wednesday.
 import test_tabs { BrowserTab, becomes_true, css, open_tab }
-import ./pages { open_file, rows, wait_for_plan }
+import ./document { Document }
+import ./pages { open_file, open_with, rows, wait_for_plan }
 import ./rules/brick_monday { ash_yard, birch, cedar }
+import ./rules/samples { order, stock }
 import ./rules/stone { Day }
-import ./rules/yard { Order, Yard }
+import ./rules/yard { Bay, Order, Yard }
 import ./worked_days { add, advice, bays_of, figures, go, open_marked, outcomes, retype, sheet }
 
 with test_tabs
@@ -243,6 +245,32 @@ test "brick in the clean medium sends Dale to another bay, and leaves Birch's lo
   friday = sheet(tab, :friday)
   expect friday[1] == "Crush 100 t of concrete from Slab" and bays_of(friday)[0] != medium
   expect friday.last() == "Load 50 t of clean medium from {bays_of(friday)[0]} for Dale"
+}
+
+test "a count that has brick ticked can't be blanked, but can be unticked or taken back" {
+  var yard = Yard {
+    ..ash_yard(),
+    piles: [],
+    bays: List.filled_by(3, i => Bay { id: 11 + i, name: "Bay {i + 1}", capacity: 200 }),
+    orders: [Order { ..order(31, 20, :clean, :small), customer: "Ash", first_day: :tuesday }],
+  }
+
+  yard.bays[2].opening = stock(20, :clean, :small)
+  tab = open_with(Document { yard })
+  tab.type("Worked through", "Monday")
+  open_form(tab, :monday)
+  tab.type("Tons counted in Bay 3", "20")
+  tab.click("Brick got into Bay 3")
+  save(tab)
+  expect outcomes(tab) == ["20 t short"]
+
+  open_form(tab, :monday)
+  tab.type("Tons counted in Bay 3", "")
+  expect_refused(tab, "Monday's count of Bay 3 needs its tons, from 0 to 200 t and to 0.1 t")
+  expect tab.texts(css(".order .outcome")) == ["20 t short"]
+  tab.click(each("Brick got into Bay 3", "Take back the count of Bay 3"))
+  save(tab)
+  expect outcomes(tab) == ["Filled"] and counted(tab).is_empty()
 }
 
 fn open_counted() -> BrowserTab {
