@@ -157,6 +157,11 @@ fn read_job(fields: JobFields) -> Job? {
 
 // `held` is what's in the bay before it's counted. Returns none if it wasn't.
 fn DayForm.read_count(self, bay: Size, held: Stock) -> Count? {
+  // Clean stone that's ticked as having brick in it is counted as gone, or as having brick in it.
+  claim if succeeds and @counts[bay].found_brick and held.is_clean() {
+    result is some(count) and count.bay == bay and (count.tons == 0 or count.found_brick)
+  }
+
   (fields, name) = (@counts[bay], refusals.count_name(bay, @yard()))
 
   // Brick that was ticked without a weight mustn't be passed over.

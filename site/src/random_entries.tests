@@ -197,6 +197,26 @@ test "entries last through a file, and saving a form as it opens changes nothing
   for day in Day.all[..yard.days_worked()] { expect DayForm.of(yard, day).save() == yard }
 }
 
+test "a bay that's saved with brick ticked isn't left clean, whatever the form had before" {
+  seed = each(0..100)
+  var yard = copy marked_plan(seed).yard(), rng = random.stream(seed, 7)
+  for _ in 0..20 {
+    day = Day.all[rng.below(yard.days_worked())]
+    var form = DayForm.of(yard, day)
+    if rng.chance(0.3) { fill_in(edit form, edit rng) }
+    for edit fields in form.counts {
+      if rng.chance(0.2) { fields.found_brick = not fields.found_brick }
+      if rng.chance(0.3) { fields.tons = ["", "0", "0.1"][rng.below(3)] }
+    }
+
+    yard = form.save() catch _ { continue }
+    evening = happened.play(yard, happened.worked_days(yard)[..Int(day) + 1])
+    for bay, stock in evening.stocks {
+      expect not (form.counts[bay].found_brick and stock.is_clean())
+    }
+  }
+}
+
 fn weights_in(yard: Yard) -> List<Int> {
   so_far(yard).steps.map(step => match step {
     :crush(run) => Int(run.lots)
