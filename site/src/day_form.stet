@@ -164,9 +164,8 @@ fn DayForm.read_count(self, bay: Size, held: Stock) -> Count? {
 
   (fields, name) = (@counts[bay], refusals.count_name(bay, @yard()))
 
-  // Brick that was ticked without a weight mustn't be passed over.
-  is_new_brick = fields.found_brick and fields.saved?.found_brick != true and held.is_clean()
-  if fields.tons.is_blank() and not is_new_brick { return none }
+  // Brick that's ticked without a weight mustn't be passed over.
+  if fields.tons.is_blank() and not (fields.found_brick and held.is_clean()) { return none }
   tons = read_weight(fields.tons) else {
     @refuse(name, "needs its tons, from 0 to {weight(@yard().bays[bay].capacity)} and to 0.1 t")
   }
