@@ -4,8 +4,9 @@ import test_tabs { BrowserTab, becomes_true, css, open_blank_tab }
 import ./document { Document, Week }
 import ./report/worked_week { worked_plan }
 
-pub fn open_with(document: Document) -> BrowserTab {
+pub fn open_with(document: Document, language: Str = "en-US") -> BrowserTab {
   tab = open_blank_tab()
+  tab.set_language(language)
   tab.store(:local, "crusher", json.encode(document))
   tab.visit("/")
   wait_for_plan(tab)

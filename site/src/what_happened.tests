@@ -401,3 +401,41 @@ test "a form that was opened before another tab changed the yard isn't saved" {
   tab.click("Cancel")
   expect figures(tab) == ["1 of 1", "0", "120 t", "45 t"] and counted(tab) == ["Mixed coarse −3"]
 }
+
+fn open_full_bay(language: Str) -> BrowserTab {
+  bay = Bay { id: 11, name: "Bay 1", capacity: 2000, opening: stock(1250, :clean, :coarse) }
+  tab = open_with(Document { yard: Yard { bays: [bay] } }, language: language)
+  tab.type("Worked through", "Monday")
+  go(tab, "Run sheet")
+  tab.click("What happened on Monday")
+  tab
+}
+
+const unread_count = "Monday's count of Bay 1 needs its tons, from 0 to 2,000 t and to 0.1 t"
+
+test "a German browser refuses a count of 1.200, takes a decimal comma, and keeps what it saved" {
+  tab = open_full_bay("de")
+  tab.type(coarse_bay, "1.200")
+  expect_refused(tab, unread_count)
+  tab.type(coarse_bay, each("1200,5", "1200.5"))
+  save(tab)
+  expect sheet(tab, :monday)
+    == ["Evening", "Counted 1,200.5 t of clean coarse in Bay 1", "A loss of 49.5 t of clean coarse"]
+  saved = tab.stored(:local, "crusher")
+  tab.click("What happened on Monday")
+  save(tab)
+  expect tab.stored(:local, "crusher") == saved
+}
+
+test "an English browser takes a count of 1,200, and refuses 1.200 and 1200,5" {
+  tab = open_full_bay("en-US")
+  for text in ["1.200", "1200,5"] {
+    tab.type(coarse_bay, text)
+    expect_refused(tab, unread_count)
+  }
+
+  tab.type(coarse_bay, "1,200")
+  save(tab)
+  expect sheet(tab, :monday)
+    == ["Evening", "Counted 1,200 t of clean coarse in Bay 1", "A loss of 50 t of clean coarse"]
+}
