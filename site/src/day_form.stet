@@ -1,4 +1,5 @@
 // What's typed into a worked day's form, and the yard that saving it gives.
+import editing { Draft }
 import ./happened { Impossible, do_job }
 import ./report/refusals
 import ./report/words
@@ -9,8 +10,9 @@ import ./rules/worked_day { Job, WorkedChange, WorkedDay, WorkedLoad, WorkedRun 
 import ./rules/yard { Stock, Yard, no_stock }
 import ./rules/yields { Lots, lots_in }
 
-// A change of setup has only `is_struck_out`, and the other jobs only `tons`.
-pub data JobFields { job: Job, tons: Text = "", is_struck_out: Bool = false }
+// A change of setup has only `is_struck_out`, and the other jobs only `tons`. Each weight is a
+// Draft, as it is in the other forms, so that it's read in the browser's language.
+pub data JobFields { job: Job, tons: Draft<Weight> = typed(""), is_struck_out: Bool = false }
 
 // `saved` is the entry that the form was opened with. That keeps its product, which a new one takes
 // from its bay.
@@ -18,12 +20,12 @@ pub data LoadFields {
   key id: Int,
   order: Size? = none,
   bay: Size? = none,
-  tons: Text = "",
+  tons: Draft<Weight> = typed(""),
   saved: WorkedLoad? = none,
 }
 
 pub data CountFields {
-  tons: Text = "",
+  tons: Draft<Weight> = typed(""),
   grade: Grade? = none,
   found_brick: Bool = false,
   saved: Count? = none,
@@ -52,24 +54,24 @@ pub fn DayForm.of(yard: Yard, day: Day) -> DayForm {
   for id, job in saved.jobs {
     match job {
       :change(change) => form.planned.push(JobFields { job, is_struck_out: not change.is_done })
-      :run(run) => form.planned.push(JobFields { job, tons: "{10 * Int(run.lots else 0)}" })
+      :run(run) => form.planned.push(JobFields { job, tons: typed("{10 * Int(run.lots else 0)}") })
       :load(load) if job.is_added() => form.added.push(LoadFields {
         id,
         order: load.order,
         bay: load.bay,
-        tons: typed(load.tons),
+        tons: field_for(load.tons),
         saved: load,
       })
-      :load(load) => form.planned.push(JobFields { job, tons: typed(load.tons) })
+      :load(load) => form.planned.push(JobFields { job, tons: field_for(load.tons) })
     }
   }
 
   for count in saved.counts {
     form.counts[count.bay] = if count.tons == 0 {
-      CountFields { tons: "0" }
+      CountFields { tons: field_for(0) }
     } else {
       CountFields {
-        tons: typed(count.tons),
+        tons: field_for(count.tons),
         grade: count.product.grade,
         found_brick: count.found_brick,
         saved: count,
@@ -80,9 +82,15 @@ pub fn DayForm.of(yard: Yard, day: Day) -> DayForm {
   form
 }
 
-fn typed(tons: Tons) -> Text { figure(tons).replace(",", "") }
+// Returns a field that holds `text`, which is read as a program writes it, with a decimal point.
+pub fn typed(text: Str) -> Draft<Weight> {
+  var field = Draft<Weight>.blank()
+  editing.enter(edit field, text)
+  field
+}
 
-fn read_weight(text: Str) -> Weight? { Weight.of(try Tons.read(text.trim())) }
+// A draft would otherwise show 120 t as "120.0".
+fn field_for(tons: Tons) -> Draft<Weight> { typed(figure(tons).replace(",", "")) }
 
 pub fn DayForm.yard(self) -> read Yard { @morning.yard.value }
 
@@ -121,11 +129,7 @@ fn DayForm.do_jobs(self, edit ledger: Ledger) -> WorkedDay {
   }
 
   for at, fields in @added {
-    (some(order), some(bay), some(tons)) = (
-      fields.order,
-      fields.bay,
-      read_weight(fields.tons),
-    ) else {
+    (some(order), some(bay), some(tons)) = (fields.order, fields.bay, fields.tons.value()) else {
       @refuse("added load {at + 1}", "needs an order, a bay and its tons, to 0.1 t")
     }
 
@@ -147,11 +151,11 @@ fn read_job(fields: JobFields) -> Job? {
   match fields.job {
     :change(change) => :change(WorkedChange { ..change, is_done: not fields.is_struck_out })
     :run(run) => {
-      tons = try read_weight(fields.tons)
+      tons = try fields.tons.value()
       if tons.units % 100 != 0 { return none }
       :run(WorkedRun { ..run, lots: Lots.of(lots_in(tons)) })
     }
-    :load(load) => :load(WorkedLoad { ..load, tons: try read_weight(fields.tons) })
+    :load(load) => :load(WorkedLoad { ..load, tons: try fields.tons.value() })
   }
 }
 
@@ -165,8 +169,8 @@ fn DayForm.read_count(self, bay: Size, held: Stock) -> Count? {
   (fields, name) = (@counts[bay], refusals.count_name(bay, @yard()))
 
   // Brick that's ticked without a weight mustn't be passed over.
-  if fields.tons.is_blank() and not (fields.found_brick and held.is_clean()) { return none }
-  tons = read_weight(fields.tons) else {
+  if fields.tons.text().is_blank() and not (fields.found_brick and held.is_clean()) { return none }
+  tons = fields.tons.value() else {
     @refuse(name, "needs its tons, from 0 to {weight(@yard().bays[bay].capacity)} and to 0.1 t")
   }
 

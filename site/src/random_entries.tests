@@ -2,7 +2,7 @@
 import json
 import random { Rng }
 import ./amend { amend }
-import ./day_form { CountFields, DayForm, LoadFields }
+import ./day_form { CountFields, DayForm, LoadFields, typed }
 import ./document { Document }
 import ./happened
 import ./marking { mark }
@@ -113,7 +113,8 @@ test "corrections are saved just when the model allows them, and a refusal names
       if line.day != day { continue }
       if rng.chance(0.4) {
         (tons, done) = any_correction(line.planned, edit rng)
-        (form.planned[field].tons, form.planned[field].is_struck_out) = ("{tons}", done is none)
+        (form.planned[field].tons, form.planned[field].is_struck_out) =
+          (typed("{tons}"), done is none)
         line.done = done
       }
 
@@ -137,16 +138,18 @@ fn fill_in(edit form: DayForm, edit rng: Rng) {
   match rng.below(4) {
     0 if not form.planned.is_empty() => {
       edit fields = form.planned[rng.below(form.planned.size)]
-      (fields.tons, fields.is_struck_out) = ("{10 * rng.below(3)}", true)
+      (fields.tons, fields.is_struck_out) = (typed("{10 * rng.below(3)}"), true)
     }
     1 => for order in 0..yard.orders.size {
       held = (form.evening() else return)[bay]
       if yard.orders[order].accepts(held.product) and yard.orders[order].is_open(form.morning.day) {
-        return form.added.push(LoadFields { id: 99, order: Size(order), bay, tons: "0.5" })
+        return form.added.push(LoadFields { id: 99, order: Size(order), bay, tons: typed("0.5") })
       }
     }
     else => form.counts[bay] = CountFields {
-      tons: "{Tons.units(if rng.chance(0.2) { 0 } else { rng.between(0, yard.bays[bay].capacity.units + 50) })}",
+      tons: typed(
+        "{Tons.units(if rng.chance(0.2) { 0 } else { rng.between(0, yard.bays[bay].capacity.units + 50) })}"
+      ),
       grade: Grade.all[rng.below(4)],
       found_brick: rng.chance(0.3),
     }
@@ -206,7 +209,7 @@ test "a bay that's saved with brick ticked isn't left clean, whatever the form h
     if rng.chance(0.3) { fill_in(edit form, edit rng) }
     for edit fields in form.counts {
       if rng.chance(0.2) { fields.found_brick = not fields.found_brick }
-      if rng.chance(0.3) { fields.tons = ["", "0", "0.1"][rng.below(3)] }
+      if rng.chance(0.3) { fields.tons = typed(["", "0", "0.1"][rng.below(3)]) }
     }
 
     yard = form.save() catch _ { continue }

@@ -439,3 +439,14 @@ test "an English browser takes a count of 1,200, and refuses 1.200 and 1200,5" {
   expect sheet(tab, :monday)
     == ["Evening", "Counted 1,200 t of clean coarse in Bay 1", "A loss of 50 t of clean coarse"]
 }
+
+test "a count that can't be read can be taken back, and a blank one has nothing to take back" {
+  tab = open_full_bay("de")
+  tab.type(coarse_bay, "1.200")
+  tab.click("Take back the count of Bay 1")
+  expect tab.value(coarse_bay) == ""
+  for text in ["1.200", ""] { tab.type(coarse_bay, text) }
+  expect not tab.is_visible("Take back the count of Bay 1")
+  save(tab)
+  expect sheet(tab, :monday).is_empty()
+}

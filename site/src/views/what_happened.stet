@@ -1,8 +1,9 @@
 // The form in which the manager enters what really happened on a worked day.
+import editing { Draft }
 import icons { Icon }
 import ../day_form { CountFields, DayForm, JobFields, LoadFields }
 import ../report/words
-import ../rules/stone { Day, weight }
+import ../rules/stone { Day, Weight, weight }
 import ../rules/yard { Stock, Yard }
 import ../state
 import ./lists { FormButtons, FormDialog, GradeOptions }
@@ -140,7 +141,7 @@ view CountRow(name: Str, held: Stock, edit fields: CountFields) {
       {name}
       <small>
         if held.tons > 0 { "Expected {words.stone(held)}" } else { "Expected to be empty" }
-        if not @fields.tons.is_blank()
+        if not @fields.tons.text().is_blank()
             and @fields.product(held) is some(product)
             and (held.tons == 0 or product != held.product) {
           ", counted as {product.label().lower_ascii()}"
@@ -169,7 +170,7 @@ view CountRow(name: Str, held: Stock, edit fields: CountFields) {
   </div>
 }
 
-view TonsInput(name: Str, edit tons: Text) {
+view TonsInput(name: Str, edit tons: Draft<Weight>) {
   <div class="input tons">
     <input inputmode="decimal" aria-label={name} value={edit @tons}/><span>"t"</span>
   </div>
