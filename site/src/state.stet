@@ -8,7 +8,7 @@ import ./document { Document, Week }
 import ./example { example_yard }
 import ./marking
 import ./planner/planner
-import ./planner/search { Effort }
+import ./planner/search { Effort, long_effort, usual_effort }
 import ./report/standing { Standing }
 import ./report/timeline { Timeline }
 import ./rules/plan { Plan }
@@ -53,7 +53,7 @@ task keep_planned {
   run while @is_out_of_date
   restart on @yard
 
-  week = await plan_in_worker(planner.usual_effort)
+  week = await plan_in_worker(usual_effort)
   @store.change(document => if document.yard == week.yard { document.planned = copy week })
 }
 
@@ -69,7 +69,7 @@ pub action replan() {
   skip if running
 
   start = @planned
-  week = await plan_in_worker(Effort { ..planner.long_effort, seed: Random.below(1_000_000) })
+  week = await plan_in_worker(Effort { ..long_effort, seed: Random.below(1_000_000) })
   if @is_out_of_date or @planned != start { return }
   was = Standing.of(@plan)
   if week == @planned { return toasts.show("No better plan turned up.") }

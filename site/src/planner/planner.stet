@@ -3,13 +3,9 @@ import ../document { Week }
 import ../rules/plan { is_whole_week, keeps_worked_days }
 import ../rules/yard { Yard }
 import ./remedies { Advice }
+import ./rush { costs_rush_nothing }
 import ./score { rank }
 import ./search { Effort }
-
-// Takes about half a second.
-pub const usual_effort = Effort { rounds: 8, tries: 4000 }
-
-pub const long_effort = Effort { rounds: 24, tries: 6000 }
 
 export fn plan_week(yard: Yard, previous: Week?, effort: Effort) -> Week {
   // What goes back to the page is for its yard, passes the ledger and skips no pin.
@@ -31,6 +27,9 @@ export fn plan_week(yard: Yard, previous: Week?, effort: Effort) -> Week {
       and is_whole_week(yard, had.steps) {
     rank(yard, result.steps) <= rank(yard, had.steps)
   }
+
+  // The ordinary orders cost the rush orders nothing.
+  claim costs_rush_nothing(yard, result.steps)
 
   start = if previous is some(week) { week.replay() } else { none }
   Week { yard, steps: search.find_plan(yard, effort, previous: start).steps }

@@ -2,7 +2,7 @@
 import random { Rng }
 import ../rules/ledger { Ledger }
 import ../rules/plan { Plan }
-import ../rules/samples { small_yard, stock }
+import ../rules/samples { order, small_yard, stock }
 import ../rules/steps { Conveyors, Load, Run, Step }
 import ../rules/stone { Day, Grade, Product, Quality, Weight }
 import ../rules/yard { Bay, Order, Pile, Rubble, Screens, Setup, Shift, Stock, Yard }
@@ -134,6 +134,39 @@ pub fn contested_yard(seed: Int) -> Yard {
     }
   })
 
+  yard
+}
+
+// Large orders keep the first setup busy every day. The rush orders are small and due early, and
+// need the other setups, one of which only crushes coarse stone again.
+pub fn busy_yard(seed: Int) -> Yard {
+  var rng = random.stream(seed, 8)
+  nothing = Yield { fines: 0, small: 0, medium: 0, coarse: 0 }
+  usual = Setup { id: 0, name: "Setup", screens: :a, gap: 50, tons_an_hour: rng.between(60, 120) }
+  coarse = Yield { ..nothing, small: rng.between(0, 20), coarse: 70 }
+  var yard = Yard {
+    piles: [Pile { id: 0, name: "Pile", rubble: :concrete, tons: 6000 }],
+    bays: List.filled_by(5, id => Bay { id, name: "Bay", capacity: 500 }),
+    setups: [
+      Setup { ..usual, concrete: Yield { ..nothing, medium: 90 } },
+      Setup { ..usual, id: 1, screens: :b, concrete: coarse },
+      Setup { ..usual, id: 2, screens: :c, coarse: Yield { ..nothing, fines: rng.between(50, 90) } },
+    ],
+    fitted: 0,
+  }
+
+  for id, day in Day.all {
+    large = order(id, any_weight(edit rng, 900), :clean, :medium)
+    yard.orders.push(Order { ..large, first_day: day, last_day: day })
+  }
+
+  for id in 6..rng.between(7, 8) {
+    grade: Grade = if rng.chance(0.7) { :fines } else { :small }
+    small = order(id, any_weight(edit rng, 80), :clean, grade)
+    yard.orders.push(Order { ..small, last_day: Day.all[rng.between(1, 3)], is_rush: true })
+  }
+
+  rng.shuffle(edit yard.orders)
   yard
 }
 

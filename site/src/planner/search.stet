@@ -13,6 +13,11 @@ import ./score { Score, rank }
 // How hard to look. The same yard, effort and seed always give the same plan.
 pub data Effort { rounds: Int, tries: Int, seed: Int = 0 }
 
+// Takes about half a second.
+pub const usual_effort = Effort { rounds: 8, tries: 4000 }
+
+pub const long_effort = Effort { rounds: 24, tries: 6000 }
+
 // A temperature is about how many tons a change to the recipe may lose and still be kept.
 data Round { hottest: F64, coldest: F64, tons_a_change: Int }
 
