@@ -3,7 +3,7 @@ import ../document { Week }
 import ../rules/plan { is_whole_week, keeps_worked_days }
 import ../rules/yard { Yard }
 import ./remedies { Advice }
-import ./rush { costs_rush_nothing }
+import ./rush { costs_rush_nothing, plan_rush_only, put_rush_first }
 import ./score { rank }
 import ./search { Effort }
 
@@ -29,10 +29,11 @@ export fn plan_week(yard: Yard, previous: Week?, effort: Effort) -> Week {
   }
 
   // The ordinary orders cost the rush orders nothing.
-  claim costs_rush_nothing(yard, result.steps)
+  claim if plan_rush_only(yard) returns alone { costs_rush_nothing(yard, result.steps, alone.plan) }
 
   start = if previous is some(week) { week.replay() } else { none }
-  Week { yard, steps: search.find_plan(yard, effort, previous: start).steps }
+  found = search.find_plan(yard, effort, previous: start)
+  Week { yard, steps: put_rush_first(found, effort).steps }
 }
 
 export fn advise(week: Week) -> List<Advice> {

@@ -150,7 +150,12 @@ pub fn busy_yard(seed: Int) -> Yard {
     setups: [
       Setup { ..usual, concrete: Yield { ..nothing, medium: 90 } },
       Setup { ..usual, id: 1, screens: :b, concrete: coarse },
-      Setup { ..usual, id: 2, screens: :c, coarse: Yield { ..nothing, fines: rng.between(50, 90) } },
+      Setup {
+        ..usual,
+        id: 2,
+        screens: :c,
+        coarse: Yield { ..nothing, fines: rng.between(50, 90) },
+      },
     ],
     fitted: 0,
   }

@@ -8,6 +8,7 @@ import ../rules/plan { Plan, is_whole_week }
 import ../rules/stone { Day, Tons, Weight, weight }
 import ../rules/tally
 import ../rules/yard { Bay, Pile, Rubble, Yard, max_hours }
+import ./rush { costs_rush_nothing, plan_rush_only, put_rush_first }
 import ./search { Effort }
 
 type Remedy =
@@ -33,6 +34,13 @@ pub fn advise(plan: Plan, effort: Effort) -> List<Advice> {
       <= tally.rush_short(plan.yard(), plan.steps)
   }
 
+  // In its week too, the ordinary orders cost the rush orders nothing.
+  claim every advice in result {
+    if plan_rush_only(advice.week.yard) returns alone {
+      costs_rush_nothing(advice.week.yard, advice.week.steps, alone.plan)
+    }
+  }
+
   // Nor does it get its gain by cutting an order, or by letting brick into one.
   claim every advice in result { asks_the_same(advice.week.yard, plan.yard()) }
 
@@ -43,12 +51,14 @@ pub fn advise(plan: Plan, effort: Effort) -> List<Advice> {
   today = plan.yard().first_day_left() else return []
   var found = List<Advice>()
   for remedy in candidates(plan) {
-    better = search.find_plan(with_remedy(plan, remedy, today), effort, previous: plan)
+    tried = search.find_plan(with_remedy(plan, remedy, today), effort, previous: plan)
+
+    // Putting the rush orders first takes a while, so it's only done for what looks like advice.
+    if not is_real_gain(tried, plan) { continue }
+    better = put_rush_first(tried, effort)
+    if not is_real_gain(better, plan) { continue }
     if Standing.of(better).rush_short > Standing.of(plan).rush_short { continue }
     gain = plan.tons_short() - better.tons_short()
-
-    // A few tons may only be the luck of the search, so they aren't put down to the remedy.
-    if gain < min(plan.tons_short(), 20) or gain <= 0 { continue }
     if found.any(it => it.week.yard == plan.yard() and it.gain >= gain) { continue }
     found.push(Advice {
       label: label_of(remedy, better.yard(), today),
@@ -60,6 +70,12 @@ pub fn advise(plan: Plan, effort: Effort) -> List<Advice> {
 
   found.sort_by(advice => -advice.gain.units)
   found
+}
+
+// A few tons may only be the luck of the search, so they aren't put down to the remedy.
+fn is_real_gain(better: Plan, plan: Plan) -> Bool {
+  gain = plan.tons_short() - better.tons_short()
+  gain > 0 and gain >= min(plan.tons_short(), 20)
 }
 
 // Its week passes the ledger, fills as many more tons as it says, and has the changes that it says.

@@ -1,9 +1,9 @@
-import ../document { Week }
 import ../marking { mark }
 import ../rules/stone { Day }
 import ./audit { audit }
 import ./planner { plan_week }
 import ./random_yards { busy_yard, random_plan, random_yard }
+import ./remedies
 import ./search { Effort }
 
 // What the rush orders get in all, by the audit's figures.
@@ -39,6 +39,14 @@ test "they do so however short the search, and whatever the pins, the limit and 
 
   week = plan_week(yard, Week { yard: had.yard(), steps: had.steps }, hasty)
   expect rush_tons(week) >= rush_tons(first_plan(without_ordinary(yard)))
+}
+
+test "they do so in the plan that comes with a piece of advice" {
+  var yard = busy_yard(each(0..8))
+  yard.max_screen_changes = 0
+  for advice in remedies.advise(search.find_plan(yard, hasty), Effort { rounds: 1, tries: 300 }) {
+    expect rush_tons(advice.week) >= rush_tons(first_plan(without_ordinary(advice.week.yard)))
+  }
 }
 
 test "midweek, new ordinary orders cost the rush orders nothing" {
