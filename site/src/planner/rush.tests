@@ -68,3 +68,22 @@ test "midweek, new ordinary orders cost the rush orders nothing" {
 
   expect rush_tons(plan_week(yard, none, hasty)) >= rush_tons(first_plan(alone))
 }
+
+test "the other orders are filled on the days that a small rush order leaves free" {
+  var yard = busy_yard(each(0..30))
+  for edit order in yard.orders {
+    if order.is_rush {
+      (order.tons, order.grade, order.last_day) = (10, :fines, :tuesday)
+    } else if Day.wednesday.is_before(order.first_day) {
+      order.tons = min(order.tons, 300)
+    }
+  }
+
+  week = first_plan(yard)
+  for at, delivered in audit(yard, week.steps).delivered {
+    order = yard.orders[at]
+    if order.is_rush or Day.wednesday.is_before(order.first_day) {
+      expect delivered == order.tons.units
+    }
+  }
+}

@@ -18,8 +18,9 @@ pub const usual_effort = Effort { rounds: 8, tries: 4000 }
 
 pub const long_effort = Effort { rounds: 24, tries: 6000 }
 
-// A temperature is about how many tons a change to the recipe may lose and still be kept.
-data Round { hottest: F64, coldest: F64, tons_a_change: Int }
+// A temperature is about how many tons a change to the recipe may lose and still be kept. If the
+// round `holds_rush`, no change is kept that costs the rush orders anything.
+data Round { hottest: F64, coldest: F64, tons_a_change: Int, holds_rush: Bool }
 
 type Candidate { outcome: Outcome, score: Score }
   claim @score.is_true_of(@outcome.plan) and @outcome.plan.is_whole()
@@ -36,7 +37,15 @@ fn Candidate.of(take outcome: Outcome, usual: [Size?]) -> Candidate {
   Candidate { score: Score.of(outcome.plan, days_moved), outcome }
 }
 
-type Search { site: Site, usual: List<Size?>, best: Candidate, rng: Rng }
+// `is_drawn_away` says that a round has found it worth giving up rush tons, which the best never
+// does.
+type Search {
+  site: Site,
+  usual: List<Size?>,
+  best: Candidate,
+  rng: Rng,
+  is_drawn_away: Bool = false,
+}
   claim @best.outcome.plan.ledger.yard == @site.yard
 
 // The search starts from the `previous` plan, which may have been for a slightly different yard.
@@ -93,11 +102,13 @@ fn search_from(starts: [Recipe], yard: Yard, effort: Effort) -> Candidate {
   hottest = max(average_order / 4.0, 10.0)
   for round in 0..effort.rounds {
     // Every other round starts afresh, in case the best so far is in a rut.
-    start = if round % 2 == 0 { copy search.best } else { copy idle }
+    is_afresh = round % 2 == 1
+    start = if is_afresh { copy idle } else { copy search.best }
+    holds_rush = search.is_drawn_away and not is_afresh
 
     // Half the rounds hardly mind a change of screens, or they'd never make one for a small order.
     tons_a_change = if round % 4 < 2 { 3 } else { 30 }
-    search.anneal(start, effort.tries, Round { hottest, coldest: 1.0, tons_a_change })
+    search.anneal(start, effort.tries, Round { hottest, coldest: 1.0, tons_a_change, holds_rush })
   }
 
   // A last, cold round trims what isn't needed.
@@ -105,6 +116,7 @@ fn search_from(starts: [Recipe], yard: Yard, effort: Effort) -> Candidate {
     hottest: 0.5,
     coldest: 0.02,
     tons_a_change: 10,
+    holds_rush: search.is_drawn_away,
   })
 
   search.drop_needless_waits()
@@ -148,7 +160,13 @@ fn Search.anneal(edit self, take start: Candidate, tries: Int, round: Round) {
     recipe = moves.vary(current.outcome, @site.start, edit @rng)
     if recipe == current.outcome.recipe { continue }
     next = @try_recipe(recipe)
+    if round.holds_rush and next.score.rush_short > current.score.rush_short { continue }
     loss = next.score.cost(round.tons_a_change) - current.score.cost(round.tons_a_change)
     if @rng.float() < (-loss / temperature).exp() { current = next }
+  }
+
+  if current.score.rush_short > @best.score.rush_short
+      and current.score.cost(0) < @best.score.cost(0) {
+    @is_drawn_away = true
   }
 }
