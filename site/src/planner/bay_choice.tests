@@ -4,6 +4,7 @@ import ../rules/samples { order, stock }
 import ../rules/stone { Weight }
 import ../rules/yard { Bay, Order, Pile, Setup, Stock, Yard, no_stock }
 import ../rules/yields { Yield }
+import ./cramped_yards { cramped_yard }
 import ./search { find_plan, usual_effort }
 
 const all_small = Yield { fines: 0, small: 90, medium: 0, coarse: 0 }
@@ -64,4 +65,8 @@ test "of two bays of one product, the one that's needed for a run is emptied" {
   ]
   plan = find_plan(yard, usual_effort)
   expect plan.tons_short() == 0 and loaded_from(plan, 0) == [2]
+}
+
+test "it fills orders that are just what a crew loaded, choosing its bays at random" {
+  expect find_plan(cramped_yard(each(0..150)), usual_effort).tons_short() == 0
 }

@@ -42,7 +42,7 @@ fn random_bay(id: Int, edit rng: Rng) -> Bay {
   Bay { id, name: "Bay", capacity, opening: Stock { product, tons } }
 }
 
-fn random_setup(id: Int, edit rng: Rng) -> Setup {
+pub fn random_setup(id: Int, edit rng: Rng) -> Setup {
   Setup {
     id,
     name: "Setup",
