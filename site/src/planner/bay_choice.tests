@@ -1,11 +1,12 @@
 // Yards whose orders can all be filled, but only by the right choice of bays.
+import ../marking { mark }
 import ../rules/plan { Plan }
 import ../rules/samples { order, stock }
-import ../rules/stone { Weight }
+import ../rules/stone { Day, Weight }
 import ../rules/yard { Bay, Order, Pile, Setup, Stock, Yard, no_stock }
 import ../rules/yields { Yield }
 import ./cramped_yards { cramped_yard }
-import ./search { find_plan, usual_effort }
+import ./search { Effort, find_plan, usual_effort }
 
 const all_small = Yield { fines: 0, small: 90, medium: 0, coarse: 0 }
 
@@ -69,4 +70,59 @@ test "of two bays of one product, the one that's needed for a run is emptied" {
 
 test "it fills orders that are just what a crew loaded, choosing its bays at random" {
   expect find_plan(cramped_yard(each(0..150)), usual_effort).tons_short() == 0
+}
+
+// Bays that are full of medium, which no order here could use up.
+fn with_full_bays(take yard: Yard, count: Int) -> Yard {
+  for at in 0..count {
+    yard.bays.insert(at, bay(100 + at, 500, opening: stock(500, :mixed, :medium)))
+  }
+
+  yard
+}
+
+test "two bays are emptied at once, for a run that makes two sizes" {
+  var yard = clean_and_mixed()
+  yard.setups[0].concrete = Yield { ..all_small, fines: 10 }
+  yard.bays.push(bay(3, 200, opening: stock(30, :clean, :coarse)))
+  yard.bays.push(bay(4, 200, opening: stock(100, :mixed, :coarse)))
+  yard.orders.push(order(33, 30, :mixed, :coarse))
+  expect find_plan(with_full_bays(yard, each(0, 4, 10)), usual_effort).tons_short() == 0
+}
+
+test "an order passes over the stock, to take away what would otherwise stop a run" {
+  // 290 t of small comes with 147 t of medium, and there's room for just 30 t of that.
+  yard = Yard {
+    ..jaw_yard(2000, Yield { fines: 0, small: 60, medium: 30, coarse: 0 }),
+    bays: in_each_order([
+      bay(1, 30),
+      bay(2, 30),
+      bay(3, 300, opening: stock(300, :mixed, :medium)),
+    ]),
+    orders: [order(31, 120, :mixed, :medium), order(32, 290, :clean, :small)],
+  }
+
+  expect find_plan(yard, usual_effort).tons_short() == 0
+}
+
+test "midweek, a bay is emptied on the days that are left" {
+  yard = mark(Plan(Frozen.of(clean_and_mixed())), each(Day.monday, :friday)).yard
+  expect find_plan(yard, usual_effort).tons_short() == 0
+}
+
+test "the bay is still emptied after an order is cut, without another search" {
+  var yard = clean_and_mixed()
+  first = find_plan(yard, usual_effort)
+  yard.orders[1].tons = 171
+  expect find_plan(yard, Effort { rounds: 0, tries: 0 }, previous: first).tons_short() == 0
+}
+
+test "clean stone isn't used up to empty a bay, unless that fills more" {
+  var yard = clean_and_mixed()
+  first = find_plan(yard, usual_effort)
+
+  // With another bay Birch needs no help, and with no rubble he's past it.
+  if each(true, false) { yard.bays.push(bay(3, 200)) } else { yard.piles[0].tons = 0 }
+  expect loaded_from(find_plan(yard, usual_effort), 0) == [2]
+  expect loaded_from(find_plan(yard, usual_effort, previous: first), 0) == [2]
 }

@@ -17,26 +17,44 @@ pub fn cramped_yard(seed: Int) -> Yard {
   endless = Grade.all.map(grade => order(0, 1_000_000, :mixed, grade))
   var ledger = Ledger(Frozen.of(Yard { ..yard, orders: endless })), orders = List<Order>()
   for day in Day.all {
-    if day != :monday { ledger.apply(:next_day) catch _ { panic("no day is pinned") } }
-    if rng.chance(0.3) { _ = ledger.apply(:fit(rng.below(yard.setups.size))) catch _ {} }
+    if day != :monday {
+      ledger.apply(:next_day) catch _ { panic("no day is pinned") }
+    }
+
+    if rng.chance(0.3) {
+      _ = ledger.apply(:fit(rng.below(yard.setups.size))) catch _ {}
+    }
+
     for _ in 0..rng.between(1, 3) {
       for bay, held in copy ledger.stocks {
         // Saturday's stone has to be ready in the bays, since that day has no hours.
         is_wanted = if day == :saturday { held.product.grade != stocked } else { rng.chance(0.1) }
-        if held.tons > 0 and is_wanted { orders.push(load(edit ledger, bay, orders.size, edit rng)) }
+        if held.tons > 0 and is_wanted {
+          orders.push(load(edit ledger, bay, orders.size, edit rng))
+        }
       }
 
       crush_anywhere(edit ledger, edit rng)
     }
   }
 
-  if rng.chance(0.5) { with_more_days(Yard { ..yard, orders }, seed) } else { Yard { ..yard, orders } }
+  if rng.chance(0.5) {
+    with_more_days(Yard { ..yard, orders }, seed)
+  } else {
+    Yard { ..yard, orders }
+  }
 }
 
 // A few bays of unlike sizes. Most start with some stone, of the size that's returned.
 fn without_orders(edit rng: Rng) -> (Yard, Grade) {
   var yard = Yard { fitted: 0 }
-  yard.piles = List.filled_by(rng.between(1, 2), id => Pile { id, name: "Pile", rubble: Rubble.all[id], tons: 2000 })
+  yard.piles = List.filled_by(rng.between(1, 2), id => Pile {
+    id,
+    name: "Pile",
+    rubble: Rubble.all[id],
+    tons: 2000,
+  })
+
   yard.setups = List.filled_by(rng.between(1, 2), id => Setup {
     ..random_setup(id, edit rng),
     concrete: two_sizes(edit rng),
@@ -52,7 +70,10 @@ fn without_orders(edit rng: Rng) -> (Yard, Grade) {
     Bay { id, name: "Bay", capacity: Weight.units(10 * max(tons, 50 << rng.below(4))), opening }
   })
 
-  for edit shift in yard.shifts { shift.hours = if rng.chance(0.3) { 0 } else { 8 } }
+  for edit shift in yard.shifts {
+    shift.hours = if rng.chance(0.3) { 0 } else { 8 }
+  }
+
   yard.shifts[5].hours = 0
   (yard, stocked)
 }

@@ -1,11 +1,11 @@
 // Follows a recipe through the week, and writes down the steps that it takes.
 import ../rules/allowed { skips_pin }
-import ../rules/ledger { Delivery }
+import ../rules/ledger { Delivery, Ledger }
 import ../rules/plan { Plan, keeps_worked_days }
 import ../rules/steps { Load, Step }
 import ../rules/stone { Day, Product, Quality, Tons }
 import ../rules/yard { Yard }
-import ./recipe { Batch, DayRecipe, Recipe }
+import ./recipe { Batch, DayRecipe, Recipe, Wishes }
 import ./runs
 
 // A plan, and its recipe with each batch cut down to what was really crushed.
@@ -44,12 +44,12 @@ pub fn Site.follow(self, take recipe: Recipe) -> Outcome {
 
     day = Day.all[at]
     if day != :monday { take_step(edit plan, :next_day) }
-    allowances = recipe.allowances_on(day)
-    @load_trucks(edit plan, allowances)
+    wishes = recipe.wishes_on(day)
+    @load_trucks(edit plan, wishes)
     edit today = recipe.days[at - @yard.days_worked()]
     set_up(edit plan, today.setup)
     today.setup = plan.ledger.setup
-    for edit batch in today.batches { batch.lots = @crush(edit plan, batch, allowances) }
+    for edit batch in today.batches { batch.lots = @crush(edit plan, batch, wishes) }
     today.batches.retain(batch => batch.lots > 0)
   }
 
@@ -86,43 +86,59 @@ spec fn is_same_shift(a: Plan, b: Plan) -> Bool {
 }
 
 // Trucks are loaded after each run, which may make room for another. Returns the lots crushed.
-fn Site.crush(self, edit plan: Plan, batch: Batch, allowances: [Delivery]) -> Int {
+fn Site.crush(self, edit plan: Plan, batch: Batch, wishes: Wishes) -> Int {
   claim is_same_shift(plan, old plan)
 
   var done = 0
-  while runs.longest_run(plan.ledger, batch, batch.lots - done) is some(run) {
+  while done < batch.lots
+      and runs.longest_run(plan.ledger, batch, batch.lots - done, wishes.emptyings) is some(run) {
     take_step(edit plan, :crush(run))
-    @load_trucks(edit plan, allowances)
+    @load_trucks(edit plan, wishes)
     done += run.lots
   }
 
   done
 }
 
-fn Site.load_trucks(self, edit plan: Plan, allowances: [Delivery]) {
+fn Site.load_trucks(self, edit plan: Plan, wishes: Wishes) {
   claim is_same_shift(plan, old plan) and plan.ledger.minutes == (old plan).ledger.minutes
 
   for at in @queue {
     order = @yard.orders[at]
     if not order.is_open(plan.ledger.day) or plan.ledger.owed(at) == 0 { continue }
 
-    // An order that can take mixed stone does, so that the clean is saved.
-    if not order.needs_clean {
-      load(edit plan, at, :mixed, allowances[at].mixed - plan.ledger.deliveries[at].mixed)
+    allowance = wishes.allowances[at]
+    for emptying in wishes.emptyings {
+      if order.accepts(emptying.product)
+          and plan.ledger.stocks[emptying.bay].tons_of(emptying.product) > 0 {
+        load_from(edit plan, at, emptying.bay, allowance)
+      }
     }
 
-    load(edit plan, at, :clean, allowances[at].clean - plan.ledger.deliveries[at].clean)
+    // Otherwise an order that can take mixed stone does, so that the clean is saved.
+    if not order.needs_clean { load(edit plan, at, :mixed, allowance) }
+    load(edit plan, at, :clean, allowance)
   }
 }
 
-fn load(edit plan: Plan, order: Size, quality: Quality, allowed: Tons) {
+fn load(edit plan: Plan, order: Size, quality: Quality, allowance: Delivery) {
   claim is_same_shift(plan, old plan) and plan.ledger.minutes == (old plan).ledger.minutes
 
   product = Product { grade: plan.ledger.yard.orders[order].grade, quality }
-  var wanted = min(allowed, plan.ledger.owed(order))
-  while wanted > 0 and runs.emptiest_bay(plan.ledger, product, 0.1) is some(bay) {
-    tons = min(wanted, plan.ledger.stocks[bay].tons)
-    take_step(edit plan, :load(Load { order, bay, tons }))
-    wanted -= tons
+  while runs.emptiest_bay(plan.ledger, product, 0.1) is some(bay)
+      and may_take(plan.ledger, order, quality, allowance) > 0 {
+    load_from(edit plan, order, bay, allowance)
   }
+}
+
+fn load_from(edit plan: Plan, order: Size, bay: Size, allowance: Delivery) {
+  claim is_same_shift(plan, old plan) and plan.ledger.minutes == (old plan).ledger.minutes
+
+  stock = plan.ledger.stocks[bay]
+  tons = min(stock.tons, may_take(plan.ledger, order, stock.product.quality, allowance))
+  if tons > 0 { take_step(edit plan, :load(Load { order, bay, tons })) }
+}
+
+fn may_take(ledger: Ledger, order: Size, quality: Quality, allowance: Delivery) -> Tons {
+  min(ledger.owed(order), allowance.tons_of(quality) - ledger.deliveries[order].tons_of(quality))
 }

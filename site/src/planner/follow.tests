@@ -1,6 +1,7 @@
 import ../rules/samples { order, small_yard, stock }
 import ../rules/yard { Order }
-import ./recipe { Wait }
+import ../rules/yields { Yield }
+import ./recipe { Emptying, Wait }
 
 fn on_monday(yard: Yard, batches: List<Batch>) -> Outcome {
   var recipe = Recipe.idle(yard)
@@ -69,4 +70,37 @@ test "a wait keeps stone back through its day, and the order takes the rest afte
   plan = Site(Frozen.of(yard)).follow(recipe).plan
   expect Day.all[..3].map(day => plan.deliveries_by(day).map(it => it.clean))
     == [[10, 0], [10, 20], [50, 20]]
+}
+
+// Bay 2 has more coarse stone than Bay 1, and is to be emptied through Tuesday.
+fn emptying_bay_2(edit yard: Yard) -> Recipe {
+  yard.bays[0].opening = stock(20, :clean, :coarse)
+  yard.bays[1].opening = stock(50, :clean, :coarse)
+  product = yard.bays[1].opening.product
+  Recipe {
+    ..Recipe.idle(yard),
+    emptyings: [Emptying { bay: 1, product, from: :monday, through: :tuesday }],
+  }
+}
+
+fn tons_left(yard: Yard, recipe: Recipe) -> List<Tons> {
+  Site(Frozen.of(yard)).follow(recipe).plan.ledger.stocks.map(it => it.tons)
+}
+
+test "trucks are loaded first from a bay that's being emptied, but only on those days" {
+  var yard = small_yard()
+  yard.orders = [
+    order(1, 30, :mixed, :coarse),
+    Order { ..order(2, 5, :clean, :coarse), first_day: :wednesday },
+  ]
+  recipe = emptying_bay_2(edit yard)
+  expect tons_left(yard, recipe) == [15, 20, 0, 0]
+}
+
+test "coarse stone is crushed again first from a bay that's being emptied" {
+  var yard = small_yard()
+  yard.setups[0].coarse = Yield { fines: 0, small: 0, medium: 90, coarse: 0 }
+  var recipe = emptying_bay_2(edit yard)
+  recipe.days[0].batches = [Batch { material: :clean_coarse, lots: 5 }]
+  expect tons_left(yard, recipe) == [20, 0, 45, 0]
 }

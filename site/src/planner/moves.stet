@@ -5,7 +5,7 @@ import ../rules/plan { Plan }
 import ../rules/stone { Day, Product, Quality, Tons }
 import ../rules/yard { Order, Setup, Stock, Yard }
 import ./follow { Outcome }
-import ./recipe { Batch, DayRecipe, Material, Recipe, Wait }
+import ./recipe { Batch, DayRecipe, Emptying, Material, Recipe, Wait }
 
 // Returns the outcome's recipe with one thing changed. `start` is the part that has been worked.
 pub fn vary(outcome: Outcome, start: Plan, edit rng: Rng) -> Recipe {
@@ -25,6 +25,20 @@ pub fn vary(outcome: Outcome, start: Plan, edit rng: Rng) -> Recipe {
     else => ease_waits(edit recipe, outcome.plan, edit rng)
   }
 
+  recipe
+}
+
+// Returns the outcome's recipe with another choice of bays to empty.
+pub fn vary_bays(outcome: Outcome, start: Plan, edit rng: Rng) -> Recipe {
+  var recipe = outcome.recipe
+
+  // A run may need several bays at once, so a few are kept that haven't helped yet.
+  if rng.below(4) < recipe.emptyings.size {
+    _ = recipe.emptyings.remove(rng.below(recipe.emptyings.size))
+    if rng.chance(0.7) { return recipe }
+  }
+
+  make_room(edit recipe, outcome.plan, start, edit rng)
   recipe
 }
 
@@ -268,4 +282,38 @@ fn ease_waits(edit recipe: Recipe, plan: Plan, edit rng: Rng) {
     0 | 2 => _ = recipe.waits.remove(at)
     else => recipe.waits.retain(it => it.through != through)
   }
+}
+
+// Has a bay emptied, and usually crushes more for an order that's short. That's one move, since
+// the room is no use until something is crushed into it.
+fn make_room(edit recipe: Recipe, plan: Plan, start: Plan, edit rng: Rng) {
+  (yard, worked) = (plan.yard(), plan.yard().days_worked())
+  short = rng.choice(still_wanting(plan)) else return
+  bay = any_position(yard.bays.size, edit rng) else return
+  day = rng.between(worked, Int(yard.orders[short].last_day))
+  product = plan.ledger_by(Day.all[day]).stocks[bay].product
+  from = Day.all[if rng.chance(0.7) { worked } else { rng.between(worked, day) }]
+  through = if rng.chance(0.5) { Day.all[day] } else { :saturday }
+  recipe.emptyings.retain(it => (it.bay, it.product) != (bay, product))
+  recipe.emptyings.insert(0, Emptying { bay, product, from, through })
+  if rng.chance(0.3) { keep_truck_for(edit recipe, product, start, edit rng) }
+  if rng.chance(0.8) {
+    _ = cover(edit recipe, yard, short, plan.ledger.owed(short), :monday, edit rng)
+  }
+}
+
+// Has an order pass over the stone that's in stock, so that it can take away some that's made
+// later.
+fn keep_truck_for(edit recipe: Recipe, product: Product, start: Plan, edit rng: Rng) {
+  yard = start.yard()
+  at = rng.choice(still_wanting(start).filter(it => yard.orders[it].accepts(product))) else return
+  quality: Quality = if yard.orders[at].needs_clean or rng.chance(0.5) { :clean } else { :mixed }
+  through = Day.all[rng.between(yard.days_worked(), Int(yard.orders[at].last_day))]
+  recipe.waits.retain(it => (it.order, it.quality) != (at, quality))
+  recipe.waits.push(Wait {
+    order: at,
+    quality,
+    through,
+    most: start.ledger.deliveries[at].tons_of(quality),
+  })
 }

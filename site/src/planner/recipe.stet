@@ -1,7 +1,7 @@
 // A recipe is a rough wish for the week, such as "200 tons of concrete on Monday". Any recipe can
 // be followed, since what doesn't fit is left out. So the search can change one freely.
 import ../rules/ledger { Delivery }
-import ../rules/stone { Day, Quality, Tons }
+import ../rules/stone { Day, Product, Quality, Tons }
 import ../rules/yard { Feed, Yard }
 
 // What a batch is made from, whichever pile or bay that's in.
@@ -22,13 +22,24 @@ pub data DayRecipe { setup: Size? = none, batches: List<Batch> = [] }
 // By the end of the day `through`, an order has taken no more than `most` of one quality.
 pub data Wait { order: Size, quality: Quality, through: Day, most: Tons }
 
+// On the days `from` to `through`, a bay is to be rid of a product, to make room for something
+// else. That product is taken from it before any other bay.
+pub data Emptying { bay: Size, product: Product, from: Day, through: Day }
+
 // `days` has only those that haven't been worked, so no recipe can change the others. An order's
 // allowance is the most that it may take of each quality in the whole week. Allowances and waits
 // are how stone is kept back for an order that needs it more.
-pub data Recipe { days: List<DayRecipe>, allowances: List<Delivery>, waits: List<Wait> = [] }
+pub data Recipe {
+  days: List<DayRecipe>,
+  allowances: List<Delivery>,
+  waits: List<Wait> = [],
+  emptyings: List<Emptying> = [],
+}
 
-// Returns the most that each order may have taken by the end of a day.
-pub fn Recipe.allowances_on(self, day: Day) -> List<Delivery> {
+// What a recipe asks of one day. An allowance is the most that an order may have taken by its end.
+pub data Wishes { allowances: List<Delivery>, emptyings: List<Emptying> }
+
+pub fn Recipe.wishes_on(self, day: Day) -> Wishes {
   var allowances = copy @allowances
   for wait in @waits {
     if wait.through.is_before(day) { continue }
@@ -39,7 +50,8 @@ pub fn Recipe.allowances_on(self, day: Day) -> List<Delivery> {
     }
   }
 
-  allowances
+  emptyings = @emptyings.filter(it => Int(it.from) <= Int(day) <= Int(it.through))
+  Wishes { allowances, emptyings }
 }
 
 // Crushes nothing, and fills what orders it can from stock.

@@ -4,15 +4,25 @@ import ../rules/plan { Plan }
 import ../rules/steps { Run }
 import ../rules/stone { Day, Quality }
 import ../rules/yard { Yard }
-import ./recipe { Batch, Material, Recipe, Wait }
+import ./recipe { Batch, Emptying, Material, Recipe, Wait }
 
-// Returns the plan's recipe with and without its allowances, and then each of those with its waits.
-// `yard` may have changed since the plan was made, so the things in it are matched by id.
+// Returns the plan's recipe with and without its allowances, its waits and the bays that it
+// empties. `yard` may have changed since the plan was made, so the things in it are matched by id.
 pub fn recipes(previous: Plan, yard: Yard) -> List<Recipe> {
   recipe = recipe_from(previous, yard)
-  without_waits = [Recipe { ..recipe, allowances: allowances_from(previous, yard) }, recipe]
-  waits = waits_from(previous, yard)
-  without_waits + without_waits.map(it => Recipe { ..it, waits })
+  (allowances, waits) = (allowances_from(previous, yard), waits_from(previous, yard))
+
+  // The first wins a tie, so an order goes back to mixed stone if it no longer needs to take clean.
+  or_mixed = allowances.map(it => Delivery { ..it, mixed: it.tons() })
+  with_usual_bays: List<Recipe> = [
+    Recipe { ..recipe, allowances: or_mixed },
+    recipe,
+    Recipe { ..recipe, allowances, waits },
+    Recipe { ..recipe, waits },
+  ]
+
+  emptyings = emptyings_from(previous, yard)
+  with_usual_bays + with_usual_bays.map(it => Recipe { ..it, emptyings })
 }
 
 fn recipe_from(previous: Plan, yard: Yard) -> Recipe {
@@ -71,4 +81,27 @@ fn waits_from(previous: Plan, yard: Yard) -> List<Wait> {
   }
 
   waits
+}
+
+// Has each bay emptied by the day that it was before, in the days since it was last tipped into.
+fn emptyings_from(previous: Plan, yard: Yard) -> List<Emptying> {
+  var emptyings = List<Emptying>(), ledger = Ledger(previous.ledger.yard)
+  var left_alone_from = List.filled(ledger.stocks.size, yard.days_worked())
+  for step in previous.steps {
+    before = copy ledger.stocks
+    ledger.apply(step) catch _ { panic("a plan's steps have all passed the ledger") }
+    if yard.is_worked(ledger.day) { continue }
+    for at, stock in ledger.stocks {
+      if stock.tons > before[at].tons { left_alone_from[at] = Int(ledger.day) + 1 }
+      if stock.tons > 0 or before[at].tons == 0 or left_alone_from[at] > Int(ledger.day) {
+        continue
+      }
+
+      bay = yard.bays.find_where(it => it.id == ledger.yard.bays[at].id) else continue
+      from = Day.all[left_alone_from[at]]
+      emptyings.push(Emptying { bay, product: stock.product, from, through: ledger.day })
+    }
+  }
+
+  emptyings
 }

@@ -3,15 +3,15 @@ import ../rules/ledger { Ledger }
 import ../rules/steps { Conveyors, Run, Source }
 import ../rules/stone { Grade, Product, Tons }
 import ../rules/yields { Lots, Yield, lots_in }
-import ./recipe { Batch, Material }
+import ./recipe { Batch, Emptying, Material }
 
 // Returns the longest run of up to `wanted` lots that can start now, if there's one.
-pub fn longest_run(ledger: Ledger, batch: Batch, wanted: Int) -> Run? {
+pub fn longest_run(ledger: Ledger, batch: Batch, wanted: Int, emptyings: [Emptying]) -> Run? {
   material = batch.material
   setup = ledger.yard.setups[try ledger.setup]
   if not ledger.yard.allows(ledger.day, setup) { return none }
   measured = try setup.yield_of(material.feed)
-  source = try find_source(ledger, material)
+  source = try find_source(ledger, material, emptyings)
   supply = try ledger.supply(source)
   quality = ledger.quality_made_from(supply)
   lots_in_time = ledger.minutes_left() * setup.tons_an_hour / 600
@@ -46,10 +46,15 @@ fn largest_first(measured: Yield) -> [Grade; 4] {
   grades
 }
 
-// Piles are used in the order they're listed. Of two bays, the one that's nearer empty is used.
-fn find_source(ledger: Ledger, material: Material) -> Source? {
+// Piles are used in the order they're listed. Of two bays, one that's being emptied is used, or
+// else the one that's nearer empty.
+fn find_source(ledger: Ledger, material: Material, emptyings: [Emptying]) -> Source? {
   if material.feed == :coarse {
-    return :bay(try emptiest_bay(ledger, Product { grade: :coarse, quality: material.quality }, 10))
+    product = Product { grade: :coarse, quality: material.quality }
+    first = emptyings.first_where(
+      it => it.product == product and ledger.stocks[it.bay].tons_of(product) >= 10
+    )
+    return :bay(first?.bay else try emptiest_bay(ledger, product, 10))
   }
 
   for at, pile in ledger.piles {

@@ -19,8 +19,15 @@ pub const usual_effort = Effort { rounds: 8, tries: 4000 }
 pub const long_effort = Effort { rounds: 24, tries: 6000 }
 
 // A temperature is about how many tons a change to the recipe may lose and still be kept. If the
-// round `holds_rush`, no change is kept that costs the rush orders anything.
-data Round { hottest: F64, coldest: F64, tons_a_change: Int, holds_rush: Bool }
+// round `holds_rush`, no change is kept that costs the rush orders anything. If it `varies_bays`,
+// some changes are to which bays are emptied.
+data Round {
+  hottest: F64,
+  coldest: F64,
+  tons_a_change: Int,
+  holds_rush: Bool,
+  varies_bays: Bool = false,
+}
 
 type Candidate { outcome: Outcome, score: Score }
   claim @score.is_true_of(@outcome.plan) and @outcome.plan.is_whole()
@@ -34,7 +41,10 @@ fn Candidate.of(take outcome: Outcome, usual: [Size?]) -> Candidate {
     if outcome.recipe.days[day].setup != setup { days_moved += 1 }
   }
 
-  Candidate { score: Score.of(outcome.plan, days_moved), outcome }
+  // A bay is only emptied out of turn for a real gain, since that may use up clean stone.
+  var score = Score.of(outcome.plan, days_moved)
+  score.effort += 20 * outcome.recipe.emptyings.size
+  Candidate { score, outcome }
 }
 
 // `is_drawn_away` says that a round has found it worth giving up rush tons, which the best never
@@ -97,34 +107,68 @@ fn search_from(starts: [Recipe], yard: Yard, effort: Effort) -> Candidate {
 
   var search = Search { site, usual, best: idle, rng: random.new(effort.seed) }
   for start in starts { _ = search.try_recipe(start) }
-  search.drop_needless_waits()
-  average_order = F64(yard.orders.sum(order => order.tons.units)) / 10.0 / F64(yard.orders.size)
-  hottest = max(average_order / 4.0, 10.0)
-  for round in 0..effort.rounds {
-    // Every other round starts afresh, in case the best so far is in a rut.
-    is_afresh = round % 2 == 1
-    start = if is_afresh { copy idle } else { copy search.best }
-    holds_rush = search.is_drawn_away and not is_afresh
+  search.drop_needless_wishes()
+  for round in 0..effort.rounds { search.take_round(round, idle, effort.tries) }
+  search.trim(effort.tries)
 
-    // Half the rounds hardly mind a change of screens, or they'd never make one for a small order.
-    tons_a_change = if round % 4 < 2 { 3 } else { 30 }
-    search.anneal(start, effort.tries, Round { hottest, coldest: 1.0, tons_a_change, holds_rush })
+  // The usual choice of bays suits most weeks, so others are only tried if orders are still short.
+  if search.best.score.short == 0 { return search.best }
+  first = copy search.best
+  for round in 0..effort.rounds / 2 {
+    search.take_round(round, idle, effort.tries / 3, varies_bays: true)
   }
 
-  // A last, cold round trims what isn't needed.
-  search.anneal(copy search.best, effort.tries, Round {
-    hottest: 0.5,
-    coldest: 0.02,
-    tons_a_change: 10,
-    holds_rush: search.is_drawn_away,
-  })
-
-  search.drop_needless_waits()
+  (was, now) = (first.score, search.best.score)
+  if (now.rush_short, now.short) == (was.rush_short, was.short) { return first }
+  search.trim(effort.tries)
   search.best
 }
 
-// An order is only kept waiting if the plan would be worse otherwise.
-fn Search.drop_needless_waits(edit self) { @drop_waits_between(0, @best.outcome.recipe.waits.size) }
+fn Search.take_round(
+  edit self,
+  round: Int,
+  idle: Candidate,
+  tries: Int,
+  varies_bays: Bool = false,
+) {
+  orders = @site.yard.orders
+  average_order = F64(orders.sum(order => order.tons.units)) / 10.0 / F64(orders.size)
+
+  // Every other round starts afresh, in case the best so far is in a rut.
+  is_afresh = round % 2 == 1
+  @anneal(if is_afresh { copy idle } else { copy @best }, tries, Round {
+    hottest: max(average_order / 4.0, 10.0),
+    coldest: 1.0,
+    // Half the rounds hardly mind a change of screens, or they'd never make one for a small order.
+    tons_a_change: if round % 4 < 2 { 3 } else { 30 },
+    holds_rush: @is_drawn_away and not is_afresh,
+    varies_bays,
+  })
+}
+
+// A last, cold round trims what isn't needed.
+fn Search.trim(edit self, tries: Int) {
+  @anneal(copy @best, tries, Round {
+    hottest: 0.5,
+    coldest: 0.02,
+    tons_a_change: 10,
+    holds_rush: @is_drawn_away,
+  })
+
+  @drop_needless_wishes()
+}
+
+// An order is only kept waiting, or a bay emptied out of turn, if the plan would be worse
+// otherwise.
+fn Search.drop_needless_wishes(edit self) {
+  for at in reverse 0..@best.outcome.recipe.emptyings.size {
+    var recipe = copy @best.outcome.recipe
+    _ = recipe.emptyings.remove(at)
+    _ = @try_recipe(recipe)
+  }
+
+  @drop_waits_between(0, @best.outcome.recipe.waits.size)
+}
 
 // Most waits are needless, and a large yard has many, so they're tried all at once and then by
 // halves.
@@ -157,7 +201,12 @@ fn Search.anneal(edit self, take start: Candidate, tries: Int, round: Round) {
 
     // A very long plan counts as several tries, so that an odd yard can't take minutes.
     spent += 1 + current.outcome.plan.steps.size / 100
-    recipe = moves.vary(current.outcome, @site.start, edit @rng)
+    recipe = if round.varies_bays and @rng.chance(0.3) {
+      moves.vary_bays(current.outcome, @site.start, edit @rng)
+    } else {
+      moves.vary(current.outcome, @site.start, edit @rng)
+    }
+
     if recipe == current.outcome.recipe { continue }
     next = @try_recipe(recipe)
     if round.holds_rush and next.score.rush_short > current.score.rush_short { continue }

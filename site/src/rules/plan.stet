@@ -109,14 +109,17 @@ pub spec fn Plan.is_whole(self) -> Bool {
 pub fn Plan.yard(self) -> read Yard { @ledger.yard.value }
 
 // Returns what each order has had by the end of a day.
-pub fn Plan.deliveries_by(self, day: Day) -> List<Delivery> {
+pub fn Plan.deliveries_by(self, day: Day) -> List<Delivery> { @ledger_by(day).deliveries }
+
+// Returns the yard as it stands at the end of a day.
+pub fn Plan.ledger_by(self, day: Day) -> Ledger {
   var ledger = Ledger(@ledger.yard)
   for step in @steps {
     if ledger.day == day and step is :next_day { break }
     ledger.apply(step) catch _ { panic("a plan's steps have all passed the ledger") }
   }
 
-  ledger.deliveries
+  ledger
 }
 
 // Returns the orders that aren't filled, by their positions.
