@@ -126,3 +126,16 @@ test "clean stone isn't used up to empty a bay, unless that fills more" {
   expect loaded_from(find_plan(yard, usual_effort), 0) == [2]
   expect loaded_from(find_plan(yard, usual_effort, previous: first), 0) == [2]
 }
+
+test "a run is tipped into an empty bay, so that the large one can be emptied" {
+  var yard = jaw_yard(2000, Yield { fines: 0, small: 0, medium: 10, coarse: 80 })
+  yard.shifts[5].hours = 0
+  yard.bays =
+    in_each_order([bay(1, 400, opening: stock(20, :clean, :medium)), bay(2, 100), bay(3, 100)])
+  yard.orders = [
+    Order { ..order(31, 400, :clean, :coarse), last_day: :monday },
+    Order { ..order(32, 20, :clean, :medium), first_day: :tuesday, last_day: :tuesday },
+    Order { ..order(33, 400, :clean, :coarse), first_day: :saturday },
+  ]
+  expect find_plan(yard, usual_effort).tons_short() == 0
+}
