@@ -1,8 +1,9 @@
 // Yards whose orders can all be filled, but only by the right choice of bays.
+import random
 import ../marking { mark }
 import ../rules/plan { Plan }
 import ../rules/samples { order, stock }
-import ../rules/stone { Day, Weight }
+import ../rules/stone { Day, Grade, Quality, Weight }
 import ../rules/yard { Bay, Order, Pile, Setup, Stock, Yard, no_stock }
 import ../rules/yields { Yield }
 import ./cramped_yards { cramped_yard }
@@ -138,4 +139,40 @@ test "a run is tipped into an empty bay, so that the large one can be emptied" {
     Order { ..order(33, 400, :clean, :coarse), first_day: :saturday },
   ]
   expect find_plan(yard, usual_effort).tons_short() == 0
+}
+
+// The large bay starts with a little of what a run makes on the side, and an order for just that
+// much comes after the first runs. Saturday's order needs the large bay, and the small ones have
+// room for all else.
+fn one_large_bay(seed: Int) -> Yard {
+  var rng = random.new(seed), grades = [0, 1, 2, 3], shares = [0; 4]
+  rng.shuffle(edit grades)
+  (shares[grades[0]], shares[grades[1]]) = (10 * rng.between(6, 8), 5 * rng.between(1, 4))
+  (main, side) = (Grade.all[grades[0]], Grade.all[grades[1]])
+  measured = Yield { fines: shares[0], small: shares[1], medium: shares[2], coarse: shares[3] }
+  (early, late) = (rng.between(10, 30), rng.between(40, 60))
+  (left, due) = (Weight.units(rng.between(1, 500)), Day.all[rng.between(1, 3)])
+  var yard = jaw_yard(2000, measured)
+  quality = Quality.all[rng.below(2)]
+  if quality == :mixed {
+    (yard.piles[0].rubble, yard.setups[0].brick) = (:brick, measured)
+  }
+
+  yard.shifts[5].hours = 0
+  yard.bays = [
+    bay(1, measured.made(main, late), opening: stock(left, quality, side)),
+    bay(2, measured.made(side, early + late)),
+    bay(3, 50),
+  ]
+  rng.shuffle(edit yard.bays)
+  yard.orders = [
+    Order { ..order(31, measured.made(main, early), quality, main), last_day: :monday },
+    Order { ..order(32, left, quality, side), first_day: due, last_day: due },
+    Order { ..order(33, measured.made(main, late), quality, main), first_day: :saturday },
+  ]
+  yard
+}
+
+test "whatever the sizes and weights, no run tops up a bay that a later order needs empty" {
+  expect find_plan(one_large_bay(each(0..40)), usual_effort).tons_short() == 0
 }
