@@ -104,3 +104,12 @@ test "coarse stone is crushed again first from a bay that's being emptied" {
   recipe.days[0].batches = [Batch { material: :clean_coarse, lots: 5 }]
   expect tons_left(yard, recipe) == [20, 0, 45, 0]
 }
+
+test "a bay that's being emptied is topped up only once no other will do" {
+  var yard = small_yard()
+  var recipe = emptying_bay_2(edit yard)
+  recipe.days[0].batches = [Batch { material: :concrete, lots: 20 }]
+  expect tons_left(yard, recipe) == [100, 50, 80, 20]
+  yard.bays.truncate(3)
+  expect tons_left(yard, recipe) == [100, 70, 80]
+}

@@ -20,15 +20,8 @@ pub fn longest_run(ledger: Ledger, batch: Batch, wanted: Int, emptyings: [Emptyi
   for grade in largest_first(measured) {
     percent = measured.percent(grade)
     if percent == 0 or lots <= 0 { break }
-    bay = try find_bay(
-      ledger,
-      Product { grade, quality },
-      percent,
-      lots,
-      source,
-      chosen,
-      batch.favorites[Int(grade)],
-    )
+    (product, favorite) = (Product { grade, quality }, batch.favorites[Int(grade)])
+    bay = try find_bay(ledger, product, percent, lots, source, chosen, favorite, emptyings)
     chosen[Int(grade)] = bay
 
     // Coarse stone that goes back to its own bay is never more than was taken out.
@@ -82,7 +75,8 @@ fn room_in(ledger: Ledger, bay: Size) -> Tons {
 }
 
 // A bay that already has the product is topped up first. Failing that, this returns the smallest
-// empty bay that holds all the lots, or else the largest.
+// empty bay that holds all the lots, or else the largest. One that's being emptied of the product
+// comes last.
 fn find_bay(
   ledger: Ledger,
   product: Product,
@@ -91,25 +85,27 @@ fn find_bay(
   source: Source,
   taken: [Size?],
   favorite: Size?,
+  emptyings: [Emptying],
 ) -> Size? {
   needed = Tons.units(percent * lots)
-  var best: Size? = none
+  var best: Size? = none, last_resort: Size? = none
   for at, stock in ledger.stocks {
+    if not stock.can_take(product) or taken.has(some(at)) { continue }
     room = room_in(ledger, at)
-    if stock.tons > 0 {
-      if stock.product == product and (room.units >= percent or source == :bay(at)) { return at }
-    } else if room.units >= percent and not taken.has(some(at)) {
-      if favorite == at { best = at }
-      if best is not none and best == favorite { continue }
-      if best is some(other) and not is_better_fit(room, room_in(ledger, other), needed) {
-        continue
-      }
-
-      best = at
+    if room.units < percent and source != :bay(at) { continue }
+    if emptyings.any(it => it.bay == at and it.product == product) {
+      last_resort = at
+      continue
     }
+
+    if stock.tons > 0 { return at }
+    if favorite == at { best = at }
+    if best is not none and best == favorite { continue }
+    if best is some(other) and not is_better_fit(room, room_in(ledger, other), needed) { continue }
+    best = at
   }
 
-  best
+  best else try last_resort
 }
 
 fn is_better_fit(room: Tons, other: Tons, needed: Tons) -> Bool {
