@@ -23,7 +23,8 @@ pub data DayRecipe { setup: Size? = none, batches: List<Batch> = [] }
 pub data Wait { order: Size, quality: Quality, through: Day, most: Tons }
 
 // On the days `from` to `through`, a bay is to be rid of a product, to make room for something
-// else. That product is taken from it before any other bay, and is tipped into it only if no other will do.
+// else. That product is taken from it before any other bay, and is tipped into it only if no other
+// will do.
 pub data Emptying { bay: Size, product: Product, from: Day, through: Day }
 
 // `days` has only those that haven't been worked, so no recipe can change the others. An order's

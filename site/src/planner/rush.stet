@@ -74,9 +74,7 @@ fn RushOnly.in_whole_yard(self, yard: Yard) -> Plan {
   claim tally.screen_changes(yard, result.steps) == tally.screen_changes(@plan.yard(), @plan.steps)
 
   var steps = List<Step>()
-  for at, step in @plan.steps {
-    invariant are_renumbered(@plan.steps[..at], steps, @places)
-
+  for step in @plan.steps {
     steps.push(match step {
       :load(load) => :load(Load { ..load, order: @places[load.order] })
       else => step

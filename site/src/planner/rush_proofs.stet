@@ -42,12 +42,16 @@ proof fn renumbering_keeps_the_figures(
 
   if steps.is_empty() {
     no_steps_load_nothing(alone, steps)
+
+    // The two yards start with the same rush tons to fill.
     no_steps_load_nothing(yard, renumbered)
     return
   }
 
   last = steps.size - 1
   renumbering_keeps_the_figures(alone, steps[..last], places, yard, renumbered[..last])
+
+  // The last step fills as many of them in each yard.
   last_step_counts(alone, steps)
   last_step_counts(yard, renumbered)
 }
