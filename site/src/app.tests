@@ -1,5 +1,5 @@
 import test_tabs { css, open_blank_tab, open_tab }
-import ./pages { open_worked_week, wait_for_plan }
+import ./pages { go, open_worked_week, wait_for_plan }
 
 with test_tabs
 
@@ -34,7 +34,7 @@ test "every tab fits a phone" {
   tab = open_worked_week()
   tab.resize(390, 800)
   for each_tab in Tab.all {
-    tab.click(css("[role=tab]", text: each_tab.label))
+    go(tab, each_tab.label)
     expect not tab.overflows_horizontally(css("html"))
   }
 }
@@ -47,7 +47,7 @@ test "no figure is cut off from the tables that stand side by side" {
     expect not tab.overflows_horizontally(css("div:has(> table[aria-label=Products])"))
   }
 
-  tab.click("Piles and bays")
+  go(tab, "Piles and bays")
   expect not tab.overflows_horizontally(css("div:has(> table[aria-label=Bays])"))
 }
 

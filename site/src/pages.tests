@@ -1,8 +1,11 @@
-// Opens the page with something already saved.
+// What the page's tests share: ways to open the page, to use it, and to read back what it shows.
 import json
 import test_tabs { BrowserTab, becomes_true, css, open_blank_tab }
 import ./document { Document, Week }
 import ./report/worked_week { worked_plan }
+import ./rules/brick_monday { ash_yard }
+import ./rules/stone { Day }
+import ./rules/yard { Order, Yard }
 
 pub fn open_with(document: Document, language: Str = "en-US") -> BrowserTab {
   tab = open_blank_tab()
@@ -19,6 +22,13 @@ pub fn open_worked_week() -> BrowserTab {
   open_with(Document { yard: plan.yard(), planned: Week { yard: plan.yard(), steps: plan.steps } })
 }
 
+// Opens a yard, and marks its plan as worked through Wednesday.
+pub fn open_marked(yard: Yard = ash_yard()) -> BrowserTab {
+  tab = open_with(Document { yard })
+  tab.type("Worked through", "Wednesday")
+  tab
+}
+
 pub fn open_file(tab: BrowserTab, text: Str) {
   tab.click("More")
   tab.click("Open a file…")
@@ -28,6 +38,70 @@ pub fn open_file(tab: BrowserTab, text: Str) {
 
 pub fn wait_for_plan(tab: BrowserTab) {
   expect becomes_true(5s, () => tab.count(css("main[aria-busy=true]")) == 0)
+}
+
+pub fn wait_for_replan(tab: BrowserTab) {
+  expect becomes_true(5s, () => not tab.is_visible("Replanning…"))
+}
+
+// Goes to one of the page's own tabs, such as "Plan".
+pub fn go(tab: BrowserTab, name: Str) { tab.click(css("[role=tab]", text: name)) }
+
+// Each field is a label, and the text to type there.
+pub fn fill_in(tab: BrowserTab, fields: [(Str, Str)]) {
+  for (label, text) in fields { tab.type(label, text) }
+}
+
+// Edits a pile, a bay, a setup or an order in the list that's on show.
+pub fn retype(tab: BrowserTab, name: Str, fields: [(Str, Str)]) {
+  tab.click("Edit {name}")
+  fill_in(tab, fields)
+  tab.click("Save")
+}
+
+pub fn add_order(tab: BrowserTab, order: Order) {
+  go(tab, "Orders")
+  tab.click("Add an order")
+  tab.type("Customer", order.customer)
+  tab.type("Size", order.grade.label)
+  tab.type("Tons", "{order.tons}")
+  tab.type("First day", order.first_day.label)
+  tab.type("Last day", order.last_day.label)
+  if order.needs_clean { tab.click("Clean concrete only, with no brick") }
+  if order.is_rush { tab.click("Rush order, to be filled first") }
+  tab.click("Save")
+  wait_for_plan(tab)
+}
+
+// Returns the orders filled, the screen changes, the rubble crushed and what's left in the bays.
+pub fn figures(tab: BrowserTab) -> List<Text> {
+  go(tab, "Plan")
+  tab.texts(css(".figures dd:first-of-type"))
+}
+
+// Returns "Filled", or the tons short, for each order.
+pub fn outcomes(tab: BrowserTab) -> List<Text> {
+  go(tab, "Plan")
+  tab.texts(css(".order .outcome"))
+}
+
+// Asks what would help, and returns each offer. The dialog is left open.
+pub fn advice(tab: BrowserTab) -> List<Text> {
+  go(tab, "Plan")
+  tab.click("What would help?")
+  expect becomes_true(5s, () => not tab.is_visible("Trying changes…"))
+  tab.texts(css("dialog li div"))
+}
+
+// Returns the lines of a day's run sheet.
+pub fn sheet(tab: BrowserTab, day: Day) -> List<Text> {
+  go(tab, "Run sheet")
+  tab.texts(css("[aria-label={day.label}] li :is(time, p, .outputs > span)"))
+}
+
+// Returns the bays that a sheet's first run tips into, for medium and then for coarse.
+pub fn bays_of(lines: [Text]) -> List<Text> {
+  lines[2..4].map(line => line.cut_text(" to ").1 else "")
 }
 
 // Returns what's in each row of a table, without the cells that have only buttons.

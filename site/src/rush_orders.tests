@@ -2,12 +2,11 @@
 // the machine on those days.
 import test_tabs
 import ./document { Document }
-import ./pages { open_with, wait_for_plan }
+import ./pages { figures, open_with, outcomes, sheet, wait_for_plan }
 import ./rules/samples { order }
 import ./rules/stone { Day, Grade, Weight }
 import ./rules/yard { Bay, Order, Pile, Setup, Yard }
 import ./rules/yields { Yield }
-import ./worked_days { figures, outcomes, sheet }
 
 with test_tabs
 

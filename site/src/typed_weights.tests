@@ -3,7 +3,7 @@ import json
 import test_tabs { BrowserTab, css }
 import ./document { Document }
 import ./entries { with_entries, worked }
-import ./pages { open_with, wait_for_plan }
+import ./pages { go, open_with, wait_for_plan }
 import ./rules/brick_monday { ash_yard }
 import ./rules/samples { counted, crush, load, order, stock }
 import ./rules/steps { Step }
@@ -11,7 +11,6 @@ import ./rules/stone { Product, Tons }
 import ./rules/worked_day { WorkedLoad }
 import ./rules/yard { Order, Yard }
 import ./rules/yields { tons_in }
-import ./worked_days { go }
 
 with test_tabs
 

@@ -1,7 +1,7 @@
 // Two orders want the same stock, and one of them could wait for a later run.
 import test_tabs { BrowserTab, becomes_true, css }
 import ./document { Document, Week }
-import ./pages { open_with, wait_for_plan }
+import ./pages { go, open_with, retype, wait_for_plan, wait_for_replan }
 import ./rules/samples { crush, load, order, stock }
 import ./rules/yard { Bay, Order, Pile, Setup, Yard }
 import ./rules/yields { Yield }
@@ -105,13 +105,11 @@ test "giving Ash more days doesn't cost Birch its order" {
   yard.orders[0].first_day = :thursday
   tab = open_with(Document { yard })
   expect filled(tab) == ["2 of 2", "Nothing short"]
-  tab.click(css("[role=tab]", text: "Orders"))
-  tab.click("Edit Ash")
-  tab.type("First day", "Monday")
-  tab.click("Save")
+  go(tab, "Orders")
+  retype(tab, "Ash", [("First day", "Monday")])
   wait_for_plan(tab)
   expect tab.is_visible("Mon to Sat")
-  tab.click("Plan")
+  go(tab, "Plan")
   expect filled(tab) == ["2 of 2", "Nothing short"]
 }
 
@@ -123,13 +121,11 @@ test "after an order is given more days, the planner starts from the plan that t
   yard.piles.insert(0, Pile { id: 2, name: "Scraps", rubble: :concrete, tons: 10 })
   steps = [crush(:pile(1), 20, 0, 1), load(0, 0, 200)]
   tab = open_with(Document { yard, planned: Week { yard, steps } })
-  tab.click(css("[role=tab]", text: "Orders"))
-  tab.click("Edit Ash")
-  tab.type("Last day", "Wednesday")
-  tab.click("Save")
+  go(tab, "Orders")
+  retype(tab, "Ash", [("Last day", "Wednesday")])
   wait_for_plan(tab)
   expect tab.is_visible("Mon to Wed")
-  tab.click("Plan")
+  go(tab, "Plan")
   expect filled(tab) == ["1 of 1", "Nothing short"]
   expect tab.count(css(".block")) == 1
 }
@@ -147,7 +143,7 @@ test "Replan keeps a saved plan in which Ash waits" {
   tab = open_with(Document { yard, planned: Week { yard, steps } })
   expect filled(tab) == ["2 of 2", "Nothing short"]
   tab.click("Replan")
-  expect becomes_true(5s, () => not tab.is_visible("Replanning…"))
+  wait_for_replan(tab)
   expect filled(tab) == ["2 of 2", "Nothing short"]
   expect tab.is_visible("No better plan turned up.")
 }

@@ -1,12 +1,14 @@
 // The manager enters what really happened, once the week is marked as worked through Wednesday.
 import test_tabs { BrowserTab, becomes_true, css, open_tab }
 import ./document { Document }
-import ./pages { open_file, open_with, rows, wait_for_plan }
+import ./pages {
+  add_order, advice, bays_of, figures, fill_in, go, open_file, open_marked, open_with, outcomes,
+  retype, rows, sheet, wait_for_plan, wait_for_replan,
+}
 import ./rules/brick_monday { ash_yard, birch, cedar }
 import ./rules/samples { order, stock }
 import ./rules/stone { Day }
 import ./rules/yard { Bay, Order, Yard }
-import ./worked_days { add, advice, bays_of, figures, go, open_marked, outcomes, retype, sheet }
 
 with test_tabs
 
@@ -18,10 +20,6 @@ const coarse_bay = "Tons counted in Bay 1"
 fn open_form(tab: BrowserTab, day: Day) {
   go(tab, "Plan")
   tab.click("What happened on {day.label}")
-}
-
-fn fill_in(tab: BrowserTab, fields: [(Str, Str)]) {
-  for (label, text) in fields { tab.type(label, text) }
 }
 
 fn save(tab: BrowserTab) {
@@ -36,7 +34,8 @@ fn enter(tab: BrowserTab, day: Day, fields: [(Str, Str)]) {
   save(tab)
 }
 
-fn expect_refused(tab: BrowserTab, reason: Str) {
+// Presses Save, and checks that the form gives the reason and saves nothing.
+fn expect_save_fails(tab: BrowserTab, reason: Str) {
   saved = tab.stored(:local, "crusher")
   tab.click("Save")
   expect tab.texts(css("dialog [role=alert]")) == ["{reason}, so nothing was saved."]
@@ -73,7 +72,7 @@ test "a breakdown is refused until its load is corrected too, and Ash is owed th
   tab = open_marked()
   open_form(tab, :monday)
   tab.type(wall_run, "80")
-  expect_refused(tab, "Monday's load for Ash from Bay 4 would take more than was there")
+  expect_save_fails(tab, "Monday's load for Ash from Bay 4 would take more than was there")
   expect tab.value(wall_run) == "80"
   tab.type(ash_load, "40")
   save(tab)
@@ -107,9 +106,9 @@ test "a run is in whole lots, and can be raised as far as its pile goes" {
   tab = open_marked()
   open_form(tab, :monday)
   tab.type(wall_run, "85")
-  expect_refused(tab, "Monday's run from Wall needs its tons, from 0 and in lots of 10 t")
+  expect_save_fails(tab, "Monday's run from Wall needs its tons, from 0 and in lots of 10 t")
   tab.type(wall_run, "130")
-  expect_refused(tab, "Monday's run from Wall would take more than was there")
+  expect_save_fails(tab, "Monday's run from Wall would take more than was there")
   tab.click("Cancel")
   go(tab, "Piles and bays")
   retype(tab, "Wall", [("Tons", "150")])
@@ -125,7 +124,7 @@ test "the stone for a truck that didn't come goes to Birch, and Ash can be remov
   monday = sheet(tab, :monday)
   expect monday[1] == "Crush 120 t of brick from Wall"
   expect monday[5..7] == ["Not done", "{ash_load} Planned 60 t"]
-  add(tab, Order { ..any_coarse_on(:thursday), grade: :medium, tons: 60 })
+  add_order(tab, Order { ..any_coarse_on(:thursday), grade: :medium, tons: 60 })
   expect figures(tab) == ["1 of 2", "0", "120 t", "48 t"]
   expect sheet(tab, :thursday) == ["07:00", "Load 60 t of mixed medium from Bay 4 for Birch"]
   go(tab, "Orders")
@@ -155,7 +154,7 @@ fn make_birch_clean(tab: BrowserTab) {
 
 test "a truck that wasn't planned is added, holds its order, and can be taken back" {
   tab = open_marked()
-  add(tab, any_coarse_on(:tuesday))
+  add_order(tab, any_coarse_on(:tuesday))
   expect outcomes(tab) == ["Filled", "40 t short"]
   add_load(tab, :tuesday, "Bay 1", "30.5")
   save(tab)
@@ -175,21 +174,21 @@ test "a truck that wasn't planned is added, holds its order, and can be taken ba
 
 test "an added load has to keep the rules" {
   tab = open_marked()
-  add(tab, any_coarse_on(:tuesday))
+  add_order(tab, any_coarse_on(:tuesday))
   add_load(tab, :tuesday, "Bay 1", "41")
-  expect_refused(tab, "Tuesday's added load for Birch from Bay 1 would be more than was ordered")
+  expect_save_fails(tab, "Tuesday's added load for Birch from Bay 1 would be more than was ordered")
   fill_in(tab, [("Bay of added load 1", "Bay 3"), ("Tons of added load 1", "30.5")])
-  expect_refused(tab, "Tuesday's added load for Birch from Bay 3 would take more than was there")
+  expect_save_fails(tab, "Tuesday's added load for Birch from Bay 3 would take more than was there")
   tab.click("Cancel")
   add_load(tab, :wednesday, "Bay 1", "30.5")
-  expect_refused(
+  expect_save_fails(
     tab,
     "Wednesday's added load for Birch from Bay 1 isn't on one of the order's days",
   )
   tab.click("Cancel")
   make_birch_clean(tab)
   add_load(tab, :tuesday, "Bay 1", "30.5")
-  expect_refused(
+  expect_save_fails(
     tab,
     "Tuesday's added load for Birch from Bay 1 would be of stone that the order doesn't take",
   )
@@ -197,7 +196,7 @@ test "an added load has to keep the rules" {
 
 test "a light bay is made up by another run, until the count is taken back" {
   tab = open_marked()
-  add(tab, any_coarse_on(:thursday))
+  add_order(tab, any_coarse_on(:thursday))
   expect figures(tab) == ["2 of 2", "0", "120 t", "8 t"]
   enter(tab, :wednesday, [(coarse_bay, "25")])
   expect figures(tab) == ["2 of 2", "0", "160 t", "21 t"] and counted(tab) == ["Mixed coarse −23"]
@@ -213,8 +212,8 @@ test "a light bay is made up by another run, until the count is taken back" {
 
 test "brick in the clean medium sends Dale to another bay, and leaves Birch's load alone" {
   tab = open_marked()
-  add(tab, birch())
-  add(tab, Order {
+  add_order(tab, birch())
+  add_order(tab, Order {
     ..birch(),
     customer: "Dale",
     grade: :medium,
@@ -266,7 +265,7 @@ test "a count that has brick ticked can't be blanked, but can be unticked or tak
 
   open_form(tab, :monday)
   tab.type("Tons counted in Bay 3", "")
-  expect_refused(tab, "Monday's count of Bay 3 needs its tons, from 0 to 200 t and to 0.1 t")
+  expect_save_fails(tab, "Monday's count of Bay 3 needs its tons, from 0 to 200 t and to 0.1 t")
   expect tab.texts(css(".order .outcome")) == ["20 t short"]
   tab.click(each("Brick got into Bay 3", "Take back the count of Bay 3"))
   save(tab)
@@ -301,7 +300,7 @@ test "counts stand when Monday is corrected, and hold their bays" {
   expect tab.texts(css(".storage .tons"))[..2] == ["45 of 200 t", "12 of 200 t"]
   open_form(tab, :wednesday)
   tab.type(coarse_bay, "201")
-  expect_refused(tab, "Wednesday's count of Bay 1 is more than the bay holds")
+  expect_save_fails(tab, "Wednesday's count of Bay 1 is more than the bay holds")
   tab.click("Cancel")
   go(tab, "Piles and bays")
   notice = "That would change Wednesday, which has been worked, so nothing was changed."
@@ -315,11 +314,11 @@ fn with_cedar() -> Yard { Yard { ..ash_yard(), orders: ash_yard().orders + [ceda
 
 test "a change that wasn't made is struck out with its run and its load" {
   tab = open_marked(yard: with_cedar())
-  add(tab, birch())
+  add_order(tab, birch())
   expect figures(tab)[1] == "2"
   open_form(tab, :tuesday)
   tab.click("Strike out: Change to Cone")
-  expect_refused(tab, "Tuesday's run from Slab would be on another setup")
+  expect_save_fails(tab, "Tuesday's run from Slab would be on another setup")
   fill_in(tab, [("Run from Slab", "0"), ("Load for Cedar from Bay 2", "0")])
   save(tab)
   expect figures(tab) == ["2 of 3", "0", "220 t", "98 t"]
@@ -344,7 +343,7 @@ test "entries last through Replan, a reload and a file" {
   set_time_limit(120s)
   tab = open_counted()
   tab.click("Replan")
-  expect becomes_true(5s, () => not tab.is_visible("Replanning…"))
+  wait_for_replan(tab)
   expect_counts_stand(tab)
   tab.reload()
   expect_counts_stand(tab)
@@ -416,7 +415,7 @@ const unread_count = "Monday's count of Bay 1 needs its tons, from 0 to 2,000 t 
 test "a German browser refuses a count of 1.200, takes a decimal comma, and keeps what it saved" {
   tab = open_full_bay("de")
   tab.type(coarse_bay, "1.200")
-  expect_refused(tab, unread_count)
+  expect_save_fails(tab, unread_count)
   tab.type(coarse_bay, each("1200,5", "1200.5"))
   save(tab)
   expect sheet(tab, :monday)
@@ -431,7 +430,7 @@ test "an English browser takes a count of 1,200, and refuses 1.200 and 1200,5" {
   tab = open_full_bay("en-US")
   for text in ["1.200", "1200,5"] {
     tab.type(coarse_bay, text)
-    expect_refused(tab, unread_count)
+    expect_save_fails(tab, unread_count)
   }
 
   tab.type(coarse_bay, "1,200")

@@ -1,64 +1,17 @@
 // Orders and edits come in after the week has been marked as worked through Wednesday.
 import test_tabs { BrowserTab, becomes_true, css, open_blank_tab, open_tab }
 import ./document { Document }
-import ./pages { open_file, open_with, open_worked_week, rows, style_number, wait_for_plan }
+import ./pages {
+  add_order, advice, bays_of, figures, go, open_file, open_marked, open_with, open_worked_week,
+  outcomes, retype, rows, sheet, style_number, wait_for_plan, wait_for_replan,
+}
 import ./rules/brick_monday { ash_yard, birch, cedar }
 import ./rules/stone { Day }
 import ./rules/yard { Order, Yard }
 
 with test_tabs
 
-pub fn go(tab: BrowserTab, name: Str) { tab.click(css("[role=tab]", text: name)) }
-
-pub fn open_marked(yard: Yard = ash_yard()) -> BrowserTab {
-  tab = open_with(Document { yard })
-  tab.type("Worked through", "Wednesday")
-  tab
-}
-
-pub fn add(tab: BrowserTab, order: Order) {
-  go(tab, "Orders")
-  tab.click("Add an order")
-  tab.type("Customer", order.customer)
-  tab.type("Size", order.grade.label)
-  tab.type("Tons", "{order.tons}")
-  tab.type("First day", order.first_day.label)
-  tab.type("Last day", order.last_day.label)
-  if order.needs_clean { tab.click("Clean concrete only, with no brick") }
-  if order.is_rush { tab.click("Rush order, to be filled first") }
-  tab.click("Save")
-  wait_for_plan(tab)
-}
-
-// Returns the orders filled, the screen changes, the rubble crushed and what's left in the bays.
-pub fn figures(tab: BrowserTab) -> List<Text> {
-  go(tab, "Plan")
-  tab.texts(css(".figures dd:first-of-type"))
-}
-
-pub fn outcomes(tab: BrowserTab) -> List<Text> {
-  go(tab, "Plan")
-  tab.texts(css(".order .outcome"))
-}
-
-pub fn sheet(tab: BrowserTab, day: Day) -> List<Text> {
-  go(tab, "Run sheet")
-  tab.texts(css("[aria-label={day.label}] li :is(time, p, .outputs > span)"))
-}
-
 fn past(tab: BrowserTab) -> List<List<Text>> { Day.all[..3].map(day => sheet(tab, day)) }
-
-// Returns the bays that a day's first run tips into, for medium and then for coarse.
-pub fn bays_of(jobs: [Text]) -> List<Text> {
-  jobs[2..4].map(line => line.cut_text(" to ").1 else "")
-}
-
-pub fn advice(tab: BrowserTab) -> List<Text> {
-  go(tab, "Plan")
-  tab.click("What would help?")
-  expect becomes_true(5s, () => not tab.is_visible("Trying changes…"))
-  tab.texts(css("dialog li div"))
-}
 
 test "marking changes no job, and each move of the mark is one step for Undo" {
   tab = open_with(Document { yard: ash_yard() })
@@ -111,14 +64,14 @@ test "Birch's clean order is crushed on Thursday, and Replan leaves it so" {
   tab = open_marked()
   worked = past(tab)
   expect worked[1].is_empty() and worked[2].is_empty()
-  add(tab, birch())
+  add_order(tab, birch())
   thursday = sheet(tab, :thursday)
   expect thursday[..2] == ["07:00–08:00", "Crush 100 t of concrete from Slab"]
   expect thursday.last() == "Load 40 t of clean coarse from {bays_of(thursday)[1]} for Birch"
   expect not bays_of(thursday).has(bays_of(worked[0])[1])
   expect figures(tab) == ["2 of 2", "0", "220 t", "98 t"]
   tab.click("Replan")
-  expect becomes_true(5s, () => not tab.is_visible("Replanning…"))
+  wait_for_replan(tab)
   expect figures(tab) == ["2 of 2", "0", "220 t", "98 t"]
   expect past(tab) == worked
 }
@@ -131,7 +84,7 @@ test "with only Monday's bays Birch goes short, and another bay helps" {
     if not bays_of(worked[0]).has(bay.name) { tab.click("Remove {bay.name}") }
   }
 
-  add(tab, birch())
+  add_order(tab, birch())
   expect figures(tab) == ["1 of 2", "0", "120 t", "48 t"]
   expect outcomes(tab) == ["Filled", "40 t short"]
   expect advice(tab) == ["Add a bay that holds 200 t Fills every order, with 0 screen changes"]
@@ -143,7 +96,7 @@ test "with only Monday's bays Birch goes short, and another bay helps" {
 test "a rush order can't have Ash's stone, until the mark is taken off" {
   tab = open_marked()
   worked = past(tab)
-  add(tab, Order { ..birch(), tons: 160, grade: :medium, needs_clean: false, is_rush: true })
+  add_order(tab, Order { ..birch(), tons: 160, grade: :medium, needs_clean: false, is_rush: true })
   expect figures(tab) == ["1 of 2", "0", "320 t", "128 t"]
   expect outcomes(tab) == ["Filled", "60 t short"]
   tab.type("Worked through", "No day")
@@ -158,7 +111,7 @@ test "a rush order can't have Ash's stone, until the mark is taken off" {
 test "an order for a worked day gets nothing, until it's given a day that's left" {
   tab = open_marked()
   worked = past(tab)
-  add(tab, Order { ..birch(), needs_clean: false, first_day: :tuesday, last_day: :tuesday })
+  add_order(tab, Order { ..birch(), needs_clean: false, first_day: :tuesday, last_day: :tuesday })
   expect outcomes(tab) == ["Filled", "40 t short"]
   expect advice(tab) == ["Give Birch until Thursday Fills every order, with 0 screen changes"]
   tab.click("Apply: Give Birch until Thursday")
@@ -171,7 +124,7 @@ test "an order for a worked day gets nothing, until it's given a day that's left
 test "moving the mark back frees just the days after it" {
   tab = open_marked()
   monday = sheet(tab, :monday)
-  add(tab, Order { ..birch(), first_day: :tuesday, last_day: :tuesday })
+  add_order(tab, Order { ..birch(), first_day: :tuesday, last_day: :tuesday })
   expect outcomes(tab) == ["Filled", "40 t short"]
   tab.type("Worked through", "Monday")
   wait_for_plan(tab)
@@ -184,7 +137,7 @@ test "Tuesday's change of screens counts towards the limit, even one that it has
   worked = past(tab)
   expect worked[1][1] == "Fit screens B and set the gap to 20 mm, for Cone"
   expect worked[1][3] == "Crush 100 t of concrete from Slab"
-  add(tab, birch())
+  add_order(tab, birch())
   expect sheet(tab, :thursday)[1] == "Fit screens A and set the gap to 50 mm, for Jaw"
   expect figures(tab) == ["3 of 3", "2", "320 t", "98 t"]
   for limit in ["At most 1 screen change", "No screen changes"] {
@@ -198,24 +151,19 @@ test "Tuesday's change of screens counts towards the limit, even one that it has
   expect tab.value("Limit on screen changes") == "0"
 }
 
-pub fn retype(tab: BrowserTab, name: Str, fields: [(Str, Str)]) {
-  tab.click("Edit {name}")
-  for (label, text) in fields { tab.type(label, text) }
-  tab.click("Save")
-}
-
-// Checks that Monday is named, and waits for that notice to go.
-fn expect_refusal(tab: BrowserTab, saved: Text?) {
+// Checks that the last edit changed nothing and that a notice blames Monday, and waits for it to
+// go.
+fn expect_monday_notice(tab: BrowserTab, saved: Text?) {
   notice = "That would change Monday, which has been worked, so nothing was changed."
   expect tab.is_visible(notice) and not tab.has_text(css(".toasts"), "Removed")
   expect tab.stored(:local, "crusher") == saved
   expect becomes_true(10s, () => not tab.is_visible(notice))
 }
 
-fn expect_form_refused(tab: BrowserTab, name: Str, fields: [(Str, Str)]) {
+fn expect_retyping_blocked(tab: BrowserTab, name: Str, fields: [(Str, Str)]) {
   saved = tab.stored(:local, "crusher")
   retype(tab, name, fields)
-  expect_refusal(tab, saved)
+  expect_monday_notice(tab, saved)
   tab.click("Cancel")
 }
 
@@ -225,25 +173,25 @@ test "an edit that would change Monday's jobs is refused" {
   saved = tab.stored(:local, "crusher")
   go(tab, "Piles and bays")
   tab.click("Remove Wall")
-  expect_refusal(tab, saved)
-  expect_form_refused(tab, "Wall", [("Rubble", "Concrete, with no brick in it")])
-  expect_form_refused(tab, "Wall", [("Tons", "110")])
-  expect_form_refused(tab, "Wall", [("Here from", "Tuesday")])
-  expect_form_refused(tab, bays_of(monday)[1], [("Tons it holds", "40")])
+  expect_monday_notice(tab, saved)
+  expect_retyping_blocked(tab, "Wall", [("Rubble", "Concrete, with no brick in it")])
+  expect_retyping_blocked(tab, "Wall", [("Tons", "110")])
+  expect_retyping_blocked(tab, "Wall", [("Here from", "Tuesday")])
+  expect_retyping_blocked(tab, bays_of(monday)[1], [("Tons it holds", "40")])
   go(tab, "Orders")
   tab.click("Remove Ash")
-  expect_refusal(tab, saved)
-  expect_form_refused(tab, "Ash", [("Tons", "50")])
+  expect_monday_notice(tab, saved)
+  expect_retyping_blocked(tab, "Ash", [("Tons", "50")])
   tab.click("Edit Ash")
   tab.click("Clean concrete only, with no brick")
   tab.click("Save")
-  expect_refusal(tab, saved)
+  expect_monday_notice(tab, saved)
   tab.click("Cancel")
   go(tab, "Machine")
-  expect_form_refused(tab, "Jaw", [("Medium from brick", "40"), ("Coarse from brick", "50")])
-  expect_form_refused(tab, "Jaw", [("Tons an hour", "120")])
+  expect_retyping_blocked(tab, "Jaw", [("Medium from brick", "40"), ("Coarse from brick", "50")])
+  expect_retyping_blocked(tab, "Jaw", [("Tons an hour", "120")])
   tab.type("On the machine now", "Cone")
-  expect_refusal(tab, saved)
+  expect_monday_notice(tab, saved)
   expect tab.value("On the machine now") == "21"
   expect sheet(tab, :monday) == monday
 }
@@ -291,7 +239,7 @@ test "edits that leave Monday's jobs alone go through" {
 
 test "the mark lasts through a reload and a file, and next week starts without it" {
   tab = open_marked()
-  add(tab, birch())
+  add_order(tab, birch())
   week = Day.all.map(day => sheet(tab, day))
   tab.reload()
   expect tab.value("Worked through") == "wednesday"
@@ -348,7 +296,7 @@ test "a Replan in one tab doesn't rewrite the days that another has marked meanw
   other = open_tab("/")
   tab.click("Replan")
   other.type("Worked through", "Saturday")
-  expect becomes_true(5s, () => not tab.is_visible("Replanning…"))
+  wait_for_replan(tab)
   expect tab.value("Worked through") == "saturday"
   expect outcomes(tab) == ["Filled", "15 t short"] and outcomes(other) == outcomes(tab)
 }

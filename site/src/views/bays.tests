@@ -1,13 +1,13 @@
 import test_tabs { css }
 import ../document { Document }
-import ../pages { open_with, open_worked_week, rows, wait_for_plan }
+import ../pages { go, open_with, open_worked_week, rows, wait_for_plan }
 import ../rules/samples { small_yard, stock }
 
 with test_tabs
 
 test "a bay can't start the week overflowing" {
   tab = open_worked_week()
-  tab.click("Piles and bays")
+  go(tab, "Piles and bays")
   tab.click("Edit Bay 2")
   tab.type("Tons in it on Monday", "100.1")
   tab.click("Save")
@@ -21,7 +21,7 @@ test "a bay can't start the week overflowing" {
 
 test "a new bay is offered a name that isn't taken, and its stock fills an order" {
   tab = open_worked_week()
-  tab.click("Piles and bays")
+  go(tab, "Piles and bays")
   tab.click("Remove Bay 1")
   tab.click("Add a bay")
   expect tab.value("Name") == "Bay 5"
@@ -29,7 +29,7 @@ test "a new bay is offered a name that isn't taken, and its stock fills an order
   tab.type("Tons in it on Monday", "80")
   tab.type("Their quality", "Clean concrete")
   tab.click("Save")
-  tab.click("Plan")
+  go(tab, "Plan")
   wait_for_plan(tab)
   expect tab.texts(css(".bay .label strong")) == ["Bay 2", "Bay 3", "Bay 4", "Bay 5"]
   expect tab.texts(css(".order .slot"))[0] == "80 t"
@@ -43,7 +43,7 @@ test "stone that's entered is clean only in a bay that has clean stone, unless s
   ]
   for at, edit bay in yard.bays { bay.opening = openings[at] }
   tab = open_with(Document { yard })
-  tab.click("Piles and bays")
+  go(tab, "Piles and bays")
   for bay in yard.bays {
     tab.click("Edit {bay.name}")
     tab.type("Tons in it on Monday", "50")

@@ -1,6 +1,6 @@
 import test_tabs { BrowserTab, css, open_tab }
 import ../document { Document }
-import ../pages { open_with, open_worked_week, rows, wait_for_plan }
+import ../pages { go, open_with, open_worked_week, rows, wait_for_plan }
 import ../rules/samples { order, small_yard }
 import ../rules/yard { Yard }
 
@@ -8,7 +8,7 @@ with test_tabs
 
 fn open_orders() -> BrowserTab {
   tab = open_worked_week()
-  tab.click(css("[role=tab]", text: "Orders"))
+  go(tab, "Orders")
   tab
 }
 
@@ -32,7 +32,7 @@ test "an order that's added is planned for" {
   tab.click("Save")
   wait_for_plan(tab)
   expect row(tab, 3) == ["Quay Works", "Clean small", "42.5 t", "Thursday", "Filled"]
-  tab.click("Plan")
+  go(tab, "Plan")
   expect tab.texts(css(".order .slot"))[12..] == ["", "", "", "42.5 t", "", ""]
 }
 
@@ -61,7 +61,7 @@ test "editing an order keeps what wasn't touched, and a removal can be undone" {
   expect row(tab, 1) == ["Customer 31", "Clean medium", "60 t", "Mon to Sat", "Filled"]
   expect tab.attribute("Rush Customer 31", "aria-pressed") == "true"
   tab.click("Remove Customer 31")
-  tab.click("Plan")
+  go(tab, "Plan")
   wait_for_plan(tab)
   expect tab.texts(css(".order strong")) == ["Customer 32"]
   tab.click("Undo")
@@ -85,7 +85,7 @@ test "an order can be added to a file that has the highest id allowed" {
     yard: Yard { ..small_yard(), orders: [order((1 << 50) - 1, 40, :clean, :medium)] },
   })
 
-  tab.click(css("[role=tab]", text: "Orders"))
+  go(tab, "Orders")
   tab.click("Add an order")
   tab.type("Customer", "Quay Works")
   tab.type("Tons", "5")

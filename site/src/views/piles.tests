@@ -1,11 +1,11 @@
 import test_tabs { css }
-import ../pages { open_worked_week, rows, wait_for_plan }
+import ../pages { go, open_worked_week, rows, wait_for_plan }
 
 with test_tabs
 
 test "piles are listed, added and removed, and the picture follows" {
   tab = open_worked_week()
-  tab.click("Piles and bays")
+  go(tab, "Piles and bays")
   tab.click("Remove Slab")
   tab.click("Add a pile")
   tab.type("Name", "Chimney")
@@ -18,21 +18,21 @@ test "piles are listed, added and removed, and the picture follows" {
     ["Bridge", "Concrete", "200 t", "Wednesday"],
     ["Chimney", "Brick", "1,250 t", "Friday"],
   ]
-  tab.click("Plan")
+  go(tab, "Plan")
   wait_for_plan(tab)
   expect tab.texts(css(".pile .name")) == ["Walls", "Bridge", "Chimney"]
 }
 
 test "once the concrete turns out to have brick in it, the clean order gets nothing" {
   tab = open_worked_week()
-  tab.click("Piles and bays")
+  go(tab, "Piles and bays")
   for pile in ["Slab", "Bridge"] {
     tab.click("Edit {pile}")
     tab.type("Rubble", "Brick, or brick and concrete together")
     tab.click("Save")
   }
 
-  tab.click("Plan")
+  go(tab, "Plan")
   wait_for_plan(tab)
   expect tab.texts(css(".order .outcome")) == ["80 t short", "Filled"]
 }

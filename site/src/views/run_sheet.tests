@@ -1,7 +1,7 @@
 import json
 import test_tabs { BrowserTab, css }
 import ../document { Document, Week }
-import ../pages { open_with, open_worked_week, wait_for_plan }
+import ../pages { go, open_with, open_worked_week, wait_for_plan }
 import ../planner/random_yards { random_plan, random_yard }
 import ../planner/search { Effort }
 import ../report/worked_week { worked_plan }
@@ -14,7 +14,7 @@ with test_tabs
 
 test "the sheet lists each day's work in order, with where the stone goes" {
   tab = open_worked_week()
-  tab.click("Run sheet")
+  go(tab, "Run sheet")
   expect tab.texts(css("[aria-label=Tuesday] :is(time, p, .outputs > span)")) == [
     "A Tight, 40 mm",
     "07:00–07:20",
@@ -32,7 +32,7 @@ test "the sheet lists each day's work in order, with where the stone goes" {
 
 test "the machine is swept after a day with brick, and only then" {
   tab = open_worked_week()
-  tab.click("Run sheet")
+  go(tab, "Run sheet")
   expect tab.count(css("p", text: "Sweep the brick out of the machine")) == 1
   expect tab.has_text(css("[aria-label=Wednesday]"), "Sweep the brick")
 }
@@ -42,7 +42,7 @@ test "bays or piles that share a name are told apart, so that brick isn't tipped
   var yard = copy plan.yard()
   (yard.bays[1].name, yard.bays[2].name, yard.piles[2].name) = ("North", "north", "Walls")
   tab = open_with(Document { yard, planned: Week { yard, steps: plan.steps } })
-  tab.click("Run sheet")
+  go(tab, "Run sheet")
   expect jobs_on(tab, :tuesday)[1][1]
     == "Crush 50 t of coarse again, from North (no. 2 in the list)"
   expect jobs_on(tab, :wednesday)[1][1..4] == [
@@ -68,7 +68,7 @@ test "a customer's two orders are told apart, and so are bays whose names only p
     planned: Week { yard, steps: [load(0, 0, 50), load(1, 1, 50)] },
   })
 
-  tab.click("Run sheet")
+  go(tab, "Run sheet")
   expect jobs_on(tab, :monday).map(job => job[1]) == [
     "Load 50 t of clean medium from Bay 1 (no. 1 in the list) for Ash (order 1, for 60 t of clean medium)",
     "Load 50 t of mixed medium from Bay 1 (no. 2 in the list) for Ash (order 2, for 70 t of any medium)",
@@ -77,7 +77,7 @@ test "a customer's two orders are told apart, and so are bays whose names only p
 
 test "a sheet for a yard that has since changed is neither shown nor printed" {
   tab = open_worked_week()
-  tab.click("Run sheet")
+  go(tab, "Run sheet")
   expect tab.count(css(".sheet")) == 6 and not tab.is_disabled("Print")
   had = worked_plan()
   var yard = copy had.yard()
@@ -125,7 +125,7 @@ test "a crew with only the sheet keeps the rules, and ends where the plan does" 
 
   yard = with_plain_names(plan.yard())
   tab = open_with(Document { yard, planned: Week { yard, steps: plan.steps } })
-  tab.click("Run sheet")
+  go(tab, "Run sheet")
   var crew = Crew(yard)
   for day in Day.all {
     crew.work(day, tab.texts(css("[aria-label={day.label}] > header p")), jobs_on(tab, day))

@@ -1,11 +1,11 @@
 import test_tabs { BrowserTab, css }
-import ../pages { open_worked_week, rows, style_number, wait_for_plan }
+import ../pages { go, open_worked_week, rows, style_number, wait_for_plan }
 
 with test_tabs
 
 fn open_machine() -> BrowserTab {
   tab = open_worked_week()
-  tab.click("Machine")
+  go(tab, "Machine")
   tab
 }
 
@@ -50,15 +50,15 @@ test "a new setup can be pinned, and removing it frees the day" {
   for grade in ["Fines", "Small", "Medium", "Coarse"] { tab.type("{grade} from concrete", "5") }
   tab.click("Save")
   expect rows(tab, "Setups")[3][..4] == ["Ballast", "D", "60 mm", "75 t/h"]
-  tab.click("Plan")
+  go(tab, "Plan")
   tab.click("Pin Saturday's setup")
   tab.click("Pin Ballast")
   wait_for_plan(tab)
   expect tab.texts(css(".pinned .name")) == ["Ballast"]
     and tab.texts(css("#screen-changes dd"))[0] == "1"
-  tab.click("Machine")
+  go(tab, "Machine")
   tab.click("Remove Ballast")
-  tab.click("Plan")
+  go(tab, "Plan")
   wait_for_plan(tab)
   expect tab.count(css(".pinned")) == 0 and tab.texts(css("#screen-changes dd"))[0] == "0"
 }
@@ -69,7 +69,7 @@ test "removing the setup that's on the machine leaves the machine empty" {
   tab.click("Remove Rough")
   wait_for_plan(tab)
   tab.reload()
-  tab.click("Machine")
+  go(tab, "Machine")
   expect rows(tab, "Setups").map(row => row[0]) == ["Tight", "Fine"]
   expect tab.value("On the machine now") == ""
 }

@@ -1,17 +1,17 @@
 import test_tabs { css }
-import ../pages { open_worked_week, wait_for_plan }
+import ../pages { go, open_worked_week, wait_for_plan }
 
 with test_tabs
 
 test "the hours and the times for a change go into the plan" {
   tab = open_worked_week()
-  tab.click("Machine")
+  go(tab, "Machine")
   tab.type("Saturday", "0")
   tab.type("Minutes for screens", "45")
   tab.type("Minutes for the gap alone", "5")
   tab.type("On the machine now", "Fine")
   expect tab.value("Minutes for the gap alone") == "5"
-  tab.click("Plan")
+  go(tab, "Plan")
   wait_for_plan(tab)
   expect tab.texts(css(".crusher .outcome small")) == ["of 40 h"]
   change = tab.attribute(css(".block[data-kind=screens]"), "aria-label") else ""
@@ -20,7 +20,7 @@ test "the hours and the times for a change go into the plan" {
 
 test "hours that no day has aren't saved" {
   tab = open_worked_week()
-  tab.click("Machine")
+  go(tab, "Machine")
   tab.type("Monday", "25")
   tab.press("tab")
   expect tab.value("Monday") == "8" and tab.is_disabled("Undo")

@@ -1,12 +1,11 @@
 // The manager clears bays as he starts next week.
 import test_tabs { BrowserTab, css, open_tab }
 import ../document { Document }
-import ../pages { open_with, rows, wait_for_plan }
+import ../pages { add_order, figures, go, open_with, outcomes, rows, wait_for_plan }
 import ../rules/clearing { leftover_yard }
 import ../rules/samples { order }
 import ../rules/stone { Grade, Quality }
 import ../rules/yard { Order, Pile, Yard }
-import ../worked_days { add, figures, go, outcomes }
 
 with test_tabs
 
@@ -59,7 +58,7 @@ test "bays under the figure go on the largest pile, and are crushed with it" {
   expect clear_under(tab, "20")
     == ["Bay 1: 12.5 t of clean coarse goes on Slab.", "Bay 2: 7.5 t of clean fines goes on Slab."]
   expect piles(tab) == ["Slab 220 t", "Wall 120 t"] and bays(tab) == ["0 t", "0 t", "20 t"]
-  add(tab, on_monday("Ash", 110, :clean, :medium))
+  add_order(tab, on_monday("Ash", 110, :clean, :medium))
   expect figures(tab) == ["1 of 1", "0", "220 t", "108 t"]
 }
 
@@ -84,7 +83,7 @@ test "the field opens at 0, which clears nothing" {
   expect tab.value(field) == "0" and listed(tab).is_empty()
   confirm(tab)
   expect_nothing_cleared(tab)
-  add(tab, on_monday("Ash", 110, :clean, :medium))
+  add_order(tab, on_monday("Ash", 110, :clean, :medium))
   expect outcomes(tab) == ["110 t short"]
 }
 

@@ -1,6 +1,6 @@
 import test_tabs { BrowserTab, css, open_tab }
 import ../document { Week }
-import ../pages { open_file, open_with, open_worked_week, rows, wait_for_plan }
+import ../pages { go, open_file, open_with, open_worked_week, rows, wait_for_plan }
 import ../report/worked_week { worked_plan }
 
 with test_tabs
@@ -15,14 +15,14 @@ test "next week starts from what this week leaves" {
   pick(tab, "Start next week…")
   tab.click("Start next week")
   wait_for_plan(tab)
-  tab.click("Piles and bays")
+  go(tab, "Piles and bays")
   expect rows(tab, "Piles").map(row => row[2..].join(" "))
     == ["900 t Monday", "440 t Monday", "200 t Monday"]
   expect rows(tab, "Bays").map(row => row[2..].join(" "))
     == ["30 t Mixed medium", "10 t Clean coarse", "8 t Mixed coarse", "0 t Empty"]
-  tab.click("Orders")
+  go(tab, "Orders")
   expect rows(tab, "Orders") == [["Customer 32", "Any coarse", "15 t", "Mon to Sat", "Filled"]]
-  tab.click("Machine")
+  go(tab, "Machine")
   expect tab.value("On the machine now") == "23"
 }
 
@@ -47,7 +47,7 @@ test "next week isn't started from a plan that another tab has changed meanwhile
   wait_for_plan(tab)
   tab.click("Start next week")
   expect tab.has_text(css(".toasts"), "The plan changed meanwhile")
-  tab.click("Piles and bays")
+  go(tab, "Piles and bays")
   expect rows(tab, "Piles").map(row => row[2]) == ["1,000 t", "500 t", "200 t"]
 }
 
@@ -60,9 +60,9 @@ test "an empty yard says what to enter, and emptying it can be called off or und
   tab.click("Replace the yard")
   expect tab.texts(css(".checklist small")) == ["None yet", "None yet", "None yet", "None yet"]
   wait_for_plan(tab)
-  tab.click("Run sheet")
+  go(tab, "Run sheet")
   expect tab.count(css("li", text: "Nothing to do")) == 6
-  tab.click("Plan")
+  go(tab, "Plan")
   tab.click("Enter setups")
   expect tab.is_visible("There are no setups yet.")
   tab.click("Undo")
