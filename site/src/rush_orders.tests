@@ -3,35 +3,27 @@
 import test_tabs
 import ./document { Document }
 import ./pages { figures, open_with, outcomes, sheet, wait_for_plan }
-import ./rules/samples { order }
-import ./rules/stone { Day, Grade, Weight }
-import ./rules/yard { Bay, Order, Pile, Setup, Yard }
-import ./rules/yields { Yield }
+import ./rules/samples { empty_bays, makes, order_on, slab_and_jaw }
+import ./rules/stone { Weight }
+import ./rules/yard { Setup, Yard }
 
 with test_tabs
 
-fn order_on(day: Day, id: Int, customer: Str, tons: Weight, grade: Grade) -> Order {
-  Order { ..order(id, tons, :clean, grade), customer, first_day: day, last_day: day }
-}
-
 fn three_orders(medium: Weight, fines: Weight) -> Yard {
-  nothing = Yield { fines: 0, small: 0, medium: 0, coarse: 0 }
-  jaw = Setup { id: 21, name: "Jaw", screens: :a, gap: 50, tons_an_hour: 100 }
-  Yard {
-    piles: [Pile { id: 1, name: "Slab", rubble: :concrete, tons: 2000 }],
-    bays: List.filled_by(3, i => Bay { id: 11 + i, name: "Bay {i + 1}", capacity: 1000 }),
-    setups: [
-      Setup { ..jaw, concrete: Yield { ..nothing, medium: 90 } },
-      Setup { ..jaw, id: 22, name: "Wide", screens: :b, concrete: Yield { ..nothing, coarse: 90 } },
-      Setup { ..jaw, id: 23, name: "Grit", screens: :c, coarse: Yield { ..nothing, fines: 90 } },
-    ],
-    orders: [
-      order_on(:monday, 31, "Ash", medium, :medium),
-      order_on(:tuesday, 32, "Elm", medium, :medium),
-      order_on(:tuesday, 33, "Birch", fines, :fines),
-    ],
-    fitted: 21,
-  }
+  var yard = slab_and_jaw(2000, makes(medium: 90))
+  jaw = copy yard.setups[0]
+  yard.setups.extend([
+    Setup { ..jaw, id: 22, name: "Wide", screens: :b, concrete: makes(coarse: 90) },
+    Setup { ..jaw, id: 23, name: "Grit", screens: :c, concrete: none, coarse: makes(fines: 90) },
+  ])
+
+  yard.bays = empty_bays(3, 1000)
+  yard.orders = [
+    order_on(:monday, 31, "Ash", medium, :clean, :medium),
+    order_on(:tuesday, 32, "Elm", medium, :clean, :medium),
+    order_on(:tuesday, 33, "Birch", fines, :clean, :fines),
+  ]
+  yard
 }
 
 test "Birch's bolt fills him at once, though two larger orders then go short" {

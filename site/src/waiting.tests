@@ -1,46 +1,25 @@
 // Two orders want the same stock, and one of them could wait for a later run.
-import test_tabs { BrowserTab, becomes_true, css }
+import test_tabs { BrowserTab, css }
 import ./document { Document, Week }
 import ./pages { go, open_with, retype, wait_for_plan, wait_for_replan }
-import ./rules/samples { crush, load, order, stock }
-import ./rules/yard { Bay, Order, Pile, Setup, Yard }
-import ./rules/yields { Yield }
+import ./rules/samples { crush, empty_bays, load, makes, order, order_on, slab_and_jaw, stock }
+import ./rules/yard { Order, Pile, Yard }
 
 with test_tabs
 
 // There's 100 t of clean medium in stock, and Thursday's concrete makes another 100 t.
 fn ash_and_birch() -> Yard {
-  rubble = Yield { fines: 0, small: 0, medium: 50, coarse: 40 }
-  Yard {
-    piles: [Pile { id: 1, name: "Slab", rubble: :concrete, tons: 200, arrives: :thursday }],
-    bays: [
-      Bay { id: 11, name: "Bay 1", capacity: 200, opening: stock(100, :clean, :medium) },
-      Bay { id: 12, name: "Bay 2", capacity: 200 },
-      Bay { id: 13, name: "Bay 3", capacity: 200 },
-    ],
-    setups: [
-      Setup {
-        id: 21,
-        name: "Jaw",
-        screens: :a,
-        gap: 50,
-        tons_an_hour: 100,
-        concrete: rubble,
-        brick: rubble,
-        coarse: Yield { fines: 0, small: 80, medium: 0, coarse: 0 },
-      },
-    ],
-    orders: [
-      Order { ..order(31, 100, :clean, :medium), customer: "Ash" },
-      Order {
-        ..order(32, 100, :clean, :medium),
-        customer: "Birch",
-        first_day: :tuesday,
-        last_day: :tuesday,
-      },
-    ],
-    fitted: 21,
-  }
+  rubble = makes(medium: 50, coarse: 40)
+  var yard = slab_and_jaw(200, rubble)
+  yard.piles[0].arrives = :thursday
+  yard.bays = empty_bays(3, 200)
+  yard.bays[0].opening = stock(100, :clean, :medium)
+  (yard.setups[0].brick, yard.setups[0].coarse) = (rubble, makes(small: 80))
+  yard.orders = [
+    Order { ..order(31, 100, :clean, :medium), customer: "Ash" },
+    order_on(:tuesday, 32, "Birch", 100, :clean, :medium),
+  ]
+  yard
 }
 
 fn filled(tab: BrowserTab) -> List<Text> { tab.texts(css("#orders-filled dd")) }

@@ -6,7 +6,7 @@ import ./pages {
   retype, rows, sheet, wait_for_plan, wait_for_replan,
 }
 import ./rules/brick_monday { ash_yard, birch, cedar }
-import ./rules/samples { order, stock }
+import ./rules/samples { empty_bays, order, stock }
 import ./rules/stone { Day }
 import ./rules/yard { Bay, Order, Yard }
 
@@ -250,7 +250,7 @@ test "a count that has brick ticked can't be blanked, but can be unticked or tak
   var yard = Yard {
     ..ash_yard(),
     piles: [],
-    bays: List.filled_by(3, i => Bay { id: 11 + i, name: "Bay {i + 1}", capacity: 200 }),
+    bays: empty_bays(3, 200),
     orders: [Order { ..order(31, 20, :clean, :small), customer: "Ash", first_day: :tuesday }],
   }
 

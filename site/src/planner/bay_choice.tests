@@ -2,22 +2,12 @@
 import random
 import ../marking { mark }
 import ../rules/plan { Plan }
-import ../rules/samples { order, stock }
+import ../rules/samples { makes, order, slab_and_jaw, stock }
 import ../rules/stone { Day, Grade, Quality, Weight }
-import ../rules/yard { Bay, Order, Pile, Setup, Stock, Yard, no_stock }
+import ../rules/yard { Bay, Order, Stock, Yard, no_stock }
 import ../rules/yields { Yield }
 import ./cramped_yards { cramped_yard }
 import ./search { Effort, find_plan, usual_effort }
-
-const all_small = Yield { fines: 0, small: 90, medium: 0, coarse: 0 }
-
-fn jaw_yard(slab: Weight, concrete: Yield) -> Yard {
-  Yard {
-    piles: [Pile { id: 1, name: "Slab", rubble: :concrete, tons: slab }],
-    setups: [Setup { id: 21, name: "Jaw", screens: :a, gap: 50, tons_an_hour: 100, concrete }],
-    fitted: 21,
-  }
-}
 
 fn bay(id: Int, capacity: Weight, opening: Stock = no_stock) -> Bay {
   Bay { id, name: "Bay {id}", capacity, opening }
@@ -38,7 +28,7 @@ fn loaded_from(plan: Plan, at: Size) -> List<Int> {
 
 fn clean_and_mixed() -> Yard {
   Yard {
-    ..jaw_yard(200, all_small),
+    ..slab_and_jaw(200, makes(small: 90)),
     bays: [
       bay(1, 200, opening: stock(20, :clean, :medium)),
       bay(2, 200, opening: stock(100, :mixed, :medium)),
@@ -54,7 +44,7 @@ test "an order that would take mixed stone is loaded with clean, to empty a bay 
 }
 
 test "of two bays of one product, the one that's needed for a run is emptied" {
-  var yard = jaw_yard(200, all_small)
+  var yard = slab_and_jaw(200, makes(small: 90))
   yard.shifts[5].hours = 0
   yard.bays = in_each_order([
     bay(1, 30, opening: stock(20, :clean, :medium)),
@@ -84,7 +74,7 @@ fn with_full_bays(take yard: Yard, count: Int) -> Yard {
 
 test "two bays are emptied at once, for a run that makes two sizes" {
   var yard = clean_and_mixed()
-  yard.setups[0].concrete = Yield { ..all_small, fines: 10 }
+  yard.setups[0].concrete = makes(fines: 10, small: 90)
   yard.bays.push(bay(3, 200, opening: stock(30, :clean, :coarse)))
   yard.bays.push(bay(4, 200, opening: stock(100, :mixed, :coarse)))
   yard.orders.push(order(33, 30, :mixed, :coarse))
@@ -94,7 +84,7 @@ test "two bays are emptied at once, for a run that makes two sizes" {
 test "an order passes over the stock, to take away what would otherwise stop a run" {
   // 290 t of small comes with 147 t of medium, and there's room for just 30 t of that.
   yard = Yard {
-    ..jaw_yard(2000, Yield { fines: 0, small: 60, medium: 30, coarse: 0 }),
+    ..slab_and_jaw(2000, makes(small: 60, medium: 30)),
     bays: in_each_order([
       bay(1, 30),
       bay(2, 30),
@@ -129,7 +119,7 @@ test "clean stone isn't used up to empty a bay, unless that fills more" {
 }
 
 test "a run is tipped into an empty bay, so that the large one can be emptied" {
-  var yard = jaw_yard(2000, Yield { fines: 0, small: 0, medium: 10, coarse: 80 })
+  var yard = slab_and_jaw(2000, makes(medium: 10, coarse: 80))
   yard.shifts[5].hours = 0
   yard.bays =
     in_each_order([bay(1, 400, opening: stock(20, :clean, :medium)), bay(2, 100), bay(3, 100)])
@@ -152,7 +142,7 @@ fn one_large_bay(seed: Int) -> Yard {
   measured = Yield { fines: shares[0], small: shares[1], medium: shares[2], coarse: shares[3] }
   (early, late) = (rng.between(10, 30), rng.between(40, 60))
   (left, due) = (Weight.units(rng.between(1, 500)), Day.all[rng.between(1, 3)])
-  var yard = jaw_yard(2000, measured)
+  var yard = slab_and_jaw(2000, measured)
   quality = Quality.all[rng.below(2)]
   if quality == :mixed {
     (yard.piles[0].rubble, yard.setups[0].brick) = (:brick, measured)

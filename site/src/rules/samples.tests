@@ -1,8 +1,8 @@
-// A small yard with round numbers, for tests whose answers are worked out by hand.
+// Small yards with round numbers and their parts, for tests whose answers are reckoned by hand.
 import ./steps { Conveyors, Count, Load, Run, Source, Step }
 import ./stone { Day, Grade, Product, Quality, Tons, Weight }
 import ./yard { Bay, Order, Pile, Setup, Stock, Yard }
-import ./yields { Lots, Yield }
+import ./yields { Lots, Percent, Yield }
 
 // "Rough" is on the machine. "Tight" shares its screens, and "Fine" needs others. All three crush a
 // ton a minute.
@@ -13,7 +13,7 @@ pub fn small_yard() -> Yard {
       Pile { id: 2, name: "Walls", rubble: :brick, tons: 500 },
       Pile { id: 3, name: "Bridge", rubble: :concrete, tons: 200, arrives: :wednesday },
     ],
-    bays: List.filled_by(4, i => Bay { id: 11 + i, name: "Bay {i + 1}", capacity: 100 }),
+    bays: empty_bays(4, 100),
     setups: [
       Setup {
         id: 21,
@@ -21,8 +21,8 @@ pub fn small_yard() -> Yard {
         screens: :a,
         gap: 80,
         tons_an_hour: 60,
-        concrete: Yield { fines: 0, small: 0, medium: 40, coarse: 50 },
-        brick: Yield { fines: 0, small: 0, medium: 50, coarse: 30 },
+        concrete: makes(medium: 40, coarse: 50),
+        brick: makes(medium: 50, coarse: 30),
       },
       Setup {
         id: 22,
@@ -30,7 +30,7 @@ pub fn small_yard() -> Yard {
         screens: :a,
         gap: 40,
         tons_an_hour: 60,
-        coarse: Yield { fines: 0, small: 0, medium: 80, coarse: 20 },
+        coarse: makes(medium: 80, coarse: 20),
       },
       Setup {
         id: 23,
@@ -38,11 +38,45 @@ pub fn small_yard() -> Yard {
         screens: :b,
         gap: 20,
         tons_an_hour: 60,
-        concrete: Yield { fines: 20, small: 70, medium: 0, coarse: 0 },
+        concrete: makes(fines: 20, small: 70),
       },
     ],
     fitted: 21,
   }
+}
+
+// One pile of concrete, and one setup that's on the machine. The test adds its bays and orders.
+pub fn slab_and_jaw(slab: Weight, concrete: Yield) -> Yard {
+  Yard {
+    piles: [Pile { id: 1, name: "Slab", rubble: :concrete, tons: slab }],
+    setups: [Setup { id: 21, name: "Jaw", screens: :a, gap: 50, tons_an_hour: 100, concrete }],
+    fitted: 21,
+  }
+}
+
+// A second setup for that yard, which needs a change of screens.
+pub fn cone() -> Setup {
+  Setup {
+    id: 22,
+    name: "Cone",
+    screens: :b,
+    gap: 20,
+    tons_an_hour: 100,
+    concrete: makes(small: 90),
+  }
+}
+
+pub fn makes(
+  fines: Percent = 0,
+  small: Percent = 0,
+  medium: Percent = 0,
+  coarse: Percent = 0,
+) -> Yield {
+  Yield { fines, small, medium, coarse }
+}
+
+pub fn empty_bays(count: Size, capacity: Weight) -> List<Bay> {
+  List.filled_by(count, i => Bay { id: 11 + i, name: "Bay {i + 1}", capacity })
 }
 
 // An order that can be collected all week.
@@ -56,6 +90,18 @@ pub fn order(id: Int, tons: Weight, quality: Quality, grade: Grade) -> Order {
     first_day: :monday,
     last_day: :saturday,
   }
+}
+
+// An order that can be collected on just one day.
+pub fn order_on(
+  day: Day,
+  id: Int,
+  customer: Str,
+  tons: Weight,
+  quality: Quality,
+  grade: Grade,
+) -> Order {
+  Order { ..order(id, tons, quality, grade), customer, first_day: day, last_day: day }
 }
 
 pub fn stock(tons: Tons, quality: Quality, grade: Grade) -> Stock {

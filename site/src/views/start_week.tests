@@ -3,8 +3,7 @@ import test_tabs { BrowserTab, css, open_tab }
 import ../document { Document }
 import ../pages { add_order, figures, go, open_with, outcomes, rows, wait_for_plan }
 import ../rules/clearing { leftover_yard }
-import ../rules/samples { order }
-import ../rules/stone { Grade, Quality }
+import ../rules/samples { order_on }
 import ../rules/yard { Order, Pile, Yard }
 
 with test_tabs
@@ -12,10 +11,6 @@ with test_tabs
 const field = "Clear bays with less than"
 
 fn open_yard(yard: Yard = leftover_yard()) -> BrowserTab { open_with(Document { yard }) }
-
-fn on_monday(customer: Str, tons: Weight, quality: Quality, grade: Grade) -> Order {
-  Order { ..order(31, tons, quality, grade), customer, last_day: :monday }
-}
 
 fn open_dialog(tab: BrowserTab) {
   tab.click("More")
@@ -58,7 +53,7 @@ test "bays under the figure go on the largest pile, and are crushed with it" {
   expect clear_under(tab, "20")
     == ["Bay 1: 12.5 t of clean coarse goes on Slab.", "Bay 2: 7.5 t of clean fines goes on Slab."]
   expect piles(tab) == ["Slab 220 t", "Wall 120 t"] and bays(tab) == ["0 t", "0 t", "20 t"]
-  add_order(tab, on_monday("Ash", 110, :clean, :medium))
+  add_order(tab, order_on(:monday, 31, "Ash", 110, :clean, :medium))
   expect figures(tab) == ["1 of 1", "0", "220 t", "108 t"]
 }
 
@@ -83,7 +78,7 @@ test "the field opens at 0, which clears nothing" {
   expect tab.value(field) == "0" and listed(tab).is_empty()
   confirm(tab)
   expect_nothing_cleared(tab)
-  add_order(tab, on_monday("Ash", 110, :clean, :medium))
+  add_order(tab, order_on(:monday, 31, "Ash", 110, :clean, :medium))
   expect outcomes(tab) == ["110 t short"]
 }
 
@@ -139,13 +134,13 @@ fn yard_with_room(wanted: Order) -> Yard {
 }
 
 test "the piles are compared as the plan leaves them" {
-  tab = open_yard(yard_with_room(on_monday("Ash", 50, :clean, :medium)))
+  tab = open_yard(yard_with_room(order_on(:monday, 31, "Ash", 50, :clean, :medium)))
   expect clear_under(tab, "25") == ["Bay 3: 20 t of clean small goes on Wall."]
   expect piles(tab) == ["Slab 100 t", "Wall 140 t"] and bays(tab) == ["0 t", "40 t", "0 t"]
 }
 
 test "mixed stone goes on what's left of a brick pile" {
-  var yard = yard_with_room(on_monday("Ash", 50, :mixed, :medium))
+  var yard = yard_with_room(order_on(:monday, 31, "Ash", 50, :mixed, :medium))
   _ = yard.piles.remove(0)
   tab = open_yard(yard)
   expect clear_under(tab, "50")
@@ -154,7 +149,7 @@ test "mixed stone goes on what's left of a brick pile" {
 }
 
 test "stone stays in its bay once the last pile is used up" {
-  var yard = yard_with_room(on_monday("Ash", 60, :mixed, :medium))
+  var yard = yard_with_room(order_on(:monday, 31, "Ash", 60, :mixed, :medium))
   _ = yard.piles.remove(0)
   tab = open_yard(yard)
   expect clear_under(tab, "50") == [
@@ -165,7 +160,11 @@ test "stone stays in its bay once the last pile is used up" {
 }
 
 test "a bay stays for an order that's carried over" {
-  tab = open_yard(Yard { ..leftover_yard(), orders: [on_monday("Birch", 30, :mixed, :fines)] })
+  tab = open_yard(Yard {
+    ..leftover_yard(),
+    orders: [order_on(:monday, 31, "Birch", 30, :mixed, :fines)],
+  })
+
   tab.type("Worked through", "Saturday")
   tab.click("What happened on Monday")
   tab.type("Load for Birch from Bay 2", "0")
