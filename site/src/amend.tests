@@ -3,7 +3,7 @@ import ./entries { ash_worked, with_entries, with_tons, worked }
 import ./marking { mark }
 import ./planner/random_yards { random_plan, random_yard, with_more_days }
 import ./planner/search { Effort }
-import ./report/worked_week { worked_plan }
+import ./report/sample_week { sample_plan }
 import ./rules/brick_monday { ash_yard }
 import ./rules/edits
 import ./rules/samples { counted, crush, load, stock }
@@ -77,7 +77,7 @@ test "a worked day's hours and pin can't be changed, even if it had no jobs" (da
 }
 
 test "the day that's named is the first that would change" {
-  yard = mark(worked_plan(), :friday).yard
+  yard = mark(sample_plan(), :friday).yard
   expect refusal(yard, it => it.gap_change_minutes = 25) == :tuesday
   expect refusal(yard, it => it.orders[0].tons = 79) == :tuesday
   expect refusal(yard, it => it.piles[1].tons = 50) == :wednesday

@@ -1,5 +1,5 @@
 import test_tabs { css, open_blank_tab, open_tab }
-import ./pages { go, open_worked_week, wait_for_plan }
+import ./pages { go, open_sample_week, wait_for_plan }
 
 with test_tabs
 
@@ -31,7 +31,7 @@ test "the page still plans when the browser can't save" {
 }
 
 test "every tab fits a phone" {
-  tab = open_worked_week()
+  tab = open_sample_week()
   tab.resize(390, 800)
   for each_tab in Tab.all {
     go(tab, each_tab.label)
@@ -53,20 +53,20 @@ test "no figure is cut off from the tables that stand side by side" {
 
 test "nothing that someone clicks or types makes the page panic" {
   set_time_limit(120s)
-  tab = open_worked_week()
+  tab = open_sample_week()
   tab.run_random_steps(120)
 }
 
 test "nor does it once some days have been worked" {
   set_time_limit(120s)
-  tab = open_worked_week()
+  tab = open_sample_week()
   tab.type("Worked through", "Wednesday")
   tab.run_random_steps(80)
 }
 
 test "nor does a worked day's form" {
   set_time_limit(120s)
-  tab = open_worked_week()
+  tab = open_sample_week()
   tab.type("Worked through", "Wednesday")
   tab.click("What happened on Tuesday")
   tab.click("Add a load")

@@ -1,13 +1,13 @@
 import json
 import ./entries { ash_worked, with_entries, with_tons }
 import ./marking { mark }
-import ./report/worked_week { worked_plan }
+import ./report/sample_week { sample_plan }
 import ./rules/samples { counted, crush, load }
 import ./rules/stone { Day }
 import ./rules/yard { Worked }
 
 fn saved(through: Day?) -> Text {
-  week = mark(worked_plan(), through)
+  week = mark(sample_plan(), through)
   json.encode(Document { yard: week.yard, planned: week })
 }
 
@@ -22,7 +22,7 @@ fn with_one_replaced(text: Str, from: Str, to: Str, which: Int) -> Text {
 test "a mark is saved with its plan" (through: Day?) {
   document = json.try_decode<Document>(saved(through)) else panic("what was saved can be read")
   expect document.yard.worked?.through == through
-  expect document.planned?.replay()?.steps == worked_plan().steps
+  expect document.planned?.replay()?.steps == sample_plan().steps
 }
 
 test "a file whose worked days break a rule is refused" {
@@ -35,7 +35,7 @@ test "a file whose worked days break a rule is refused" {
 }
 
 test "a file whose last worked day skips its pin is refused" {
-  text = json.encode(Document { yard: mark(worked_plan(), :thursday).yard })
+  text = json.encode(Document { yard: mark(sample_plan(), :thursday).yard })
   free = `{"hours":8,"pin":"free"}`
   expect not is_refused(with_one_replaced(text, free, `{"hours":8,"pin":{"setup":21}}`, 3))
   expect is_refused(with_one_replaced(text, free, `{"hours":8,"pin":{"setup":23}}`, 3))

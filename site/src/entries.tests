@@ -10,6 +10,7 @@ import ./rules/worked_day { WorkedDay }
 import ./rules/yard { Yard }
 import ./rules/yields { Lots, lots_in }
 
+// Returns the yard with these steps marked as worked.
 pub fn worked(yard: Yard, steps: [Step], through: Day) -> Yard {
   mark(Plan.replay(Frozen.of(yard), steps) else panic("the steps keep the rules"), through).yard
 }

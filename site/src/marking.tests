@@ -1,9 +1,9 @@
 import ./entries { ash_worked, with_entries, with_tons }
-import ./report/worked_week { worked_plan }
+import ./report/sample_week { sample_plan }
 import ./rules/samples { counted, load, order, small_yard, stock }
 
 test "a mark records the plan's steps up to that evening, and leaves the plan as it is" {
-  plan = worked_plan()
+  plan = sample_plan()
   (day, count) = each((Day.monday, 2), (:tuesday, 6), (:thursday, 10), (:saturday, 14))
   week = mark(plan, day)
   expect week.yard.worked == Worked { through: day, steps: plan.steps[..count] }
@@ -21,7 +21,7 @@ test "a plan that stops early has idle days up to the mark" {
 }
 
 test "taking the mark off leaves the yard as it was before" {
-  plan = worked_plan()
+  plan = sample_plan()
   marked = mark(plan, :tuesday).replay() else panic("a marked week keeps the rules")
   expect mark(marked, none) == Week { yard: plan.yard(), steps: plan.steps }
 }

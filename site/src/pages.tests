@@ -2,7 +2,7 @@
 import json
 import test_tabs { BrowserTab, becomes_true, css, open_blank_tab }
 import ./document { Document, Week }
-import ./report/worked_week { worked_plan }
+import ./report/sample_week { sample_plan }
 import ./rules/brick_monday { ash_yard }
 import ./rules/stone { Day }
 import ./rules/yard { Order, Yard }
@@ -16,9 +16,9 @@ pub fn open_with(document: Document, language: Str = "en-US") -> BrowserTab {
   tab
 }
 
-// The page then shows the plan that's described in report/worked_week.tests.
-pub fn open_worked_week() -> BrowserTab {
-  plan = worked_plan()
+// The page then shows the plan that's described in report/sample_week.tests.
+pub fn open_sample_week() -> BrowserTab {
+  plan = sample_plan()
   open_with(Document { yard: plan.yard(), planned: Week { yard: plan.yard(), steps: plan.steps } })
 }
 

@@ -2,7 +2,7 @@
 import test_tabs { BrowserTab, becomes_true, css, open_blank_tab, open_tab }
 import ./document { Document }
 import ./pages {
-  add_order, advice, bays_of, figures, go, open_file, open_marked, open_with, open_worked_week,
+  add_order, advice, bays_of, figures, go, open_file, open_marked, open_sample_week, open_with,
   outcomes, retype, rows, sheet, style_number, wait_for_plan, wait_for_replan,
 }
 import ./rules/brick_monday { ash_yard, birch, cedar }
@@ -45,7 +45,7 @@ test "the chart and the run sheet show which days are worked" {
 }
 
 test "with Saturday worked, the advice says that there's nothing left to change" {
-  tab = open_worked_week()
+  tab = open_sample_week()
   tab.type("Worked through", "Saturday")
   expect advice(tab).is_empty()
   expect tab.has_text(css("dialog"), "The whole week has been worked")
@@ -292,7 +292,7 @@ test "a yard that was saved before there was a mark opens with its plan, and no 
 
 test "a Replan in one tab doesn't rewrite the days that another has marked meanwhile" {
   set_time_limit(120s)
-  tab = open_worked_week()
+  tab = open_sample_week()
   other = open_tab("/")
   tab.click("Replan")
   other.type("Worked through", "Saturday")

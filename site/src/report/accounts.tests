@@ -1,6 +1,6 @@
 import ../planner/random_yards { random_yard }
 import ../planner/search { Effort }
-import ./worked_week { counted_plan }
+import ./sample_week { counted_plan }
 
 test "what's shown adds up, for the crusher and for each product" (seed: u32) {
   timeline = Timeline.of(search.find_plan(random_yard(seed), Effort { rounds: 1, tries: 100 }))

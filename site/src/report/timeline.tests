@@ -1,8 +1,8 @@
 import ../rules/samples { stock }
-import ./worked_week { counted_plan, worked_plan }
+import ./sample_week { counted_plan, sample_plan }
 
 test "halfway through a run, half of it has been crushed" {
-  timeline = Timeline.of(worked_plan())
+  timeline = Timeline.of(sample_plan())
   snapshot = timeline.snapshot(timeline.tick(:monday, 50))
   expect snapshot.piles == [950, 500, 200] and snapshot.rejects == 5
   expect snapshot.stocks[..2] == [stock(20, :clean, :medium), stock(25, :clean, :coarse)]
@@ -10,7 +10,7 @@ test "halfway through a run, half of it has been crushed" {
 }
 
 test "the week starts with the opening stock, and ends with the closing stock" {
-  timeline = Timeline.of(worked_plan())
+  timeline = Timeline.of(sample_plan())
   expect timeline.snapshot(0).stocks.all(it => it.tons == 0)
   last = timeline.snapshot(timeline.last_tick())
   expect last.stocks.map(it => it.tons) == [30, 10, 8, 0]
@@ -18,7 +18,7 @@ test "the week starts with the opening stock, and ends with the closing stock" {
 }
 
 test "a bay's chart has a spell for each product that it holds" {
-  spells = Timeline.of(worked_plan()).spells(0)
+  spells = Timeline.of(sample_plan()).spells(0)
   expect spells.map(spell => spell.product.label()) == ["Clean medium", "Mixed medium"]
 
   // A day is 540 ticks, and its shift begins 30 ticks in.

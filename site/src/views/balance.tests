@@ -1,10 +1,10 @@
 import test_tabs { css }
-import ../pages { open_worked_week, rows, style_number }
+import ../pages { open_sample_week, rows, style_number }
 
 with test_tabs
 
 test "the tons fed in and the tons that came out are both listed, and agree" {
-  tab = open_worked_week()
+  tab = open_sample_week()
   expect tab.texts(css(".side h3 span")) == ["210 t", "210 t"]
   expect tab.texts(css("#fed li > *"))
     == ["Concrete", "100 t", "Brick", "60 t", "Coarse again", "50 t"]
@@ -15,7 +15,7 @@ test "the tons fed in and the tons that came out are both listed, and agree" {
 }
 
 test "each product's week is accounted for" {
-  expect rows(open_worked_week(), "Products") == [
+  expect rows(open_sample_week(), "Products") == [
     ["Clean medium", "0", "80", "0", "80", "0", "0"],
     ["Clean coarse", "0", "60", "50", "0", "0", "10"],
     ["Mixed medium", "0", "30", "0", "0", "0", "30"],
@@ -24,7 +24,7 @@ test "each product's week is accounted for" {
 }
 
 test "each part of a bar is as wide as its tons" {
-  tab = open_worked_week()
+  tab = open_sample_week()
   fed = List.filled_by(
     3,
     at => style_number(tab, "#fed .stacked > :nth-child({at + 1})", "flex-grow"),

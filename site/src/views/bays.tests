@@ -1,12 +1,12 @@
 import test_tabs { css }
 import ../document { Document }
-import ../pages { go, open_with, open_worked_week, rows, wait_for_plan }
+import ../pages { go, open_sample_week, open_with, rows, wait_for_plan }
 import ../rules/samples { small_yard, stock }
 
 with test_tabs
 
 test "a bay can't start the week overflowing" {
-  tab = open_worked_week()
+  tab = open_sample_week()
   go(tab, "Piles and bays")
   tab.click("Edit Bay 2")
   tab.type("Tons in it on Monday", "100.1")
@@ -20,7 +20,7 @@ test "a bay can't start the week overflowing" {
 }
 
 test "a new bay is offered a name that isn't taken, and its stock fills an order" {
-  tab = open_worked_week()
+  tab = open_sample_week()
   go(tab, "Piles and bays")
   tab.click("Remove Bay 1")
   tab.click("Add a bay")

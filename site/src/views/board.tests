@@ -1,5 +1,5 @@
 import test_tabs { css, open_tab }
-import ../pages { open_with, open_worked_week, style_number, wait_for_plan }
+import ../pages { open_sample_week, open_with, style_number, wait_for_plan }
 import ../document { Document, Week }
 import ../rules/samples { load, order, small_yard, stock }
 import ../rules/yard { Order, Yard }
@@ -7,7 +7,7 @@ import ../rules/yard { Order, Yard }
 with test_tabs
 
 test "the four figures sum up the week" {
-  tab = open_worked_week()
+  tab = open_sample_week()
   expect tab.texts(css("#orders-filled dd")) == ["1 of 2", "15 t short", "What would help?"]
   expect tab.texts(css("#screen-changes dd")) == ["1", "On Fri"]
   expect tab.texts(css("#tons-crushed dd")) == ["160 t", "and 50 t of coarse again"]
@@ -15,7 +15,7 @@ test "the four figures sum up the week" {
 }
 
 test "the crusher's row has each run and change, where it falls in the week" {
-  tab = open_worked_week()
+  tab = open_sample_week()
   tab.resize(1600, 900)  // A narrow block leaves its figure to the tooltip.
   expect tab.texts(css(".block span")) == ["100", "50", "60"]
   again = css(".block[data-kind=coarse]")
@@ -32,7 +32,7 @@ test "the crusher's row has each run and change, where it falls in the week" {
 }
 
 test "each bay's level is drawn against its capacity" {
-  tab = open_worked_week()
+  tab = open_sample_week()
   expect tab.texts(css(".bay .spell-name"))
     == ["Clean medium", "Mixed medium", "Clean coarse", "Mixed coarse"]
   expect tab.attribute(css("polygon[data-quality=clean][data-grade=coarse]"), "points")
@@ -47,7 +47,7 @@ test "each bay's level is drawn against its capacity" {
 }
 
 test "each order shows what's collected on each day, and what it's short of" {
-  tab = open_worked_week()
+  tab = open_sample_week()
   expect tab.texts(css(".order .slot"))
     == ["30 t", "50 t", "", "", "", "", "", "", "", "", "10 t", ""]
   expect tab.texts(css(".order .outcome")) == ["Filled", "15 t short"]

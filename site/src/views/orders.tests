@@ -1,13 +1,13 @@
 import test_tabs { BrowserTab, css, open_tab }
 import ../document { Document }
-import ../pages { go, open_with, open_worked_week, rows, wait_for_plan }
+import ../pages { go, open_sample_week, open_with, rows, wait_for_plan }
 import ../rules/samples { order, small_yard }
 import ../rules/yard { Yard }
 
 with test_tabs
 
 fn open_orders() -> BrowserTab {
-  tab = open_worked_week()
+  tab = open_sample_week()
   go(tab, "Orders")
   tab
 }

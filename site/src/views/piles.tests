@@ -1,10 +1,10 @@
 import test_tabs { css }
-import ../pages { go, open_worked_week, rows, wait_for_plan }
+import ../pages { go, open_sample_week, rows, wait_for_plan }
 
 with test_tabs
 
 test "piles are listed, added and removed, and the picture follows" {
-  tab = open_worked_week()
+  tab = open_sample_week()
   go(tab, "Piles and bays")
   tab.click("Remove Slab")
   tab.click("Add a pile")
@@ -24,7 +24,7 @@ test "piles are listed, added and removed, and the picture follows" {
 }
 
 test "once the concrete turns out to have brick in it, the clean order gets nothing" {
-  tab = open_worked_week()
+  tab = open_sample_week()
   go(tab, "Piles and bays")
   for pile in ["Slab", "Bridge"] {
     tab.click("Edit {pile}")

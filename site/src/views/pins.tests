@@ -1,6 +1,6 @@
 import test_tabs { becomes_true, css, open_tab, wait }
 import ../document { Document, Week }
-import ../pages { open_with, open_worked_week, wait_for_plan }
+import ../pages { open_sample_week, open_with, wait_for_plan }
 import ../rules/samples { order, small_yard, stock }
 import ../rules/steps { Step }
 import ../rules/yard { Order, Yard }
@@ -17,7 +17,7 @@ fn two_orders() -> Document {
 }
 
 test "the days show the setups that the plan uses" {
-  tab = open_worked_week()
+  tab = open_sample_week()
   expect tab.texts(css(".day-pin .name")) == ["Rough", "Tight", "Rough", "Rough", "Fine", "Fine"]
 }
 
@@ -103,7 +103,7 @@ test "changes made while the planner is busy are all planned for, even after a r
 
 test "Replan improves on a poor plan, and keeps one that can't be bettered" {
   set_time_limit(120s)
-  poor = open_worked_week()
+  poor = open_sample_week()
   poor.click("Replan")
   expect becomes_true(5s, () => poor.is_visible("Found a plan that fills 15 t more."))
   expect poor.texts(css(".order .outcome")) == ["Filled", "Filled"]

@@ -1,10 +1,10 @@
 import json
 import test_tabs { BrowserTab, css }
 import ../document { Document, Week }
-import ../pages { go, open_with, open_worked_week, wait_for_plan }
+import ../pages { go, open_sample_week, open_with, wait_for_plan }
 import ../planner/random_yards { random_plan, random_yard }
 import ../planner/search { Effort }
-import ../report/worked_week { worked_plan }
+import ../report/sample_week { sample_plan }
 import ../rules/plan { Plan }
 import ../rules/samples { load, order, small_yard, stock }
 import ../rules/yard { Order }
@@ -13,7 +13,7 @@ import ./crew { Crew, with_plain_names }
 with test_tabs
 
 test "the sheet lists each day's work in order, with where the stone goes" {
-  tab = open_worked_week()
+  tab = open_sample_week()
   go(tab, "Run sheet")
   expect tab.texts(css("[aria-label=Tuesday] :is(time, p, .outputs > span)")) == [
     "A Tight, 40 mm",
@@ -31,14 +31,14 @@ test "the sheet lists each day's work in order, with where the stone goes" {
 }
 
 test "the machine is swept after a day with brick, and only then" {
-  tab = open_worked_week()
+  tab = open_sample_week()
   go(tab, "Run sheet")
   expect tab.count(css("p", text: "Sweep the brick out of the machine")) == 1
   expect tab.has_text(css("[aria-label=Wednesday]"), "Sweep the brick")
 }
 
 test "bays or piles that share a name are told apart, so that brick isn't tipped on clean stone" {
-  plan = worked_plan()
+  plan = sample_plan()
   var yard = copy plan.yard()
   (yard.bays[1].name, yard.bays[2].name, yard.piles[2].name) = ("North", "north", "Walls")
   tab = open_with(Document { yard, planned: Week { yard, steps: plan.steps } })
@@ -76,10 +76,10 @@ test "a customer's two orders are told apart, and so are bays whose names only p
 }
 
 test "a sheet for a yard that has since changed is neither shown nor printed" {
-  tab = open_worked_week()
+  tab = open_sample_week()
   go(tab, "Run sheet")
   expect tab.count(css(".sheet")) == 6 and not tab.is_disabled("Print")
-  had = worked_plan()
+  had = sample_plan()
   var yard = copy had.yard()
   yard.piles[0].rubble = :brick
   changed = Document { yard, planned: Week { yard: had.yard(), steps: had.steps } }

@@ -1,10 +1,10 @@
 import test_tabs { css, wait }
-import ../pages { open_worked_week, style_number }
+import ../pages { open_sample_week, style_number }
 
 with test_tabs
 
 test "the picture opens halfway through the first run" {
-  tab = open_worked_week()
+  tab = open_sample_week()
   expect tab.texts(css(".caption > *")) == ["Monday 07:50", "Crush 100 t of concrete from Slab"]
   expect tab.texts(css(".pile text"))
     == ["Slab", "Concrete", "950 t", "Walls", "Brick", "500 t", "Bridge", "Due Wed", "200 t"]
@@ -19,7 +19,7 @@ test "the picture opens halfway through the first run" {
 }
 
 test "the slider goes to any moment" {
-  tab = open_worked_week()
+  tab = open_sample_week()
   tab.type("Time in the week", "640")
   expect tab.texts(css(".caption > *")) == ["Tuesday 08:10", "The crusher is stopped"]
   expect tab.texts(css(".storage text"))[..6]
@@ -36,7 +36,7 @@ test "the slider goes to any moment" {
 }
 
 test "the week plays from its start to its end, and can be paused" {
-  tab = open_worked_week()
+  tab = open_sample_week()
   tab.set_frame_rate(5)
   tab.click("Play the week")
   expect tab.value("Time in the week") == "0"
@@ -51,7 +51,7 @@ test "the week plays from its start to its end, and can be paused" {
 }
 
 test "the skip has a heap only once there are rejects" {
-  tab = open_worked_week()
+  tab = open_sample_week()
   expect tab.texts(css(".machine .tons")) == ["5 t"] and tab.count(css(".scrap")) == 1
   tab.type("Time in the week", "0")
   expect tab.texts(css(".machine .tons")) == ["0 t"] and tab.count(css(".scrap")) == 0

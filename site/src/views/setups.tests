@@ -1,10 +1,10 @@
 import test_tabs { BrowserTab, css }
-import ../pages { go, open_worked_week, rows, style_number, wait_for_plan }
+import ../pages { go, open_sample_week, rows, style_number, wait_for_plan }
 
 with test_tabs
 
 fn open_machine() -> BrowserTab {
-  tab = open_worked_week()
+  tab = open_sample_week()
   go(tab, "Machine")
   tab
 }

@@ -1,10 +1,10 @@
 import test_tabs { css }
-import ../pages { go, open_worked_week, wait_for_plan }
+import ../pages { go, open_sample_week, wait_for_plan }
 
 with test_tabs
 
 test "the hours and the times for a change go into the plan" {
-  tab = open_worked_week()
+  tab = open_sample_week()
   go(tab, "Machine")
   tab.type("Saturday", "0")
   tab.type("Minutes for screens", "45")
@@ -19,7 +19,7 @@ test "the hours and the times for a change go into the plan" {
 }
 
 test "hours that no day has aren't saved" {
-  tab = open_worked_week()
+  tab = open_sample_week()
   go(tab, "Machine")
   tab.type("Monday", "25")
   tab.press("tab")

@@ -1,7 +1,7 @@
 import test_tabs { BrowserTab, css, open_tab }
 import ../document { Week }
-import ../pages { go, open_file, open_with, open_worked_week, rows, wait_for_plan }
-import ../report/worked_week { worked_plan }
+import ../pages { go, open_file, open_sample_week, open_with, rows, wait_for_plan }
+import ../report/sample_week { sample_plan }
 
 with test_tabs
 
@@ -11,7 +11,7 @@ fn pick(tab: BrowserTab, item: Str) {
 }
 
 test "next week starts from what this week leaves" {
-  tab = open_worked_week()
+  tab = open_sample_week()
   pick(tab, "Start next week…")
   tab.click("Start next week")
   wait_for_plan(tab)
@@ -27,7 +27,7 @@ test "next week starts from what this week leaves" {
 }
 
 test "a rush order that's short stays one next week, as the question says" {
-  plan = worked_plan()
+  plan = sample_plan()
   var yard = copy plan.yard()
   yard.orders[1].is_rush = true
   tab = open_with(Document { yard, planned: Week { yard, steps: plan.steps } })
@@ -39,7 +39,7 @@ test "a rush order that's short stays one next week, as the question says" {
 }
 
 test "next week isn't started from a plan that another tab has changed meanwhile" {
-  tab = open_worked_week()
+  tab = open_sample_week()
   other = open_tab("/")
   pick(tab, "Start next week…")
   other.click("Rush Customer 32")
@@ -52,7 +52,7 @@ test "next week isn't started from a plan that another tab has changed meanwhile
 }
 
 test "an empty yard says what to enter, and emptying it can be called off or undone" {
-  tab = open_worked_week()
+  tab = open_sample_week()
   pick(tab, "Start with an empty yard…")
   tab.click("Cancel")
   expect tab.is_disabled("Undo")
@@ -70,7 +70,7 @@ test "an empty yard says what to enter, and emptying it can be called off or und
 }
 
 test "a saved file brings back the yard with its very plan" {
-  tab = open_worked_week()
+  tab = open_sample_week()
   pick(tab, "Save to a file")
   saved = tab.downloads()[0].text()
   pick(tab, "Load the example…")
@@ -82,7 +82,7 @@ test "a saved file brings back the yard with its very plan" {
 }
 
 test "a file whose plan breaks a rule is planned afresh, and one that's damaged is refused" {
-  tab = open_worked_week()
+  tab = open_sample_week()
   saved = tab.stored(:local, "crusher") else ""
   open_file(tab, saved.replace(`"lots":10`, `"lots":40`))
   wait_for_plan(tab)

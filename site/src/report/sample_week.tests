@@ -1,4 +1,4 @@
-// A short plan whose figures are easy to work out by hand.
+// A short plan whose figures are easy to reckon by hand. None of its days is marked as worked.
 import ../rules/plan { Plan }
 import ../rules/samples { counted, crush, load, order, small_yard }
 import ../rules/steps { Step }
@@ -11,7 +11,7 @@ import ../rules/yard { Worked, Yard }
 // Wednesday: after a change of gap, 60 t of brick makes 30 t of medium in bay 1 and 18 t of coarse
 //            in bay 3.
 // Friday:    the screens are changed, and 10 t of the mixed coarse is collected.
-pub fn worked_plan() -> Plan {
+pub fn sample_plan() -> Plan {
   yard = Yard {
     ..small_yard(),
     orders: [order(31, 80, :clean, :medium), order(32, 25, :mixed, :coarse)],
@@ -24,7 +24,7 @@ pub fn worked_plan() -> Plan {
     :next_day,
     :fit(2), load(1, 2, 10), :next_day,
   ]
-  Plan.replay(Frozen.of(yard), steps) else panic("the worked plan keeps the rules")
+  Plan.replay(Frozen.of(yard), steps) else panic("the sample plan keeps the rules")
 }
 
 // That plan's Monday leaves 10 t of clean medium in bay 1 and 50 t of clean coarse in bay 2.
@@ -35,7 +35,7 @@ pub fn counted_plan() -> Plan {
     counted(1, 50, :mixed, :coarse, found_brick: true),
     counted(3, 12, :mixed, :small),
   ]
-  steps = worked_plan().steps[..2] + counts.map(count => Step.count(count))
-  yard = Yard { ..worked_plan().yard(), worked: Worked { through: :monday, steps } }
+  steps = sample_plan().steps[..2] + counts.map(count => Step.count(count))
+  yard = Yard { ..sample_plan().yard(), worked: Worked { through: :monday, steps } }
   Plan.so_far(Frozen.of(yard)) else panic("the counts keep the rules")
 }
