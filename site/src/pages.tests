@@ -22,10 +22,10 @@ pub fn open_sample_week() -> BrowserTab {
   open_with(Document { yard: plan.yard(), planned: Week { yard: plan.yard(), steps: plan.steps } })
 }
 
-// Opens a yard, and marks its plan as worked through Wednesday.
-pub fn open_marked(yard: Yard = ash_yard()) -> BrowserTab {
+// Opens a yard, and marks its plan as worked through a day.
+pub fn open_marked(yard: Yard = ash_yard(), through: Day = :wednesday) -> BrowserTab {
   tab = open_with(Document { yard })
-  tab.type("Worked through", "Wednesday")
+  tab.type("Worked through", through.label)
   tab
 }
 

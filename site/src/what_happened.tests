@@ -1,4 +1,4 @@
-// The manager enters what really happened, once the week is marked as worked through Wednesday.
+// The manager enters what really happened on the worked days, most often Monday to Wednesday.
 import test_tabs { BrowserTab, becomes_true, css, open_tab }
 import ./document { Document }
 import ./pages {
@@ -6,7 +6,7 @@ import ./pages {
   retype, rows, sheet, wait_for_plan, wait_for_replan,
 }
 import ./rules/brick_monday { ash_yard, birch, cedar }
-import ./rules/samples { empty_bays, order, stock }
+import ./rules/samples { cone, empty_bays, makes, one_bay_yard, order, order_on, stock }
 import ./rules/stone { Day }
 import ./rules/yard { Bay, Order, Yard }
 
@@ -117,6 +117,38 @@ test "a run is in whole lots, and can be raised as far as its pile goes" {
     and sheet(tab, :monday)[0] == "07:00–08:30"
 }
 
+test "a run can be raised until it would overflow its bay" {
+  tab = open_marked(yard: one_bay_yard(), through: :monday)
+  expect figures(tab) == ["1 of 1", "0", "100 t", "0 t"]
+  open_form(tab, :monday)
+  tab.type("Run from Slab", "120")
+  expect_save_fails(tab, "Monday's run from Slab would overflow a bay")
+  tab.type("Run from Slab", "110")
+  save(tab)
+  expect figures(tab) == ["1 of 1", "0", "110 t", "9 t"]
+}
+
+test "a run can't be raised past the day's hours" {
+  var yard = one_bay_yard()
+  (yard.bays[0].capacity, yard.orders[0].tons) = (1000, 720)
+  tab = open_marked(yard: yard, through: :monday)
+  open_form(tab, :monday)
+  expect tab.value("Run from Slab") == "800"
+  tab.type("Run from Slab", "810")
+  expect_save_fails(tab, "Monday's run from Slab wouldn't fit in the day's hours")
+}
+
+test "a load can't be lowered if a run would then be tipped onto what it leaves" {
+  var yard = one_bay_yard()
+  yard.bays[0].opening = stock(50, :clean, :medium)
+  yard.orders.push(order_on(:monday, 32, "Birch", 50, :clean, :medium))
+  tab = open_marked(yard: yard, through: :monday)
+  expect outcomes(tab) == ["Filled", "Filled"]
+  open_form(tab, :monday)
+  tab.type("Load for Birch from Bay 1", "49.9")
+  expect_save_fails(tab, "Monday's run from Slab would put two products in one bay")
+}
+
 test "the stone for a truck that didn't come goes to Birch, and Ash can be removed" {
   tab = open_marked()
   enter(tab, :monday, [(ash_load, "0")])
@@ -208,6 +240,15 @@ test "a light bay is made up by another run, until the count is taken back" {
   tab.click("Take back the count of Bay 1")
   save(tab)
   expect figures(tab) == ["2 of 2", "0", "120 t", "8 t"] and counted(tab).is_empty()
+}
+
+test "stone in a bay that should be empty is shown as mixed before the count is saved" {
+  tab = open_marked(yard: one_bay_yard(), through: :tuesday)
+  open_form(tab, :tuesday)
+  expect tab.is_visible("Nothing was planned.")
+  expect tab.texts(css("dialog .count small")) == ["Expected to be empty"]
+  fill_in(tab, [("Size in Bay 1", "Small"), ("Tons counted in Bay 1", "5")])
+  expect tab.texts(css("dialog .count small")) == ["Expected to be empty, counted as mixed small"]
 }
 
 test "brick in the clean medium sends Dale to another bay, and leaves Birch's load alone" {
@@ -337,6 +378,18 @@ test "a change that was pinned can't be struck out" {
   tab = open_marked(yard: yard)
   open_form(tab, :tuesday)
   expect tab.is_disabled("Strike out: Change to Cone")
+}
+
+test "nor can a change that a later day's pin needs" {
+  var yard = one_bay_yard()
+  yard.setups[0].concrete = makes(medium: 90)
+  yard.setups.push(cone())
+  yard.shifts[1].pin = :setup(cone().id)
+  tab = open_marked(yard: yard, through: :tuesday)
+  open_form(tab, :monday)
+  tab.click("Strike out: Change to Cone")
+  fill_in(tab, [("Run from Slab", "0"), ("Load for Ash from Bay 1", "0")])
+  expect_save_fails(tab, "Tuesday's pinned setup wouldn't have been fitted")
 }
 
 test "entries last through Replan, a reload and a file" {

@@ -54,7 +54,16 @@ pub fn slab_and_jaw(slab: Weight, concrete: Yield) -> Yard {
   }
 }
 
-// A second setup for that yard, which needs a change of screens.
+// The plan crushes 100 t on Monday, which makes just the 90 t that Ash orders for that day.
+pub fn one_bay_yard() -> Yard {
+  Yard {
+    ..slab_and_jaw(2000, makes(small: 90)),
+    bays: empty_bays(1, 100),
+    orders: [order_on(:monday, 31, "Ash", 90, :clean, :small)],
+  }
+}
+
+// A setup to have beside Jaw, which needs a change of screens.
 pub fn cone() -> Setup {
   Setup {
     id: 22,
