@@ -190,8 +190,8 @@ test "whatever is entered, the week keeps the rules and every ton is accounted f
   }
 
   longer = amend(yard, with_more_days(yard, seed))
-  later = Score.of(search.find_plan(longer, quick, previous: plan), days_moved: 0)
-  expect Score { ..later, effort: 0 } <= Score { ..Score.of(plan, days_moved: 0), effort: 0 }
+  later = Score.of(search.find_plan(longer, quick, previous: plan))
+  expect Score { ..later, effort: 0 } <= Score { ..Score.of(plan), effort: 0 }
 }
 
 test "entries last through a file, and saving a form as it opens changes nothing" {

@@ -21,10 +21,10 @@ pub fn put_rush_first(plan: Plan, effort: Effort) -> Plan {
     costs_rush_nothing(plan.yard(), result.steps, alone.plan)
   }
 
-  (yard, score) = (plan.yard(), Score.of(plan, days_moved: 0))
+  (yard, score) = (plan.yard(), Score.of(plan))
   if score.rush_short == 0 or yard.orders.all(order => order.is_rush) { return plan }
   alone = plan_rush_only(yard).in_whole_yard(yard)
-  alone_score = Score.of(alone, days_moved: 0)
+  alone_score = Score.of(alone)
   if alone_score.rush_short >= score.rush_short or alone_score > score { return plan }
   search.find_plan(yard, effort, previous: alone)
 }

@@ -45,9 +45,12 @@ pub spec fn Score.is_true_of(self, plan: Plan) -> Bool {
     == rank(plan.yard(), plan.steps)
 }
 
-// `days_moved` counts the days that have another setup than in the plan that's being replaced.
-// The crew has seen that plan, so a day isn't moved for the sake of a few tons of rubble.
-pub fn Score.of(plan: Plan, days_moved: Int) -> Score {
+// The search adds two counts that a plan's steps don't show, and each counts as effort.
+// `days_moved` is the days that have another setup than in the plan that's being replaced. The crew
+// has seen that plan, so a day isn't moved for the sake of a few tons of rubble.
+// `emptyings` is the times that a bay is emptied out of turn. That may use up clean stone, so it's
+// only done for a real gain.
+pub fn Score.of(plan: Plan, days_moved: Int = 0, emptyings: Int = 0) -> Score {
   claim result.is_true_of(plan)
 
   ledger = plan.ledger
@@ -65,7 +68,7 @@ pub fn Score.of(plan: Plan, days_moved: Int) -> Score {
     rush_short,
     short,
     screen_changes: ledger.screen_changes,
-    effort: effort(plan) + 60 * days_moved + 50 * orders_short,
+    effort: effort(plan) + 50 * orders_short + 60 * days_moved + 20 * emptyings,
   }
 }
 

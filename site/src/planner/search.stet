@@ -41,9 +41,7 @@ fn Candidate.of(take outcome: Outcome, usual: [Size?]) -> Candidate {
     if outcome.recipe.days[day].setup != setup { days_moved += 1 }
   }
 
-  // A bay is only emptied out of turn for a real gain, since that may use up clean stone.
-  var score = Score.of(outcome.plan, days_moved)
-  score.effort += 20 * outcome.recipe.emptyings.size
+  score = Score.of(outcome.plan, days_moved: days_moved, emptyings: outcome.recipe.emptyings.size)
   Candidate { score, outcome }
 }
 
@@ -90,7 +88,7 @@ pub fn find_plan(yard: Yard, effort: Effort, previous: read Plan? = none) -> Pla
 
   // A recipe can't repeat every plan, so what was found still has to beat the previous steps.
   kept = Week { yard, steps: had.steps }.replay() else return found.outcome.plan
-  kept_score = Score.of(kept, days_moved: 0)
+  kept_score = Score.of(kept)
 
   // After a change, a tie goes to what was found, in which no order waits for nothing.
   is_kept = if had.yard() == yard { kept_score <= found.score } else { kept_score < found.score }
