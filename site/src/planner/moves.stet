@@ -28,8 +28,9 @@ pub fn vary(outcome: Outcome, start: Plan, edit rng: Rng) -> Recipe {
   recipe
 }
 
-// Returns the outcome's recipe with another choice of bays to empty.
-pub fn vary_bays(outcome: Outcome, start: Plan, edit rng: Rng) -> Recipe {
+// Like `vary`, but some of the changes are to which bays are emptied.
+pub fn vary_with_bays(outcome: Outcome, start: Plan, edit rng: Rng) -> Recipe {
+  if not rng.chance(0.3) { return vary(outcome, start, edit rng) }
   var recipe = outcome.recipe
 
   // A run may need several bays at once, so a few are kept that haven't helped yet.

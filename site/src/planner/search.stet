@@ -1,5 +1,8 @@
 // Looks for the week's best plan by simulated annealing. It makes one small change to a recipe
 // after another, and keeps those that help, along with some that don't while it's still early.
+//
+// There are two stages. The first leaves the choice of bays to the usual rules, which suit most
+// weeks. If orders are still short, the second also tries emptying bays out of turn.
 import random { Rng }
 import ../document { Week }
 import ../rules/plan { Plan, is_whole_week }
@@ -10,24 +13,19 @@ import ./recipe { Recipe }
 import ./resume
 import ./score { Score, rank }
 
-// How hard to look. The same yard, effort and seed always give the same plan.
+// How hard to look in the first stage, of which the second takes a share. The same yard, effort and
+// seed always give the same plan.
 pub data Effort { rounds: Int, tries: Int, seed: Int = 0 }
 
-// Takes about half a second.
+// For the plan that follows every edit.
 pub const usual_effort = Effort { rounds: 8, tries: 4000 }
 
+// For the Replan button.
 pub const long_effort = Effort { rounds: 24, tries: 6000 }
 
 // A temperature is about how many tons a change to the recipe may lose and still be kept. If the
-// round `holds_rush`, no change is kept that costs the rush orders anything. If it `varies_bays`,
-// some changes are to which bays are emptied.
-data Round {
-  hottest: F64,
-  coldest: F64,
-  tons_a_change: Int,
-  holds_rush: Bool,
-  varies_bays: Bool = false,
-}
+// round `holds_rush`, no change is kept that costs the rush orders anything.
+data Round { tries: Int, hottest: F64, coldest: F64, tons_a_change: Int, holds_rush: Bool }
 
 type Candidate { outcome: Outcome, score: Score }
   claim @score.is_true_of(@outcome.plan) and @outcome.plan.is_whole()
@@ -45,14 +43,15 @@ fn Candidate.of(take outcome: Outcome, usual: [Size?]) -> Candidate {
   Candidate { score, outcome }
 }
 
-// `is_drawn_away` says that a round has found it worth giving up rush tons, which the best never
-// does.
+// `idle` crushes nothing, and is where a round starts afresh. `holds_rush` is passed on to the
+// rounds that start from the best plan, and `watch_rush` says when it's set.
 type Search {
   site: Site,
   usual: List<Size?>,
+  idle: Candidate,
   best: Candidate,
   rng: Rng,
-  is_drawn_away: Bool = false,
+  holds_rush: Bool = false,
 }
   claim @best.outcome.plan.ledger.yard == @site.yard
 
@@ -103,62 +102,74 @@ fn search_from(starts: [Recipe], yard: Yard, effort: Effort) -> Candidate {
   idle = Candidate.of(site.follow(Recipe.idle(yard)), usual)
   if yard.orders.is_empty() or yard.is_worked(:saturday) { return idle }
 
-  var search = Search { site, usual, best: idle, rng: random.new(effort.seed) }
+  var search = Search { site, usual, idle, best: idle, rng: random.new(effort.seed) }
   for start in starts { _ = search.try_recipe(start) }
-  search.drop_needless_wishes()
-  for round in 0..effort.rounds { search.take_round(round, idle, effort.tries) }
-  search.trim(effort.tries)
-
-  // The usual choice of bays suits most weeks, so others are only tried if orders are still short.
-  if search.best.score.short == 0 { return search.best }
-  first = copy search.best
-  for round in 0..effort.rounds / 2 {
-    search.take_round(round, idle, effort.tries / 3, varies_bays: true)
-  }
-
-  (was, now) = (first.score, search.best.score)
-  if (now.rush_short, now.short) == (was.rush_short, was.short) { return first }
-  search.trim(effort.tries)
+  search.simplify_best()
+  search.try_usual_bays(effort)
+  if search.best.score.short > 0 { search.try_other_bays(effort) }
   search.best
 }
 
-fn Search.take_round(
-  edit self,
-  round: Int,
-  idle: Candidate,
-  tries: Int,
-  varies_bays: Bool = false,
-) {
+fn Search.try_usual_bays(edit self, effort: Effort) {
+  @explore(effort.rounds, effort.tries, moves.vary)
+  @trim(effort.tries)
+}
+
+// What this stage finds is only kept if it changes the tons that are short.
+fn Search.try_other_bays(edit self, effort: Effort) {
+  first = copy @best
+  @explore(effort.rounds / 2, effort.tries / 3, moves.vary_with_bays)
+  (was, now) = (first.score, @best.score)
+  if (now.rush_short, now.short) == (was.rush_short, was.short) {
+    @best = first
+  } else {
+    @trim(effort.tries)
+  }
+}
+
+// Hot rounds, which may wander far from where they start.
+fn Search.explore(edit self, rounds: Int, tries: Int, vary: fn(Outcome, Plan, edit Rng) -> Recipe) {
   orders = @site.yard.orders
   average_order = F64(orders.sum(order => order.tons.units)) / 10.0 / F64(orders.size)
+  for number in 0..rounds {
+    // Every other round starts afresh, in case the best so far is in a rut.
+    is_afresh = number % 2 == 1
+    round = Round {
+      tries,
+      hottest: max(average_order / 4.0, 10.0),
+      coldest: 1.0,
+      // Half the rounds hardly mind changing screens, or they'd never do it for a small order.
+      tons_a_change: if number % 4 < 2 { 3 } else { 30 },
+      holds_rush: @holds_rush and not is_afresh,
+    }
 
-  // Every other round starts afresh, in case the best so far is in a rut.
-  is_afresh = round % 2 == 1
-  @anneal(if is_afresh { copy idle } else { copy @best }, tries, Round {
-    hottest: max(average_order / 4.0, 10.0),
-    coldest: 1.0,
-    // Half the rounds hardly mind a change of screens, or they'd never make one for a small order.
-    tons_a_change: if round % 4 < 2 { 3 } else { 30 },
-    holds_rush: @is_drawn_away and not is_afresh,
-    varies_bays,
-  })
+    ended = @anneal(if is_afresh { copy @idle } else { copy @best }, round, vary)
+    @watch_rush(ended)
+  }
 }
 
-// A last, cold round trims what isn't needed.
+// A cold round ends a stage, and trims what isn't needed.
 fn Search.trim(edit self, tries: Int) {
-  @anneal(copy @best, tries, Round {
-    hottest: 0.5,
-    coldest: 0.02,
-    tons_a_change: 10,
-    holds_rush: @is_drawn_away,
-  })
-
-  @drop_needless_wishes()
+  round = Round { tries, hottest: 0.5, coldest: 0.02, tons_a_change: 10, holds_rush: @holds_rush }
+  ended = @anneal(copy @best, round, moves.vary)
+  @watch_rush(ended)
+  @simplify_best()
 }
 
-// An order is only kept waiting, or a bay emptied out of turn, if the plan would be worse
+// The best plan is picked by its score, where one rush ton outranks any number of others. But a
+// round is steered by cost, where it only outweighs some. So if a small rush order costs the others
+// a lot, every round would give it up, and spend its tries on plans that can never be the best.
+// Once a round has `ended` that way, those that start from the best plan hold its rush tons. Until
+// then they're left free, since giving some up for a while is often the way to a better plan.
+fn Search.watch_rush(edit self, ended: Score) {
+  if ended.rush_short > @best.score.rush_short and ended.cost(0) < @best.score.cost(0) {
+    @holds_rush = true
+  }
+}
+
+// A bay is only emptied out of turn, or an order kept waiting, if the plan would be worse
 // otherwise.
-fn Search.drop_needless_wishes(edit self) {
+fn Search.simplify_best(edit self) {
   for at in reverse 0..@best.outcome.recipe.emptyings.size {
     var recipe = copy @best.outcome.recipe
     _ = recipe.emptyings.remove(at)
@@ -192,19 +203,20 @@ fn Search.try_recipe(edit self, take recipe: Recipe) -> Candidate {
   candidate
 }
 
-fn Search.anneal(edit self, take start: Candidate, tries: Int, round: Round) {
+// Returns the score of the plan that the round ends on, which may be worse than the best.
+fn Search.anneal(
+  edit self,
+  take start: Candidate,
+  round: Round,
+  vary: fn(Outcome, Plan, edit Rng) -> Recipe,
+) -> Score {
   var current = start, spent = 0
-  while spent < tries {
-    temperature = round.hottest * (round.coldest / round.hottest).pow(F64(spent) / F64(tries))
+  while spent < round.tries {
+    temperature = round.hottest * (round.coldest / round.hottest).pow(F64(spent) / F64(round.tries))
 
     // A very long plan counts as several tries, so that an odd yard can't take minutes.
     spent += 1 + current.outcome.plan.steps.size / 100
-    recipe = if round.varies_bays and @rng.chance(0.3) {
-      moves.vary_bays(current.outcome, @site.start, edit @rng)
-    } else {
-      moves.vary(current.outcome, @site.start, edit @rng)
-    }
-
+    recipe = vary(current.outcome, @site.start, edit @rng)
     if recipe == current.outcome.recipe { continue }
     next = @try_recipe(recipe)
     if round.holds_rush and next.score.rush_short > current.score.rush_short { continue }
@@ -212,8 +224,5 @@ fn Search.anneal(edit self, take start: Candidate, tries: Int, round: Round) {
     if @rng.float() < (-loss / temperature).exp() { current = next }
   }
 
-  if current.score.rush_short > @best.score.rush_short
-      and current.score.cost(0) < @best.score.cost(0) {
-    @is_drawn_away = true
-  }
+  current.score
 }
