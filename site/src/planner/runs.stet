@@ -4,6 +4,7 @@ import ../rules/steps { Conveyors, Run, Source }
 import ../rules/stone { Grade, Product, Tons }
 import ../rules/yields { Lots, Yield, lots_in }
 import ./recipe { Batch, Emptying, Material }
+import ./tipping { Tip, room_in }
 
 // Returns the longest run of up to `wanted` lots that can start now, if there's one.
 pub fn longest_run(ledger: Ledger, batch: Batch, wanted: Int, emptyings: [Emptying]) -> Run? {
@@ -20,8 +21,16 @@ pub fn longest_run(ledger: Ledger, batch: Batch, wanted: Int, emptyings: [Emptyi
   for grade in largest_first(measured) {
     percent = measured.percent(grade)
     if percent == 0 or lots <= 0 { break }
-    (product, favorite) = (Product { grade, quality }, batch.favorites[Int(grade)])
-    bay = try find_bay(ledger, product, percent, lots, source, chosen, favorite, emptyings)
+    tip = Tip {
+      product: Product { grade, quality },
+      percent,
+      lots,
+      source,
+      taken: chosen,
+      emptyings,
+    }
+
+    bay = try tip.find_bay(ledger, batch.favorites[Int(grade)])
     chosen[Int(grade)] = bay
 
     // Coarse stone that goes back to its own bay is never more than was taken out.
@@ -68,46 +77,4 @@ pub fn emptiest_bay(ledger: Ledger, product: Product, least: Tons) -> Size? {
   }
 
   best
-}
-
-fn room_in(ledger: Ledger, bay: Size) -> Tons {
-  ledger.yard.bays[bay].capacity - ledger.stocks[bay].tons
-}
-
-// A bay that already has the product is topped up first. Failing that, this returns the smallest
-// empty bay that holds all the lots, or else the largest. One that's being emptied of the product
-// comes last.
-fn find_bay(
-  ledger: Ledger,
-  product: Product,
-  percent: Int,
-  lots: Int,
-  source: Source,
-  taken: [Size?],
-  favorite: Size?,
-  emptyings: [Emptying],
-) -> Size? {
-  needed = Tons.units(percent * lots)
-  var best: Size? = none, last_resort: Size? = none
-  for at, stock in ledger.stocks {
-    if not stock.can_take(product) or taken.has(some(at)) { continue }
-    room = room_in(ledger, at)
-    if room.units < percent and source != :bay(at) { continue }
-    if emptyings.any(it => it.bay == at and it.product == product) {
-      last_resort = at
-      continue
-    }
-
-    if stock.tons > 0 { return at }
-    if favorite == at { best = at }
-    if best is not none and best == favorite { continue }
-    if best is some(other) and not is_better_fit(room, room_in(ledger, other), needed) { continue }
-    best = at
-  }
-
-  best else try last_resort
-}
-
-fn is_better_fit(room: Tons, other: Tons, needed: Tons) -> Bool {
-  if other < needed { room > other } else { needed <= room < other }
 }
