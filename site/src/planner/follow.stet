@@ -46,7 +46,7 @@ pub fn Site.follow(self, take recipe: Recipe) -> Outcome {
     if day != :monday { take_step(edit plan, :next_day) }
     wishes = recipe.wishes_on(day)
     @load_trucks(edit plan, wishes)
-    edit today = recipe.days[at - @yard.days_worked()]
+    edit today = recipe.on(day)
     set_up(edit plan, today.setup)
     today.setup = plan.ledger.setup
     for edit batch in today.batches { batch.lots = @crush(edit plan, batch, wishes) }

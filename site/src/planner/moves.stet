@@ -65,8 +65,8 @@ fn cover(
   earliest: Day,
   edit rng: Rng,
 ) -> Batch? {
-  (order, worked) = (yard.orders[at], yard.days_worked())
-  edit day = recipe.days[rng.between(max(Int(earliest), worked), Int(order.last_day)) - worked]
+  order = yard.orders[at]
+  edit day = recipe.on(any_day_left(yard, earliest, order.last_day, edit rng))
   if day.setup is none or rng.chance(0.2) { day.setup = any_position(yard.setups.size, edit rng) }
   setup = yard.setups[try day.setup]
   material = try rng.choice(Material.all.filter(it => percent_for(order, setup, it) > 0))
@@ -98,6 +98,11 @@ fn add_lots(edit day: DayRecipe, batch: Batch) {
 
 fn any_position(count: Size, edit rng: Rng) -> Size? {
   if count == 0 { none } else { Size(rng.below(count)) }
+}
+
+// Returns one of the days `from` to `through` that haven't been worked.
+fn any_day_left(yard: Yard, from: Day, through: Day, edit rng: Rng) -> Day {
+  Day.all[rng.between(max(Int(from), yard.days_worked()), Int(through))]
 }
 
 // Returns a day that has a batch, and the position of one of its batches.
@@ -132,13 +137,12 @@ fn resize_batch(edit recipe: Recipe, edit rng: Rng) {
 
 // A batch that fills no order may still help, by making coarse stone or by clearing it from a bay.
 fn add_batch(edit recipe: Recipe, yard: Yard, edit rng: Rng) {
-  index = rng.below(recipe.days.size)
-  edit day = recipe.days[index]
-  setup = yard.setups[day.setup else return]
+  day = rng.choice(recipe.days_left()) else return
+  edit today = recipe.on(day)
+  setup = yard.setups[today.setup else return]
   material = rng.choice(Material.all.filter(it => setup.yield_of(it.feed) is not none)) else return
-  lots =
-    part_of(1 + yard.shifts[yard.days_worked() + index].hours * setup.tons_an_hour / 10, edit rng)
-  day.batches.insert(rng.below(day.batches.size + 1), Batch { material, lots })
+  lots = part_of(1 + yard.shift(day).hours * setup.tons_an_hour / 10, edit rng)
+  today.batches.insert(rng.below(today.batches.size + 1), Batch { material, lots })
 }
 
 // Moves part of a batch to another day, or makes it from another material.
@@ -241,8 +245,7 @@ fn keep_back(
 ) {
   (orders, quality) = (plan.yard().orders, wanted.product.quality)
   due = orders[short].last_day
-  worked = plan.yard().days_worked()
-  through = if rng.chance(0.5) { due } else { Day.all[rng.between(worked, Int(due))] }
+  through = if rng.chance(0.5) { due } else { any_day_left(plan.yard(), :monday, due, edit rng) }
 
   // Trucks come before the day's first run, so even an order that's due may have to let stone by.
   includes_due = rng.chance(0.2)
@@ -288,13 +291,18 @@ fn ease_waits(edit recipe: Recipe, plan: Plan, edit rng: Rng) {
 // Has a bay emptied, and usually crushes more for an order that's short. That's one move, since
 // the room is no use until something is crushed into it.
 fn make_room(edit recipe: Recipe, plan: Plan, start: Plan, edit rng: Rng) {
-  (yard, worked) = (plan.yard(), plan.yard().days_worked())
+  yard = plan.yard()
   short = rng.choice(still_wanting(plan)) else return
   bay = any_position(yard.bays.size, edit rng) else return
-  day = rng.between(worked, Int(yard.orders[short].last_day))
-  product = plan.ledger_by(Day.all[day]).stocks[bay].product
-  from = Day.all[if rng.chance(0.7) { worked } else { rng.between(worked, day) }]
-  through = if rng.chance(0.5) { Day.all[day] } else { :saturday }
+  day = any_day_left(yard, :monday, yard.orders[short].last_day, edit rng)
+  product = plan.ledger_by(day).stocks[bay].product
+  from = if rng.chance(0.7) {
+    recipe.days_left()[0]
+  } else {
+    any_day_left(yard, :monday, day, edit rng)
+  }
+
+  through = if rng.chance(0.5) { day } else { :saturday }
   recipe.emptyings.retain(it => (it.bay, it.product) != (bay, product))
   recipe.emptyings.insert(0, Emptying { bay, product, from, through })
   if rng.chance(0.3) { keep_truck_for(edit recipe, product, start, edit rng) }
@@ -309,7 +317,7 @@ fn keep_truck_for(edit recipe: Recipe, product: Product, start: Plan, edit rng: 
   yard = start.yard()
   at = rng.choice(still_wanting(start).filter(it => yard.orders[it].accepts(product))) else return
   quality: Quality = if yard.orders[at].needs_clean or rng.chance(0.5) { :clean } else { :mixed }
-  through = Day.all[rng.between(yard.days_worked(), Int(yard.orders[at].last_day))]
+  through = any_day_left(yard, :monday, yard.orders[at].last_day, edit rng)
   recipe.waits.retain(it => (it.order, it.quality) != (at, quality))
   recipe.waits.push(Wait {
     order: at,

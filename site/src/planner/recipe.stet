@@ -37,6 +37,14 @@ pub data Recipe {
   emptyings: List<Emptying> = [],
 }
 
+// Returns the recipe for a day that hasn't been worked.
+pub fn Recipe.on(self, day: Day) -> edit DayRecipe { @days[Int(day) - @days_worked()] }
+
+// Returns the days that `days` is for, in the same order.
+pub fn Recipe.days_left(self) -> [Day] { Day.all[@days_worked()..] }
+
+fn Recipe.days_worked(self) -> Int { Day.all.size - @days.size }
+
 // What a recipe asks of one day. An allowance is the most that an order may have taken by its end.
 pub data Wishes { allowances: List<Delivery>, emptyings: List<Emptying> }
 

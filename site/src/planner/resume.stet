@@ -26,16 +26,15 @@ pub fn recipes(previous: Plan, yard: Yard) -> List<Recipe> {
 }
 
 fn recipe_from(previous: Plan, yard: Yard) -> Recipe {
-  worked = yard.days_worked()
   var recipe = Recipe.idle(yard), ledger = Ledger(previous.ledger.yard)
   for step in previous.steps {
     if step is :crush(run) and not yard.is_worked(ledger.day) {
-      recipe.days[Int(ledger.day) - worked].batches.push(batch_for(run, ledger, yard))
+      recipe.on(ledger.day).batches.push(batch_for(run, ledger, yard))
     }
 
     ledger.apply(step) catch _ { panic("a plan's steps have all passed the ledger") }
     if ledger.setup is some(at) and not yard.is_worked(ledger.day) {
-      recipe.days[Int(ledger.day) - worked].setup = yard.setup_position(ledger.yard.setups[at].id)
+      recipe.on(ledger.day).setup = yard.setup_position(ledger.yard.setups[at].id)
     }
   }
 
