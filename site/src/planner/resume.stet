@@ -1,42 +1,59 @@
 // Turns the last plan back into a recipe, so that a replan starts from it.
 import ../rules/ledger { Delivery, Ledger }
 import ../rules/plan { Plan }
-import ../rules/steps { Run }
+import ../rules/steps { Run, Step }
 import ../rules/stone { Day, Quality }
 import ../rules/yard { Yard }
 import ./recipe { Batch, Emptying, Material, Recipe, Wait }
 
-// Returns the plan's recipe with and without its allowances, its waits and the bays that it
-// empties. `yard` may have changed since the plan was made, so the things in it are matched by id.
+// Returns the recipes that a search starts from. They all have the plan's setups and runs. Its
+// steps don't show whether stone was kept back on purpose, or whether the reason still holds, so
+// there's a recipe for each guess. `yard` may have changed since the plan was made, so the things
+// in it are matched by id.
 pub fn recipes(previous: Plan, yard: Yard) -> List<Recipe> {
   recipe = recipe_from(previous, yard)
   (allowances, waits) = (allowances_from(previous, yard), waits_from(previous, yard))
-
-  // The first wins a tie, so an order goes back to mixed stone if it no longer needs to take clean.
   or_mixed = allowances.map(it => Delivery { ..it, mixed: it.tons() })
   with_usual_bays: List<Recipe> = [
+    // Each order may take mixed stone in place of the clean that it had. The first recipe wins a
+    // tie, so an order goes back to mixed if it no longer needs to take clean.
     Recipe { ..recipe, allowances: or_mixed },
+    // Nothing is kept back, in case the change has done away with the need.
     recipe,
+    // Each order gets what it had and no sooner, which is the nearest to the plan itself.
     Recipe { ..recipe, allowances, waits },
+    // Orders wait as they did, but one that has grown or was short may then take more.
     Recipe { ..recipe, waits },
   ]
 
+  // The usual choice of bays may not repeat the plan, so each is tried with its emptyings too.
   emptyings = emptyings_from(previous, yard)
   with_usual_bays + with_usual_bays.map(it => Recipe { ..it, emptyings })
 }
 
-fn recipe_from(previous: Plan, yard: Yard) -> Recipe {
-  var recipe = Recipe.idle(yard), ledger = Ledger(previous.ledger.yard)
+// Calls `visit` with each step on a day that `yard` has left, and the ledgers before and after it.
+fn retrace(previous: Plan, yard: Yard, visit: fn(Step, Ledger, Ledger)) {
+  // One ledger follows a step behind the other, which is cheaper than a copy at every step.
+  var before = Ledger(previous.ledger.yard), after = Ledger(previous.ledger.yard)
   for step in previous.steps {
-    if step is :crush(run) and not yard.is_worked(ledger.day) {
-      recipe.on(ledger.day).batches.push(batch_for(run, ledger, yard))
-    }
-
-    ledger.apply(step) catch _ { panic("a plan's steps have all passed the ledger") }
-    if ledger.setup is some(at) and not yard.is_worked(ledger.day) {
-      recipe.on(ledger.day).setup = yard.setup_position(ledger.yard.setups[at].id)
+    {
+      after.apply(step)
+      if not yard.is_worked(after.day) { visit(step, before, after) }
+      before.apply(step)
+    } catch _ {
+      panic("a plan's steps have all passed the ledger")
     }
   }
+}
+
+// Has each day's setup and runs, and keeps nothing back.
+fn recipe_from(previous: Plan, yard: Yard) -> Recipe {
+  var recipe = Recipe.idle(yard)
+  retrace(previous, yard, (step, before, after) => {
+    edit today = recipe.on(after.day)
+    if step is :crush(run) { today.batches.push(batch_for(run, before, yard)) }
+    if after.setup is some(at) { today.setup = yard.setup_position(after.yard.setups[at].id) }
+  })
 
   recipe
 }
@@ -84,23 +101,19 @@ fn waits_from(previous: Plan, yard: Yard) -> List<Wait> {
 
 // Has each bay emptied by the day that it was before, in the days since it was last tipped into.
 fn emptyings_from(previous: Plan, yard: Yard) -> List<Emptying> {
-  var emptyings = List<Emptying>(), ledger = Ledger(previous.ledger.yard)
-  var left_alone_from = List.filled(ledger.stocks.size, yard.days_worked())
-  for step in previous.steps {
-    before = copy ledger.stocks
-    ledger.apply(step) catch _ { panic("a plan's steps have all passed the ledger") }
-    if yard.is_worked(ledger.day) { continue }
-    for at, stock in ledger.stocks {
-      if stock.tons > before[at].tons { left_alone_from[at] = Int(ledger.day) + 1 }
-      if stock.tons > 0 or before[at].tons == 0 or left_alone_from[at] > Int(ledger.day) {
-        continue
-      }
-
-      bay = yard.bays.find_where(it => it.id == ledger.yard.bays[at].id) else continue
+  var emptyings = List<Emptying>()
+  var left_alone_from = List.filled(previous.yard().bays.size, yard.days_worked())
+  retrace(previous, yard, (_, before, after) => {
+    today = Int(after.day)
+    for at, stock in after.stocks {
+      had = before.stocks[at].tons
+      if stock.tons > had { left_alone_from[at] = today + 1 }
+      if stock.tons > 0 or had == 0 or left_alone_from[at] > today { continue }
+      bay = yard.bays.find_where(it => it.id == after.yard.bays[at].id) else continue
       from = Day.all[left_alone_from[at]]
-      emptyings.push(Emptying { bay, product: stock.product, from, through: ledger.day })
+      emptyings.push(Emptying { bay, product: stock.product, from, through: after.day })
     }
-  }
+  })
 
   emptyings
 }
