@@ -7,8 +7,10 @@ import ./report/sample_week { sample_plan }
 import ./rules/brick_monday { ash_yard }
 import ./rules/edits
 import ./rules/samples { counted, crush, load, stock }
-import ./rules/yard { Bay, Order, Pile, Setup }
+import ./rules/yard { Bay, Order, Pile, Setup, Shift }
 import ./rules/yields { Yield }
+import ./happened
+import ./rules/plan { Plan }
 
 // Returns the day that an edit is refused for.
 fn refusal(yard: Yard, make_change: fn(edit Yard)) -> Day? {

@@ -116,3 +116,9 @@ test "a file is refused if its entries and its worked steps disagree, or are out
     worked.entered[1].counts.push(again)
   })
 }
+
+test "a file opens though a run that wasn't done would have filled a bay that isn't there" {
+  text = json.encode(Document { yard: with_tons(ash_worked(), :monday, [0, 0]) })
+  expect text.contains(`"coarse":3}`) and not is_refused(text.replace(`"coarse":3}`, `"coarse":9}`))
+  expect text.contains(`"pile":1}`) and is_refused(text.replace(`"pile":1}`, `"pile":9}`))
+}
