@@ -5,14 +5,19 @@ import ./report/refusals
 import ./report/words
 import ./rules/ledger { Ledger }
 import ./rules/steps { Count }
-import ./rules/stone { Day, Grade, Product, Tons, Weight, figure, weight }
+import ./rules/stone { Day, Grade, Product, Weight, weight }
 import ./rules/worked_day { Job, WorkedChange, WorkedDay, WorkedLoad, WorkedRun }
 import ./rules/yard { Stock, Yard, no_stock }
-import ./rules/yields { Lots, lots_in }
+import ./rules/yields { Lots, lots_in, tons_in }
+import ./weight_field
 
 // A change of setup has only `is_struck_out`, and the other jobs only `tons`. Each weight is a
 // Draft, as it is in the other forms, so that it's read in the browser's language.
-pub data JobFields { job: Job, tons: Draft<Weight> = typed(""), is_struck_out: Bool = false }
+pub data JobFields {
+  job: Job,
+  tons: Draft<Weight> = weight_field.blank(),
+  is_struck_out: Bool = false,
+}
 
 // `saved` is the entry that the form was opened with. That keeps its product, which a new one takes
 // from its bay.
@@ -20,12 +25,15 @@ pub data LoadFields {
   key id: Int,
   order: Size? = none,
   bay: Size? = none,
-  tons: Draft<Weight> = typed(""),
+  tons: Draft<Weight> = weight_field.blank(),
   saved: WorkedLoad? = none,
 }
 
+// `saved` is the count that the form was opened with, unless that was of 0 t. It keeps its product
+// too, so a correction that would leave other stone in the bay is refused, and doesn't quietly make
+// it a count of that stone. `grade` is the saved count's size, or the one named for an empty bay.
 pub data CountFields {
-  tons: Draft<Weight> = typed(""),
+  tons: Draft<Weight> = weight_field.blank(),
   grade: Grade? = none,
   found_brick: Bool = false,
   saved: Count? = none,
@@ -54,24 +62,27 @@ pub fn DayForm.of(yard: Yard, day: Day) -> DayForm {
   for id, job in saved.jobs {
     match job {
       :change(change) => form.planned.push(JobFields { job, is_struck_out: not change.is_done })
-      :run(run) => form.planned.push(JobFields { job, tons: typed("{10 * Int(run.lots else 0)}") })
+      :run(run) => {
+        tons = run.lots.map(tons_in) else 0
+        form.planned.push(JobFields { job, tons: weight_field.showing(tons) })
+      }
       :load(load) if job.is_added() => form.added.push(LoadFields {
         id,
         order: load.order,
         bay: load.bay,
-        tons: field_for(load.tons),
+        tons: weight_field.showing(load.tons),
         saved: load,
       })
-      :load(load) => form.planned.push(JobFields { job, tons: field_for(load.tons) })
+      :load(load) => form.planned.push(JobFields { job, tons: weight_field.showing(load.tons) })
     }
   }
 
   for count in saved.counts {
     form.counts[count.bay] = if count.tons == 0 {
-      CountFields { tons: field_for(0) }
+      CountFields { tons: weight_field.showing(0) }
     } else {
       CountFields {
-        tons: field_for(count.tons),
+        tons: weight_field.showing(count.tons),
         grade: count.product.grade,
         found_brick: count.found_brick,
         saved: count,
@@ -81,16 +92,6 @@ pub fn DayForm.of(yard: Yard, day: Day) -> DayForm {
 
   form
 }
-
-// Returns a field that holds `text`, which is read as a program writes it, with a decimal point.
-pub fn typed(text: Str) -> Draft<Weight> {
-  var field = Draft<Weight>.blank()
-  editing.enter(edit field, text)
-  field
-}
-
-// A draft would otherwise show 120 t as "120.0".
-fn field_for(tons: Tons) -> Draft<Weight> { typed(figure(tons).replace(",", "")) }
 
 pub fn DayForm.yard(self) -> read Yard { @morning.yard.value }
 
@@ -181,21 +182,20 @@ fn DayForm.read_count(self, bay: Size, held: Stock) -> Count? {
 
 // Returns what the count is of, or none if the bay was empty and no size has been named.
 pub fn CountFields.product(self, held: Stock) -> Product? {
-  saved = @saved else return held.counted_as(
-    if held.tons == 0 { try @grade } else { held.product.grade },
-    @found_brick,
-  )
+  if @saved is some(saved) { @product_of_saved(saved, held) } else { @product_of_new(held) }
+}
 
+// A new count is of what's in the bay, so it needs a size only if there's nothing.
+fn CountFields.product_of_new(self, held: Stock) -> Product? {
+  grade = if held.tons == 0 { try @grade } else { held.product.grade }
+  held.counted_as(grade, @found_brick)
+}
+
+// A saved count keeps its quality, until "Brick got in" is ticked or unticked.
+fn CountFields.product_of_saved(self, saved: Count, held: Stock) -> Product? {
   grade = try @grade
-  is_as_saved = @found_brick == saved.found_brick
-  Product {
-    grade,
-    quality: if is_as_saved {
-      saved.product.quality
-    } else {
-      held.counted_as(grade, @found_brick).quality
-    },
-  }
+  if @found_brick == saved.found_brick { return Product { grade, quality: saved.product.quality } }
+  Product { grade, quality: held.counted_as(grade, @found_brick).quality }
 }
 
 fn DayForm.refuse(self, name: Str, problem: Str) -> never {

@@ -1,6 +1,7 @@
 import ./entries { ash_worked, worked }
 import ./rules/brick_monday { ash_yard }
 import ./rules/samples { counted, crush, load, stock }
+import ./weight_field { typed }
 
 fn saved(yard: Yard, day: Day, fill_in: fn(edit DayForm)) -> Yard {
   var form = DayForm.of(yard, day)

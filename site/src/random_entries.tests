@@ -2,7 +2,7 @@
 import json
 import random { Rng }
 import ./amend { amend }
-import ./day_form { CountFields, DayForm, LoadFields, typed }
+import ./day_form { CountFields, DayForm, LoadFields }
 import ./document { Document }
 import ./happened
 import ./marking { mark }
@@ -19,6 +19,7 @@ import ./rules/steps { Load, Run, Step }
 import ./rules/stone { Day, Grade, Tons }
 import ./rules/yard { Yard }
 import ./views/crew { with_plain_names }
+import ./weight_field { typed }
 
 const quick = Effort { rounds: 1, tries: 60 }
 

@@ -10,6 +10,7 @@ import ../rules/clearing { clear_bays }
 import ../rules/next_week { next_week }
 import ../rules/stone { Weight }
 import ../state
+import ../weight_field
 import ./lists { Field, FormButtons, FormDialog }
 
 data Choices { clear_under: Weight = 0 }
@@ -20,9 +21,7 @@ pub view StartWeekDialog(on.close) {
   // The list and the new week are both made from the plan that was on show when this opened.
   var week = state.planned
   var end = state.plan.ledger
-
-  // A draft would otherwise show its weight as "0.0".
-  var draft = Draft.of(Choices {}).preset((edit new) => editing.enter(edit new.clear_under, "0"))
+  var draft = Draft.of(Choices {}).preset((edit new) => weight_field.show(edit new.clear_under, 0))
   live leftovers = clear_bays(@end, @draft.clear_under.value() else 0).leftovers
 
   fn start(entered: calls.Edit<Choices>) {
