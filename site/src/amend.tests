@@ -1,16 +1,16 @@
 import random { Rng }
 import ./entries { ash_worked, with_entries, with_tons, worked }
+import ./happened
 import ./marking { mark }
 import ./planner/random_yards { random_plan, random_yard, with_more_days }
 import ./planner/search { Effort }
 import ./report/sample_week { sample_plan }
 import ./rules/brick_monday { ash_yard }
 import ./rules/edits
+import ./rules/plan { Plan }
 import ./rules/samples { counted, crush, load, stock }
 import ./rules/yard { Bay, Order, Pile, Setup, Shift }
 import ./rules/yields { Yield }
-import ./happened
-import ./rules/plan { Plan }
 
 // Returns the day that an edit is refused for.
 fn refusal(yard: Yard, make_change: fn(edit Yard)) -> Day? {

@@ -1,5 +1,5 @@
 import test_tabs { css, open_blank_tab, open_tab }
-import ./pages { go, open_sample_week, wait_for_plan }
+import ./pages { figures, go, open_sample_week, sheet, wait_for_plan }
 
 with test_tabs
 
@@ -11,6 +11,30 @@ test "a first visit plans the example, and a second finds that plan waiting" {
   runs = tab.texts(css(".block"))
   tab.reload()
   expect tab.texts(css(".block")) == runs
+}
+
+test "README.md's example runs as it's shown" {
+  tab = open_tab("/")
+  wait_for_plan(tab)
+  expect figures(tab) == ["7 of 7", "1", "1,840 t", "191.7 t"]
+  expect tab.texts(css("#screen-changes dd"))[1] == "On Wed"
+  expect tab.texts(css(".day-pin .name"))[0] == "Tight jaw"
+  tab.click("Pin Monday's setup")
+  tab.click("Pin Chippings")
+  wait_for_plan(tab)
+  expect figures(tab) == ["7 of 7", "3", "1,820 t", "184.6 t"]
+  expect tab.texts(css("#screen-changes dd"))[1] == "On Mon, Tue, Thu was 1"
+  expect sheet(tab, :monday) == [
+    "07:00–09:00",
+    "Fit screens B and set the gap to 30 mm, for Chippings",
+    "09:00–15:00",
+    "Crush 330 t of concrete from Car park slab",
+    "Clean fines 72.6 t to Bay 6",
+    "Clean small 145.2 t to Bay 7",
+    "Clean medium 39.6 t to Bay 5",
+    "Clean coarse 59.4 t to Bay 1",
+    "Rejects 13.2 t",
+  ]
 }
 
 test "saved text that can't be read is reported, and isn't lost" {
