@@ -1,4 +1,4 @@
-import random { Rng }
+import random
 import ./entries { ash_worked, with_entries, with_tons, worked }
 import ./happened
 import ./marking { mark }

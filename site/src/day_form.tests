@@ -1,6 +1,6 @@
 import ./entries { ash_worked, worked }
 import ./rules/brick_monday { ash_yard }
-import ./rules/samples { counted, crush, load, stock }
+import ./rules/samples { counted, crush, load }
 import ./weight_field { typed }
 
 fn saved(yard: Yard, day: Day, fill_in: fn(edit DayForm)) -> Yard {

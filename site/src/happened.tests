@@ -1,6 +1,6 @@
 import ./entries { ash_worked, with_entries, with_tons, worked }
 import ./rules/brick_monday { ash_yard }
-import ./rules/samples { counted, crush, load, order, small_yard, stock }
+import ./rules/samples { counted, crush, load, order, stock }
 import ./rules/steps { Count }
 import ./rules/yard { Setup }
 

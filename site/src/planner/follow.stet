@@ -5,7 +5,7 @@ import ../rules/plan { Plan, keeps_worked_days }
 import ../rules/steps { Load, Step }
 import ../rules/stone { Day, Product, Quality, Tons }
 import ../rules/yard { Yard }
-import ./recipe { Batch, DayRecipe, Recipe, Wishes }
+import ./recipe { Batch, Recipe, Wishes }
 import ./runs
 
 // A plan, and its recipe with each batch cut down to what was really crushed.
